@@ -1,0 +1,25 @@
+// Slow and obvious versions of the rules, which share no counting with the program.
+import ./fraction { Fraction }
+
+pub table Noise | spoiled: Int | tickets: Int {
+  quiet         | 0            | 1
+  third         | 1            | 3
+  half          | 1            | 2
+  jammed        | 1            | 1
+}
+
+pub fn Noise.chance(self) -> Fraction { Fraction(@spoiled, @tickets) }
+
+// What happened to the meters that took part in one round.
+pub data Outcome { lone: Int, heard: Int }
+
+// Lists all the equally likely outcomes, by trying every slot and every noise ticket for each
+// meter.
+pub fn every_outcome(meters: Int, window: Int, noise: Noise) -> List<Outcome> {
+  choices = window * noise.tickets
+  List.filled_by(choices.pow(meters), combination => {
+    picks = List.filled_by(meters, meter => combination / choices.pow(meter) % choices)
+    lone = picks.filter(pick => picks.count(other => other % window == pick % window) == 1)
+    Outcome { lone: lone.size, heard: lone.count(pick => pick / window >= noise.spoiled) }
+  })
+}
