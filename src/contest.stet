@@ -85,3 +85,11 @@ pub fn Contest.add_meter(edit self) {
   @ways = descending
   @meters = meters
 }
+
+// Counts the combinations of choices that leave just this many meters waiting.
+pub fn Contest.ways_to_leave(self, waiting: Size) -> Nat {
+  require waiting <= @meters
+
+  heard = @meters - waiting
+  if heard <= @window { @ways[heard] } else { nat(0) }
+}

@@ -23,3 +23,23 @@ pub fn every_outcome(meters: Int, window: Int, noise: Noise) -> List<Outcome> {
     Outcome { lone: lone.size, heard: lone.count(pick => pick / window >= noise.spoiled) }
   })
 }
+
+// The odds of each number of meters being left after these windows, by following every outcome.
+pub fn odds_of_waiting(meters: Int, windows: [Int], noise: Noise) -> List<Fraction> {
+  var odds =
+    List.filled_by(meters + 1, waiting => Fraction(if waiting == meters { 1 } else { 0 }, 1))
+  for window in windows {
+    var next = List.filled(meters + 1, Fraction(0, 1))
+    for waiting, chance in odds {
+      outcomes = every_outcome(waiting, window, noise)
+      for heard in 0..=waiting {
+        share = Fraction(outcomes.count(outcome => outcome.heard == heard), outcomes.size)
+        next[waiting - heard] = next[waiting - heard].plus(chance.times(share))
+      }
+    }
+
+    odds = next.map(chance => chance.in_lowest_terms())
+  }
+
+  odds
+}

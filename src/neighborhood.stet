@@ -1,0 +1,135 @@
+// Follows a neighborhood from round to round, by the odds of each number of meters still waiting.
+import big { Nat }
+import parallel
+import ./contest { Contest, Window, choices, total }
+import ./fraction { Fraction, nat }
+
+part proofs/neighborhood
+
+pub type Neighborhood {
+  pub readonly meters: Size,
+  // Of `histories` equally likely histories, `ways[waiting]` leave that many meters waiting. The
+  // rest of the meters have been heard.
+  pub readonly ways: List<Nat>,
+  pub readonly histories: Nat,
+}
+  // Between none and all of the meters are waiting, and the odds of those cases add up to 100%.
+  claim @ways.size == @meters + 1
+  claim total(@ways) == @histories.value() and @histories.value() > 0
+
+// The power has just returned, so every meter is waiting.
+pub fn Neighborhood.new(meters: Size) -> Neighborhood {
+  claim result.meters == meters and result.ways[meters].value() == result.histories.value()
+
+  var ways = List.filled(meters, nat(0))
+  ways.push(nat(1))
+  Neighborhood { meters, ways, histories: nat(1) }
+}
+
+// Lets the waiting meters, and only those, compete for the slots of one window.
+pub fn Neighborhood.after_round(self, window: Window, noise: Fraction) -> Neighborhood {
+  claim result.meters == @meters
+
+  // A round never adds to the waiting: for any limit, the odds of being under it don't fall.
+  claim every limit in 0..=@ways.size {
+    total(result.ways[..limit]) * @histories.value()
+      >= total(@ways[..limit]) * result.histories.value()
+  }
+
+  scale = choices(window, noise)
+  var contest = Contest(window, noise)
+  var ways: List<Nat> = [@ways[0]]
+  var histories = @histories
+  for waiting in 1..@ways.size {
+    invariant contest.meters == waiting - 1 and contest.window == window and contest.noise == noise
+    invariant histories.value() == big.power(scale.value(), contest.meters) * @histories.value()
+    invariant ways.size == waiting
+      and follows_from(ways, @ways, big.power(scale.value(), contest.meters))
+
+    contest.add_meter()
+    spec smaller = ways
+    spec factor = big.power(scale.value(), waiting - 1)
+    prove total(contest.ways) == big.power(scale.value(), waiting)
+    prove total(contest.ways) == scale.value() * factor
+    ways = with_contest(ways, contest, @ways[waiting])
+    histories = histories.mul(scale)
+    proof still_follows(ways, smaller, @ways, factor, scale.value())
+  }
+
+  proof odds_rise(
+    ways,
+    @ways,
+    big.power(scale.value(), @meters),
+    @histories.value(),
+    histories.value(),
+  )
+  Neighborhood { meters: @meters, ways, histories }
+}
+
+// Adds the outcomes of a contest that `weight` histories lead to. `smaller` holds those of all the
+// smaller contests. They had one meter's choices fewer, so they're scaled up to match.
+fn with_contest(smaller: [Nat], contest: Contest, weight: Nat) -> List<Nat> {
+  require smaller.size == contest.meters
+  spec factor = contest.window * contest.noise.denominator.value()
+  claim result.size == smaller.size + 1
+  claim total(result) == factor * total(smaller) + weight.value() * total(contest.ways)
+  claim every limit in 0..=smaller.size {
+    total(result[..limit]) >= factor * total(smaller[..limit])
+  }
+
+  scale = choices(contest.window, contest.noise)
+  merged = parallel.filled_by(contest.meters + 1, waiting => {
+    carried = if waiting < smaller.size { smaller[waiting].mul(scale) } else { nat(0) }
+    carried.add(contest.ways_to_leave(waiting).mul(weight))
+  })
+
+  prove every limit in 0..=merged.size {
+    adds_up(merged, smaller, factor, contest.ways, weight.value(), limit)
+  } by {
+    merged_adds_up(merged, smaller, factor, contest.ways, weight.value(), limit)
+  }
+
+  prove adds_up(merged, smaller, factor, contest.ways, weight.value(), merged.size)
+  merged
+}
+
+pub fn Neighborhood.odds_all_heard(self) -> Fraction {
+  claim result.numerator == @ways[0] and result.denominator == @histories
+
+  Fraction { numerator: @ways[0], denominator: @histories }
+}
+
+// The average numbers of meters that have been heard and that haven't.
+pub data Headcount { heard: Fraction, waiting: Fraction }
+
+pub fn Neighborhood.headcount(self) -> Headcount {
+  // Heard plus waiting meters equal the starting number.
+  claim result.heard.denominator == @histories and result.waiting.denominator == @histories
+  claim result.heard.numerator.value() + result.waiting.numerator.value()
+    == @meters * @histories.value()
+
+  var heard = nat(0), waiting = nat(0)
+  for count, ways in @ways {
+    invariant heard.value() + waiting.value() == @meters * total(@ways[..count])
+
+    heard = heard.add(ways.mul(nat(@meters - count)))
+    waiting = waiting.add(ways.mul(nat(count)))
+  }
+
+  Headcount {
+    heard: Fraction { numerator: heard, denominator: @histories },
+    waiting: Fraction { numerator: waiting, denominator: @histories },
+  }
+}
+
+// The average number of meters that will have a slot to themselves, if this window comes next.
+pub fn Neighborhood.average_lone(self, window: Window) -> Fraction {
+  var lone = nat(0)
+  for waiting in 1..@ways.size {
+    // Each of them is alone with the chance ((window - 1) / window) ^ (waiting - 1).
+    others_avoid = nat(window - 1).pow(waiting - 1).mul(nat(window).pow(@meters - waiting + 1))
+    lone = lone.add(@ways[waiting].mul(others_avoid.mul(nat(waiting))))
+  }
+
+  Fraction { numerator: lone, denominator: @histories.mul(nat(window).pow(@meters)) }
+}

@@ -1,0 +1,89 @@
+// Why a round keeps the odds adding up to 100%, and never adds to the waiting.
+part of neighborhood
+
+// `after` holds what became of the first counts of `before`, scaled by `factor`. None of them was
+// lost, and none moved to a higher number of waiting meters.
+spec fn follows_from(after: [Nat], before: [Nat], factor: Int) -> Bool {
+  after.size <= before.size
+    and total(after) == factor * total(before[..after.size])
+    and every limit in 0..=after.size { total(after[..limit]) >= factor * total(before[..limit]) }
+}
+
+proof fn still_follows(after: [Nat], smaller: [Nat], before: [Nat], factor: Int, scale: Int) {
+  require follows_from(smaller, before, factor), scale > 0
+  require after.size == smaller.size + 1, after.size <= before.size
+  require total(after) == scale * total(smaller) + before[smaller.size].value() * (scale * factor)
+  require every limit in 0..=smaller.size {
+    total(after[..limit]) >= scale * total(smaller[..limit])
+  }
+
+  claim follows_from(after, before, scale * factor)
+
+  prove total(before[..after.size]) == total(before[..smaller.size]) + before[smaller.size].value()
+  prove total(after) == scale * factor * total(before[..after.size])
+  prove every limit in 0..=smaller.size {
+    total(after[..limit]) >= scale * factor * total(before[..limit])
+  } by {
+    scale_both_sides(scale, total(smaller[..limit]), factor * total(before[..limit]))
+  }
+}
+
+proof fn odds_rise(after: [Nat], before: [Nat], factor: Int, old_total: Int, new_total: Int) {
+  require follows_from(after, before, factor), old_total > 0, new_total == factor * old_total
+  claim every limit in 0..=after.size {
+    total(after[..limit]) * old_total >= total(before[..limit]) * new_total
+  } by {
+    scale_both_sides(old_total, total(after[..limit]), factor * total(before[..limit]))
+  }
+}
+
+proof fn scale_both_sides(scale: Int, greater: Int, lesser: Int) {
+  require scale >= 0, greater >= lesser
+  claim scale * greater >= scale * lesser
+}
+
+// The first `limit` merged counts hold that many of the smaller contests' counts, and the counts of
+// the new contest that leave fewer than `limit` meters waiting.
+spec fn adds_up(
+  merged: [Nat],
+  smaller: [Nat],
+  scale: Int,
+  contest: [Nat],
+  weight: Int,
+  limit: Int,
+) -> Bool {
+  total(merged[..limit])
+    == scale * total(smaller[..min(limit, smaller.size)])
+      + weight * total(contest[min(merged.size - limit, contest.size)..])
+}
+
+spec fn value_at(ways: [Nat], at: Int) -> Int {
+  if 0 <= at < ways.size { ways[at].value() } else { 0 }
+}
+
+proof fn merged_adds_up(
+  merged: [Nat],
+  smaller: [Nat],
+  scale: Int,
+  contest: [Nat],
+  weight: Int,
+  limit: Int,
+) {
+  require 0 <= limit <= merged.size, merged.size == smaller.size + 1, contest.size <= merged.size
+  require every waiting in 0..merged.size {
+    merged[waiting].value()
+      == scale * value_at(smaller, waiting) + weight * value_at(contest, smaller.size - waiting)
+  }
+
+  claim adds_up(merged, smaller, scale, contest, weight, limit)
+
+  if limit > 0 {
+    merged_adds_up(merged, smaller, scale, contest, weight, limit - 1)
+    prove total(merged[..limit]) == total(merged[..limit - 1]) + merged[limit - 1].value()
+    prove total(smaller[..min(limit, smaller.size)])
+      == total(smaller[..limit - 1]) + value_at(smaller, limit - 1)
+    prove total(contest[min(merged.size - limit, contest.size)..])
+      == total(contest[min(merged.size - limit + 1, contest.size)..])
+        + value_at(contest, merged.size - limit)
+  }
+}
