@@ -22,6 +22,11 @@ pub spec fn at_most(a: Fraction, b: Fraction) -> Bool {
   a.numerator.value() * b.denominator.value() <= b.numerator.value() * a.denominator.value()
 }
 
+pub proof fn at_most_is_transitive(a: Fraction, b: Fraction, c: Fraction) {
+  about at_most(a, b), at_most(b, c)
+  claim if at_most(a, b) and at_most(b, c) { at_most(a, c) }
+}
+
 // Returns -1, 0 or 1 as this fraction is less than, equal to or greater than the other.
 pub fn Fraction.compare(self, other: Fraction) -> Int {
   claim (result <= 0) == at_most(self, other)

@@ -39,10 +39,8 @@ pub fn Neighborhood.after_round(self, window: Window, noise: Fraction) -> Neighb
   scale = choices(window, noise)
   var contest = Contest(window, noise)
   var ways: List<Nat> = [@ways[0]]
-  var histories = @histories
   for waiting in 1..@ways.size {
     invariant contest.meters == waiting - 1 and contest.window == window and contest.noise == noise
-    invariant histories.value() == big.power(scale.value(), contest.meters) * @histories.value()
     invariant ways.size == waiting
       and follows_from(ways, @ways, big.power(scale.value(), contest.meters))
 
@@ -52,10 +50,10 @@ pub fn Neighborhood.after_round(self, window: Window, noise: Fraction) -> Neighb
     prove total(contest.ways) == big.power(scale.value(), waiting)
     prove total(contest.ways) == scale.value() * factor
     ways = with_contest(ways, contest, @ways[waiting])
-    histories = histories.mul(scale)
     proof still_follows(ways, smaller, @ways, factor, scale.value())
   }
 
+  histories = scale.pow(@meters).mul(@histories)
   proof odds_rise(
     ways,
     @ways,
@@ -97,6 +95,11 @@ pub fn Neighborhood.odds_all_heard(self) -> Fraction {
   claim result.numerator == @ways[0] and result.denominator == @histories
 
   Fraction { numerator: @ways[0], denominator: @histories }
+}
+
+// Counts the histories in which some meter is still waiting.
+pub fn Neighborhood.unfinished_histories(self) -> Nat {
+  @histories.checked_sub(@ways[0]) else panic("the ways add up to the histories")
 }
 
 // The average numbers of meters that have been heard and that haven't.

@@ -1,0 +1,107 @@
+// Works out what one schedule does for each neighborhood size, and judges it by the worst.
+import ./contest { Window, choices }
+import ./fraction { Fraction, at_most, nat }
+import ./neighborhood { Headcount, Neighborhood }
+
+// The window of each round: the first attempt, and then the retries.
+pub type Schedule = List<Window> where it.size > 0
+
+pub type Sizes = List<Size> where it.size > 0
+
+// The meters are counted as averages over all outages.
+pub data RoundFigures {
+  window: Window,
+  // These three are about this round. Those that are lost to noise are among the lone ones.
+  lone: Fraction,
+  collided: Fraction,
+  lost_to_noise: Fraction,
+  // These are the totals when it ends.
+  headcount: Headcount,
+  odds_all_heard: Fraction,
+}
+
+pub data Forecast {
+  meters: Size,
+  rounds: List<RoundFigures>,
+  // The odds that every meter is heard before the retries run out.
+  odds: Fraction,
+  // The average number of meters that aren't.
+  failures: Fraction,
+  // The average number of slots until a round ends with every meter heard, or the last round ends.
+  average_slots: Fraction,
+}
+
+pub fn forecast(meters: Size, schedule: Schedule, noise: Fraction) -> Forecast {
+  claim result.meters == meters and result.rounds.size == schedule.size
+
+  // Whoever is still waiting after the last round has failed.
+  claim result.failures == result.rounds[schedule.size - 1].headcount.waiting
+  claim result.odds == result.rounds[schedule.size - 1].odds_all_heard
+
+  var neighborhood = Neighborhood(meters)
+  var rounds = List<RoundFigures>()
+  var slots_used = nat(0)  // This is a sum over all the neighborhood's histories.
+  for window in schedule {
+    unfinished = neighborhood.unfinished_histories()
+    slots_used = slots_used.add(unfinished.mul(nat(window))).mul(choices(window, noise).pow(meters))
+
+    lone = neighborhood.average_lone(window)
+    collided = neighborhood.headcount().waiting.minus(lone)
+    neighborhood = neighborhood.after_round(window, noise)
+    rounds.push(RoundFigures {
+      window,
+      lone,
+      collided,
+      lost_to_noise: lone.times(noise),
+      headcount: neighborhood.headcount(),
+      odds_all_heard: neighborhood.odds_all_heard(),
+    })
+  }
+
+  last = rounds[rounds.size - 1]
+  Forecast {
+    meters,
+    rounds,
+    odds: last.odds_all_heard,
+    failures: last.headcount.waiting,
+    average_slots: Fraction { numerator: slots_used, denominator: neighborhood.histories },
+  }
+}
+
+pub type Assessment {
+  pub readonly schedule: Schedule,
+  pub readonly forecasts: List<Forecast>,
+  worst_at: Size,
+}
+  claim @worst_at < @forecasts.size
+  // No neighborhood size has lower odds than the one that the schedule is judged by.
+  claim every other in @forecasts { at_most(@forecasts[@worst_at].odds, other.odds) }
+
+// Whether there's a forecast for each of these sizes.
+pub spec fn Assessment.covers(self, sizes: [Size]) -> Bool {
+  @forecasts.size == sizes.size and every at in 0..sizes.size { @forecasts[at].meters == sizes[at] }
+}
+
+pub fn assess(schedule: Schedule, sizes: Sizes, noise: Fraction) -> Assessment {
+  claim result.schedule == schedule and result.covers(sizes)
+
+  forecasts = sizes.map(meters => forecast(meters, schedule, noise))
+  var worst_at = 0
+  for at in 1..forecasts.size {
+    invariant 0 <= worst_at < at
+    invariant every seen in 0..at { at_most(forecasts[worst_at].odds, forecasts[seen].odds) }
+
+    if forecasts[at].odds.compare(forecasts[worst_at].odds) <= 0 { worst_at = at }
+  }
+
+  Assessment { schedule, forecasts, worst_at }
+}
+
+// The forecast with the lowest odds, or the last of several.
+pub fn Assessment.worst(self) -> read Forecast { @forecasts[@worst_at] }
+
+pub fn Assessment.reaches(self, target: Fraction) -> Bool {
+  claim result == every listed in @forecasts { at_most(target, listed.odds) }
+
+  @worst().odds.compare(target) >= 0
+}

@@ -1,0 +1,56 @@
+import ./models { Noise, odds_of_waiting }
+
+fn equals(fraction: Fraction, numerator: Int, denominator: Int) -> Bool {
+  fraction.compare(Fraction(numerator, denominator)) == 0
+}
+
+test "two meters with windows of 2 and 4, worked out by hand" {
+  pair = forecast(2, [2, 4], Fraction(0, 1))
+  expect equals(pair.rounds[0].lone, 1, 1) and equals(pair.rounds[0].collided, 1, 1)
+  expect equals(pair.rounds[1].lone, 3, 4) and equals(pair.rounds[1].collided, 1, 4)
+  expect equals(pair.odds, 7, 8) and equals(pair.failures, 1, 4)
+  expect equals(pair.average_slots, 4, 1)  // Half of the outages take 2 slots, and the rest take 6.
+}
+
+test "meters that never get a slot to themselves all fail" {
+  crowd = forecast(5, [1, 1, 1], Fraction(0, 1))
+  expect equals(crowd.odds, 0, 1)
+    and equals(crowd.failures, 5, 1)
+    and equals(crowd.average_slots, 3, 1)
+}
+
+test "failures and the average time match following every outcome" {
+  (meters, noise) = (each(1..=3), each(Noise.all))
+  schedule: Schedule = [each(1..=3), each(2..=3), 2]
+  var failures = Fraction(0, 1), slots = Fraction(0, 1)
+  for waiting, chance in odds_of_waiting(meters, schedule, noise) {
+    failures = failures.plus(chance.times(Fraction(waiting, 1)))
+  }
+
+  for round, window in schedule {
+    is_needed = odds_of_waiting(meters, schedule[..round], noise)[0].complement()
+    slots = slots.plus(is_needed.times(Fraction(window, 1)))
+  }
+
+  found = forecast(meters, schedule, noise.chance())
+  expect found.failures.compare(failures) == 0
+  expect found.average_slots.compare(slots) == 0
+}
+
+test "in each round, a waiting meter collides, is lost to noise or is heard" {
+  var heard = Fraction(0, 1), waiting = Fraction(25, 1)
+  for round in forecast(25, [16, 32, 4, 8], Fraction(1, 20)).rounds {
+    newly_heard = round.headcount.heard.minus(heard)
+    expect round.lone.compare(newly_heard.plus(round.lost_to_noise)) == 0
+    expect waiting.compare(round.lone.plus(round.collided)) == 0
+    (heard, waiting) = (round.headcount.heard, round.headcount.waiting)
+  }
+}
+
+test "a schedule is judged by its worst size, wherever that's listed" {
+  sizes: Sizes = each([3, 1, 2], [1, 3, 2], [2, 1, 3], [3, 3, 1])
+  assessment = assess([3], sizes, Fraction(0, 1))
+  expect assessment.worst().meters == 3
+  expect assessment.reaches(Fraction(2, 9))
+  expect not assessment.reaches(Fraction(2_000_001, 9_000_000))
+}
