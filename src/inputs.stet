@@ -1,0 +1,48 @@
+// The values that an engineer types on the command line.
+import big { Nat }
+import ./fraction { Fraction, nat }
+
+// A chance, typed as 2.5% or as 0.025.
+pub type Chance { pub readonly fraction: Fraction, typed: Text }
+
+pub Chance is Shown, FromText {
+  misfit = "has to be a chance from 0% to 100%, such as 2.5% or 0.025"
+
+  fn text(self) -> Text { @typed }
+
+  fn read(text: Str) -> Chance? {
+    (whole, after_point) = (text.strip_suffix("%") else text).cut('.')
+    decimals = after_point else ""
+    numerator = try Nat.parse_decimal("{whole}{decimals}", text.size)
+    places = if text.ends_with("%") { decimals.size + 2 } else { decimals.size }
+    fraction = Fraction { numerator, denominator: nat(10).pow(places) }
+    if fraction.compare(Fraction(1, 1)) > 0 { return none }
+
+    // The counts grow with the denominator, so 5% is much quicker as 1/20.
+    Chance { fraction: fraction.in_lowest_terms(), typed: text }
+  }
+}
+
+pub type Count = Size where it >= 1
+
+// One or more numbers of meters or of slots, typed as 16,32,64.
+pub data Counts { numbers: List<Count> } where numbers.size > 0
+
+pub Counts is Shown, FromText {
+  misfit = "has to be whole numbers from 1 up, with commas between them, such as 16,32"
+
+  fn text(self) -> Text { @numbers.map(number => "{number}").join(",") }
+
+  fn read(text: Str) -> Counts? {
+    var numbers = List<Count>()
+    for part in text.split(',') { numbers.push(try Count.of(try part.trim().to_int())) }
+    Counts { numbers }
+  }
+}
+
+// The numbers in ascending order, each of them once.
+pub fn Counts.distinct(self) -> List<Count> {
+  var numbers = @numbers.sorted()
+  numbers.dedup()
+  numbers
+}

@@ -1,0 +1,24 @@
+fn chance(text: Str) -> Fraction? { Chance.read(text)?.fraction }
+
+expect chance("2.5%") == Fraction(1, 40)
+expect chance("0.025") == Fraction(1, 40)
+expect chance(".5") == Fraction(1, 2)
+expect chance("0") == Fraction(0, 1)
+expect chance("100%") == Fraction(1, 1)
+expect chance("0.000000000000000001") == Fraction(1, 1_000_000_000_000_000_000)
+
+test "what isn't a chance is refused" {
+  expect chance(each("", "%", ".", "2", "100.01%", "-1%", "1e-3", "0,5", "0.1.2", "5%%")) is none
+}
+
+expect Counts.read("64,16, 16")?.numbers == [64, 16, 16]
+expect Counts { numbers: [64, 16, 16] }.distinct() == [16, 64]
+
+test "what isn't a list of counts is refused" {
+  expect Counts.read(each("", "0", "4,", "4,,8", "-4", "1.5", "99999999999999999999")) is none
+}
+
+test "any text is read or refused without a panic" (text: Text) {
+  _ = Chance.read(text)
+  _ = Counts.read(text)
+}
