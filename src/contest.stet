@@ -6,8 +6,9 @@
 import big { Nat }
 import ./fraction { Fraction, divide_exactly, nat }
 
-// A number of slots.
-pub type Window = Int where it >= 1, "has to be at least 1"
+// A number of meters or of slots, as an engineer gives it.
+pub type Count = Size where it >= 1
+pub type Window = Count
 
 // How many equally likely choices one meter has.
 pub fn choices(window: Window, noise: Fraction) -> Nat {

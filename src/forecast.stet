@@ -1,12 +1,12 @@
 // Works out what one schedule does for each neighborhood size, and judges it by the worst.
-import ./contest { Window, choices }
+import ./contest { Count, Window, choices }
 import ./fraction { Fraction, at_most, nat }
 import ./neighborhood { Headcount, Neighborhood }
 
 // The window of each round: the first attempt, and then the retries.
 pub type Schedule = List<Window> where it.size > 0
 
-pub type Sizes = List<Size> where it.size > 0
+pub type Sizes = List<Count> where it.size > 0
 
 // The meters are counted as averages over all outages.
 pub data RoundFigures {
@@ -78,7 +78,7 @@ pub type Assessment {
   claim every other in @forecasts { at_most(@forecasts[@worst_at].odds, other.odds) }
 
 // Whether there's a forecast for each of these sizes.
-pub spec fn Assessment.covers(self, sizes: [Size]) -> Bool {
+pub spec fn Assessment.covers(self, sizes: [Count]) -> Bool {
   @forecasts.size == sizes.size and every at in 0..sizes.size { @forecasts[at].meters == sizes[at] }
 }
 

@@ -1,5 +1,6 @@
 // The values that an engineer types on the command line.
 import big { Nat }
+import ./contest { Count }
 import ./fraction { Fraction, nat }
 
 // A chance, typed as 2.5% or as 0.025.
@@ -22,8 +23,6 @@ pub Chance is Shown, FromText {
     Chance { fraction: fraction.in_lowest_terms(), typed: text }
   }
 }
-
-pub type Count = Size where it >= 1
 
 // One or more numbers of meters or of slots, typed as 16,32,64.
 pub data Counts { numbers: List<Count> } where numbers.size > 0

@@ -1,0 +1,84 @@
+// Words the results. Odds and heard meters are rounded down, and waiting meters are rounded up, so
+// that a figure never looks better than it is.
+import big { Nat }
+import unicode
+import ./forecast { Assessment, Forecast }
+import ./fraction { Fraction, nat }
+
+const meter_places = 3
+const percent_places = 4
+
+pub data Style { slot: Duration, shows_fractions: Bool }
+
+pub fn percent(odds: Fraction) -> Text {
+  if not odds.numerator.is_zero() and odds.compare(Fraction(1, 1_000_000)) < 0 { return "<0.0001%" }
+
+  "{odds.times(Fraction(100, 1)).to_fixed(percent_places, :down)}%"
+}
+
+// There are enough places for a whole number of slots to be exact.
+fn seconds(slots: Fraction, slot: Duration) -> Text {
+  places = if slot.micros() % 1000 == 0 { 3 } else { 6 }
+  "{slots.times(Fraction(slot.micros(), 1_000_000)).to_fixed(places, :half_even)} s"
+}
+
+fn whole_seconds(slots: Nat, slot: Duration) -> Text {
+  seconds(Fraction { numerator: slots, denominator: nat(1) }, slot)
+}
+
+// The schedule, its worst result and a table for each size. `title` says what schedule this is.
+pub fn describe(title: Str, assessment: Assessment, style: Style) -> Text {
+  var slots = nat(0)
+  for window in assessment.schedule { slots = slots.add(nat(window)) }
+
+  windows = assessment.schedule.map(window => "{window}").join(",")
+  rounds = assessment.schedule.size.with_noun("round", "rounds")
+  worst = assessment.worst()
+  var report = "{title}: {windows} ({rounds}, {whole_seconds(slots, style.slot)})\n"
+  report += "Worst odds that all are heard: {percent(worst.odds)}, with {meter_count(worst)}\n"
+  for forecast in assessment.forecasts {
+    report += "\n{meter_count(forecast)}\n{round_table(forecast, style.slot)}"
+    report += summary(forecast, style)
+  }
+
+  report
+}
+
+fn meter_count(forecast: Forecast) -> Text { forecast.meters.with_noun("meter", "meters") }
+
+fn round_table(forecast: Forecast, slot: Duration) -> Text {
+  var rows: List<List<Text>> = [
+    ["Round", "Slots", "Ends at", "Lone", "Collided", "Noise", "Heard", "Waiting", "All heard"],
+  ]
+
+  var elapsed = nat(0)
+  for at, round in forecast.rounds {
+    elapsed = elapsed.add(nat(round.window))
+    rows.push([
+      "{at + 1}",
+      "{round.window}",
+      whole_seconds(elapsed, slot),
+      round.lone.to_fixed(meter_places, :down),
+      round.collided.to_fixed(meter_places, :up),
+      round.lost_to_noise.to_fixed(meter_places, :half_even),
+      round.headcount.heard.to_fixed(meter_places, :down),
+      round.headcount.waiting.to_fixed(meter_places, :up),
+      percent(round.odds_all_heard),
+    ])
+  }
+
+  unicode.format_table(rows, List.filled(rows[0].size, unicode.Align.right))
+}
+
+fn summary(forecast: Forecast, style: Style) -> Text {
+  failures = forecast.failures.to_fixed(meter_places, :up)
+  var lines = "Average time until all are heard or retries run out: "
+  lines += "{seconds(forecast.average_slots, style.slot)}\n"
+  lines += "Average failures (meters that run out of retries): {failures}\n"
+  if style.shows_fractions {
+    odds = forecast.odds.in_lowest_terms()
+    lines += "Exact odds that all are heard: {odds.numerator}/{odds.denominator}\n"
+  }
+
+  lines
+}

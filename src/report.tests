@@ -1,0 +1,31 @@
+import ./forecast { assess }
+
+expect percent(Fraction(0, 1)) == "0.0000%"
+expect percent(Fraction(1, 1_000_001)) == "<0.0001%"
+expect percent(Fraction(1, 1_000_000)) == "0.0001%"
+expect percent(Fraction(999_999_999, 1_000_000_000)) == "99.9999%"
+expect percent(Fraction(1, 1)) == "100.0000%"
+
+expect whole_seconds(nat(3), 40ms) == "0.120 s"
+expect whole_seconds(nat(3), 250us) == "0.000750 s"
+
+test "a failure that's one in a billion still shows" {
+  assessment = assess([1], [1], Fraction(1, 1_000_000_000))
+  report = describe("Schedule", assessment, Style { slot: 1s, shows_fractions: false })
+  expect report.contains("0.999    0.001   99.9999%")
+  expect report.contains("(meters that run out of retries): 0.001\n")
+}
+
+type Few = Int where 1 <= it <= 12
+
+test "the printed heard and waiting meters add up" (meters: Few, first: Few, second: Few) {
+  assessment = assess([first, second], [meters], Fraction(1, 7))
+  rows = round_table(assessment.worst(), 1s).lines()
+  expect rows.size == 3
+  for row in rows[1..] {
+    [.., heard, waiting, _] = row.words().list() else panic("a row has all its columns")
+    expect thousandths(heard) + thousandths(waiting) == meters * 1000
+  }
+}
+
+fn thousandths(cell: Str) -> Int { cell.replace(".", "").to_int() else panic("it's a number") }
