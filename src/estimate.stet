@@ -1,0 +1,84 @@
+// Quick floating-point estimates, which the search uses only to rule schedules out.
+//
+// A *risk* is the chance that some meter is never heard. It's made of sums and products of numbers
+// that aren't negative, so its relative error has a known bound, which `surely_at_least` takes off.
+// Don't subtract here, as in `1.0 - odds`, since that would lose the bound.
+import parallel
+import ./contest { Contest, Window, choices }
+import ./fraction { Fraction, nat }
+
+// Smaller numbers are dropped, which can only lower a risk. So no product underflows, which would
+// be slow and would break the bound on the error.
+const negligible = 1e-150
+
+fn unless_negligible(chance: F64) -> F64 {
+  if chance < negligible { 0.0 } else { chance }
+}
+
+pub fn nearest_float(chance: Fraction) -> F64 {
+  chance.numerator.to_integer().divide_to_float(chance.denominator.to_integer())
+    else panic("a chance is from 0 to 1")
+}
+
+// What one window does: `odds[waiting][left]` is the chance that it leaves `left` of `waiting`.
+pub type Transition { pub readonly window: Window, odds: List<List<F64>> }
+
+pub fn Transition.new(window: Window, noise: Fraction, meters: Size) -> Transition {
+  claim result.window == window
+
+  var contest = Contest(window, noise)
+  var combinations = nat(1)
+  var odds: List<List<F64>> = [[1.0]]
+  for waiting in 1..=meters {
+    contest.add_meter()
+    combinations = combinations.mul(choices(window, noise))
+    odds.push(parallel.filled_by(waiting + 1, left => {
+      chance = Fraction { numerator: contest.ways_to_leave(left), denominator: combinations }
+      unless_negligible(nearest_float(chance))
+    }))
+  }
+
+  Transition { window, odds }
+}
+
+// Given the odds of each number of waiting meters before this round, returns those after it.
+pub fn Transition.odds_after(self, before: [F64]) -> List<F64> {
+  var after = List.filled(before.size, 0.0)
+  for waiting, chance in before {
+    if chance == 0.0 { continue }
+    for left, share in @odds[waiting] { after[left] += chance * share }
+  }
+
+  after.map(chance => unless_negligible(chance))
+}
+
+// Given the risk from each number of waiting meters after this round, returns those before it.
+pub fn Transition.risks_before(self, after: [F64]) -> List<F64> {
+  @odds.map(outcomes => overall_risk(outcomes, after))
+}
+
+// Weighs the risk from each number of waiting meters by its odds.
+pub fn overall_risk(odds: [F64], risks: [F64]) -> F64 {
+  var risk = 0.0
+  for waiting, chance in odds { risk += chance * risks[waiting] }
+  unless_negligible(risk)
+}
+
+// The odds of each number of waiting meters before the first round.
+pub fn odds_at_start(meters: Size) -> List<F64> {
+  List.filled_by(meters + 1, waiting => if waiting == meters { 1.0 } else { 0.0 })
+}
+
+// The risk from each number of waiting meters when the retries have run out.
+pub fn risks_at_end(meters: Size) -> List<F64> {
+  List.filled_by(meters + 1, waiting => if waiting == 0 { 0.0 } else { 1.0 })
+}
+
+// Lowers an estimate by more than rounding can have raised it.
+//
+// In each round, and in the last `overall_risk`, a term is rounded at most `meters + 2` times, each
+// by half an epsilon. We allow four times that, which also covers rounding here and in the risk
+// that this one is compared with.
+pub fn surely_at_least(risk: F64, meters: Size, rounds: Size) -> F64 {
+  risk * (1.0 - 2.0 * F64(meters + 2) * F64(rounds + 1) * F64.epsilon())
+}

@@ -1,0 +1,37 @@
+import ./forecast { Schedule, forecast }
+
+// Goes forward through the first rounds and backward through the rest, as the search does.
+fn least_risk(meters: Size, schedule: Schedule, noise: Fraction, split: Size) -> F64 {
+  var odds = odds_at_start(meters), risks = risks_at_end(meters)
+  for window in schedule[..split] { odds = Transition(window, noise, meters).odds_after(odds) }
+  for window in schedule[split..].reversed() {
+    risks = Transition(window, noise, meters).risks_before(risks)
+  }
+
+  surely_at_least(overall_risk(odds, risks), meters, schedule.size)
+}
+
+fn exact_risk(meters: Size, schedule: Schedule, noise: Fraction) -> F64 {
+  nearest_float(forecast(meters, schedule, noise).odds.complement())
+}
+
+type Few = Int where 1 <= it <= 30
+type Slots = Int where 1 <= it <= 200
+type Percent = Int where 0 <= it <= 100
+
+test "an estimate is never above the exact risk, and is close to it" (
+  meters: Few,
+  windows: [Slots; 4],
+  percent: Percent,
+  split: u8,
+) {
+  schedule: Schedule = [windows[0], windows[1], windows[2], windows[3]]
+  noise = Fraction(percent, 100)
+  exact = exact_risk(meters, schedule, noise)
+  expect exact * (1.0 - 1e-12) <= least_risk(meters, schedule, noise, Int(split) % 5) <= exact
+}
+
+test "a negligible risk is dropped" {
+  noise = Fraction { numerator: nat(1), denominator: nat(10).pow(100) }
+  expect least_risk(1, [1, 1], noise, each(0..=2)) == 0.0
+}
