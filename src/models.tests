@@ -1,4 +1,6 @@
 // Slow and obvious versions of the rules, which share no counting with the program.
+import ./contest { Window }
+import ./forecast { Schedule }
 import ./fraction { Fraction }
 
 pub table Noise | spoiled: Int | tickets: Int {
@@ -42,4 +44,18 @@ pub fn odds_of_waiting(meters: Int, windows: [Int], noise: Noise) -> List<Fracti
   }
 
   odds
+}
+
+// Every schedule of these windows that has from one to `max_rounds` rounds.
+pub fn every_schedule(windows: [Window], max_rounds: Int) -> List<Schedule> {
+  var schedules = List<Schedule>()
+  for rounds in 1..=max_rounds {
+    for number in 0..windows.size.pow(rounds) {
+      schedules.push(
+        List.filled_by(rounds, at => windows[number / windows.size.pow(at) % windows.size])
+      )
+    }
+  }
+
+  schedules
 }

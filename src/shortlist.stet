@@ -1,0 +1,109 @@
+// Lists the schedules that may have a low enough risk, shortest first, without trying them all.
+//
+// Imagine a concentrator that could see how many meters are waiting before it picks each window.
+// No fixed schedule with the same budget of slots and rounds can do better. So that risk is a
+// *floor*, and if the floor for the rest of a schedule is too high, no way to finish it is tried.
+import sorted { SortedSet }
+import ./contest { Window }
+import ./estimate { Transition, odds_at_start, overall_risk, risks_at_end, surely_at_least }
+import ./forecast { Schedule }
+import ./fraction { Fraction }
+
+// The exact totals of a schedule, or of the part of it that's left.
+pub data Budget { slots: i128, rounds: Int }
+
+Budget is Ordered
+
+fn Budget.without(self, window: Window) -> Budget {
+  Budget { slots: @slots - window, rounds: @rounds - 1 }
+}
+
+// The schedule's exact risk is no lower than `least_risk`.
+pub data Candidate { schedule: Schedule, least_risk: F64 }
+
+pub type Shortlist {
+  meters: Size,
+  max_rounds: Int,
+  transitions: List<Transition>,
+  // For each budget so far, the floor from each number of waiting meters.
+  floors: Map<Budget, List<F64>>,
+  // The budgets that are one permitted window more than one of those.
+  upcoming: SortedSet<Budget>,
+}
+
+pub fn Shortlist.new(
+  meters: Size,
+  windows: [Window],
+  noise: Fraction,
+  max_rounds: Int,
+) -> Shortlist {
+  var shortlist = Shortlist {
+    meters,
+    max_rounds,
+    transitions: windows.map(window => Transition(window, noise, meters)),
+    floors: Map(),
+    upcoming: SortedSet.new(),
+  }
+
+  shortlist.record(Budget { slots: 0, rounds: 0 }, risks_at_end(meters))
+  shortlist
+}
+
+fn Shortlist.record(edit self, budget: Budget, take floor: List<F64>) {
+  @floors[budget] = floor
+  if budget.rounds >= @max_rounds { return }
+
+  for transition in @transitions {
+    _ = @upcoming.add(Budget { slots: budget.slots + transition.window, rounds: budget.rounds + 1 })
+  }
+}
+
+// Returns each budget that some schedule has, in order of slots and then of rounds.
+pub fn Shortlist.next_budget(edit self) -> Budget? {
+  budget = try @upcoming.pop_first()
+  var floor = List.filled(@meters + 1, F64.infinity())
+  for transition in @transitions {
+    rest = @floors.get(budget.without(transition.window)) else continue
+    for waiting, risk in transition.risks_before(rest) {
+      floor[waiting] = min(floor[waiting], risk)
+    }
+  }
+
+  @record(budget, floor)
+  budget
+}
+
+// Lists every schedule with this budget whose risk may be `max_risk` or less, the safest first.
+// The budget has to be one that `next_budget` has returned.
+pub fn Shortlist.candidates(self, budget: Budget, max_risk: F64) -> List<Candidate> {
+  var found = List<Candidate>()
+  var unfinished: List<Opening> = [
+    Opening { windows: [], odds: odds_at_start(@meters), rest: budget },
+  ]
+  while unfinished.pop() is some(opening) {
+    floor = @floors.get(opening.rest) else panic("a budget is recorded before it's used")
+    least_risk = surely_at_least(overall_risk(opening.odds, floor), @meters, budget.rounds)
+    if least_risk > max_risk { continue }
+
+    if opening.rest.rounds == 0 {
+      found.push(Candidate { schedule: opening.windows, least_risk })
+    }
+
+    for transition in @transitions {
+      rest = opening.rest.without(transition.window)
+      if not @floors.has(rest) { continue }
+      unfinished.push(Opening {
+        windows: opening.windows + [transition.window],
+        odds: transition.odds_after(opening.odds),
+        rest,
+      })
+    }
+  }
+
+  found.sort_by(candidate => candidate.least_risk)
+  found
+}
+
+// The first windows of a schedule, the odds of each number of waiting meters after them, and the
+// budget that they leave.
+data Opening { windows: List<Window>, odds: List<F64>, rest: Budget }
