@@ -1,0 +1,55 @@
+// Finds the best permitted schedule. Estimates propose candidates, and exact odds decide.
+import ./contest { Window }
+import ./estimate { nearest_float }
+import ./forecast { Assessment, Schedule, Sizes, assess }
+import ./fraction { Fraction, at_most }
+import ./shortlist { Shortlist }
+
+pub data Problem {
+  sizes: Sizes,
+  noise: Fraction,
+  windows: List<Window>,
+  retries: Size,
+  // The odds that all meters are heard have to be this or better, for every size.
+  target: Fraction,
+}
+
+// Returns the shortest permitted schedule that reaches the target, or none if there isn't one.
+pub fn best_schedule(problem: Problem) -> Assessment? {
+  // A schedule's worst risk is no lower than its risk for any one size, so estimates for one size
+  // are enough to rule it out. The largest rules out the most.
+  largest = problem.sizes.max() else panic("there's at least one size")
+  var shortlist = Shortlist(largest, problem.windows, problem.noise, problem.retries + 1)
+  var max_risk = nearest_float(problem.target.complement())
+  var best: Assessment? = none
+  while shortlist.next_budget() is some(budget) {
+    if best is some(found) and budget.slots > length(found.schedule) { break }
+
+    for candidate in shortlist.candidates(budget, max_risk) {
+      if candidate.least_risk > max_risk { break }
+
+      assessment = assess(candidate.schedule, problem.sizes, problem.noise)
+      if not assessment.reaches(problem.target) { continue }
+      if best is some(found) and not is_better(assessment, found) { continue }
+
+      max_risk = nearest_float(assessment.worst().odds.complement())
+      best = assessment
+    }
+  }
+
+  best
+}
+
+fn length(schedule: Schedule) -> i128 { schedule.sum(window => i128(window)) }
+
+// Ranks two schedules that both reach the target: by length, then by worst odds, then by the
+// number of rounds, and last by which has the narrower window where they first differ.
+fn is_better(a: Assessment, b: Assessment) -> Bool {
+  if length(a.schedule) != length(b.schedule) { return length(a.schedule) < length(b.schedule) }
+
+  by_odds = a.worst().odds.compare(b.worst().odds)
+  if by_odds != 0 { return by_odds > 0 }
+  if a.schedule.size != b.schedule.size { return a.schedule.size < b.schedule.size }
+
+  a.schedule < b.schedule
+}

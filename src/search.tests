@@ -1,0 +1,83 @@
+import ./models { every_schedule }
+
+fn best_windows(problem: Problem) -> Schedule? { best_schedule(problem)?.schedule }
+
+fn quiet(sizes: Sizes, windows: List<Window>, retries: Size, target: Fraction) -> Problem {
+  Problem { sizes, noise: Fraction(0, 1), windows, retries, target }
+}
+
+// With no noise, two meters fail with the chance 1 / (the product of the windows).
+test "odds that equal the target reach it, and odds a hair below don't" {
+  expect best_windows(quiet([2], [10], 5, Fraction(99, 100))) == [10, 10]
+  just_above = Fraction(990_000_000_000_000_001, 1_000_000_000_000_000_000)
+  expect best_windows(quiet([2], [10], 5, just_above)) == [10, 10, 10]
+}
+
+test "ties go to better odds, then fewer rounds, then a narrower start" {
+  expect best_windows(quiet([2], [2, 3], 3, Fraction(7, 8))) == [3, 3]
+  expect best_windows(quiet([2], [2, 4], 3, Fraction(3, 4))) == [4]
+  expect best_windows(quiet([2], [3, 2], 3, Fraction(5, 6))) == [2, 3]
+}
+
+test "the first attempt isn't a retry" {
+  expect best_windows(quiet([2], [2], 2, Fraction(7, 8))) == [2, 2, 2]
+  expect best_windows(quiet([2], [2], 1, Fraction(7, 8))) is none
+}
+
+test "a schedule may have more slots than an Int holds" {
+  widest = 1 << 56
+  problem = Problem { ..quiet([1], [widest], 200, Fraction(1, 2)), noise: Fraction(199, 200) }
+  expect best_windows(problem) == List.filled(139, widest)
+}
+
+// Works out every permitted schedule exactly, for every size.
+fn best_by_trying_all(problem: Problem) -> Schedule? {
+  var reaching = List<(Schedule, Fraction)>()
+  for schedule in every_schedule(problem.windows, problem.retries + 1) {
+    var odds = problem.sizes.map(meters => forecast.forecast(meters, schedule, problem.noise).odds)
+    odds.sort_with((a, b) => a.compare(b) < 0)
+    if odds[0].compare(problem.target) >= 0 { reaching.push((schedule, odds[0])) }
+  }
+
+  // The sorts are stable, so the last one counts the most.
+  reaching.sort_by(entry => (entry.0.size, entry.0))
+  reaching.sort_with((a, b) => a.1.compare(b.1) > 0)
+  reaching.sort_by(entry => entry.0.sum())
+  (try reaching.first()).0
+}
+
+type Few = Int where 1 <= it <= 6
+type Slots = Int where 1 <= it <= 16
+type Retries = Int where 0 <= it <= 3
+type Percent = Int where 0 <= it <= 100
+
+test "the search finds what trying every schedule does" (
+  sizes: [Few; 2],
+  windows: [Slots; 3],
+  retries: Retries,
+  noise: Percent,
+  target: Percent,
+) {
+  problem = Problem {
+    sizes: [sizes[0], sizes[1]],
+    noise: Fraction(noise, 100),
+    windows: [windows[0], windows[1], windows[2]],
+    retries,
+    target: Fraction(target, 100),
+  }
+
+  expect best_windows(problem) == best_by_trying_all(problem)
+}
+
+test "it does so with more meters and rounds, where most schedules are ruled out" {
+  problem = Problem {
+    sizes: [12, 5],
+    noise: Fraction(1, 20),
+    windows: [4, 9, 16],
+    retries: 5,
+    target: Fraction(each(30, 80, 99), 100),
+  }
+
+  best = best_windows(problem)
+  expect best is not none and best == best_by_trying_all(problem)
+}
