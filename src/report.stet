@@ -4,13 +4,21 @@ import big { Nat }
 import unicode
 import ./forecast { Assessment, Forecast }
 import ./fraction { Fraction, nat }
+import ./inputs { Chance }
 
 const meter_places = 3
 const percent_places = 4
 
 pub data Style { slot: Duration, shows_fractions: Bool }
 
-pub fn percent(odds: Fraction) -> Text {
+// Why the report is about this schedule.
+pub table Choice | title: Str {
+  given          | "Schedule"
+  best           | "Best schedule"
+  longest        | "No permitted schedule reaches the target.\nLongest schedule"
+}
+
+fn percent(odds: Fraction) -> Text {
   if not odds.numerator.is_zero() and odds.compare(Fraction(1, 1_000_000)) < 0 { return "<0.0001%" }
 
   "{odds.times(Fraction(100, 1)).to_fixed(percent_places, :down)}%"
@@ -26,16 +34,18 @@ fn whole_seconds(slots: Nat, slot: Duration) -> Text {
   seconds(Fraction { numerator: slots, denominator: nat(1) }, slot)
 }
 
-// The schedule, its worst result and a table for each size. `title` says what schedule this is.
-pub fn describe(title: Str, assessment: Assessment, style: Style) -> Text {
+// The schedule, its worst result and a table for each size.
+pub fn describe(choice: Choice, assessment: Assessment, target: Chance, style: Style) -> Text {
   var slots = nat(0)
   for window in assessment.schedule { slots = slots.add(nat(window)) }
 
   windows = assessment.schedule.map(window => "{window}").join(",")
   rounds = assessment.schedule.size.with_noun("round", "rounds")
   worst = assessment.worst()
-  var report = "{title}: {windows} ({rounds}, {whole_seconds(slots, style.slot)})\n"
+  var report = "{choice.title}: {windows} ({rounds}, {whole_seconds(slots, style.slot)})\n"
   report += "Worst odds that all are heard: {percent(worst.odds)}, with {meter_count(worst)}\n"
+  verdict = if assessment.reaches(target.fraction) { "reached" } else { "missed" }
+  report += "Target: {target}, {verdict}\n"
   for forecast in assessment.forecasts {
     report += "\n{meter_count(forecast)}\n{round_table(forecast, style.slot)}"
     report += summary(forecast, style)

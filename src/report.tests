@@ -11,7 +11,8 @@ expect whole_seconds(nat(3), 250us) == "0.000750 s"
 
 test "a failure that's one in a billion still shows" {
   assessment = assess([1], [1], Fraction(1, 1_000_000_000))
-  report = describe("Schedule", assessment, Style { slot: 1s, shows_fractions: false })
+  target = Chance.read("99%") else panic("that's a chance")
+  report = describe(:given, assessment, target, Style { slot: 1s, shows_fractions: false })
   expect report.contains("0.999    0.001   99.9999%")
   expect report.contains("(meters that run out of retries): 0.001\n")
 }
