@@ -98,7 +98,12 @@ pub fn assess(schedule: Schedule, sizes: Sizes, noise: Fraction) -> Assessment {
 }
 
 // The forecast with the lowest odds, or the last of several.
-pub fn Assessment.worst(self) -> read Forecast { @forecasts[@worst_at] }
+pub fn Assessment.worst(self) -> read Forecast {
+  claim @forecasts.has(result)
+  claim every listed in @forecasts { at_most(result.odds, listed.odds) }
+
+  @forecasts[@worst_at]
+}
 
 pub fn Assessment.reaches(self, target: Fraction) -> Bool {
   claim result == every listed in @forecasts { at_most(target, listed.odds) }

@@ -14,8 +14,17 @@ pub data Problem {
   target: Fraction,
 }
 
+spec fn is_acceptable(assessment: Assessment, problem: Problem) -> Bool {
+  assessment.schedule.size <= problem.retries + 1
+    and (every window in assessment.schedule { problem.windows.has(window) })
+    and assessment.covers(problem.sizes)
+    and every listed in assessment.forecasts { at_most(problem.target, listed.odds) }
+}
+
 // Returns the shortest permitted schedule that reaches the target, or none if there isn't one.
 pub fn best_schedule(problem: Problem) -> Assessment? {
+  claim if result is some(best) { is_acceptable(best, problem) }
+
   // A schedule's worst risk is no lower than its risk for any one size, so estimates for one size
   // are enough to rule it out. The largest rules out the most.
   largest = problem.sizes.max() else panic("there's at least one size")
@@ -23,9 +32,13 @@ pub fn best_schedule(problem: Problem) -> Assessment? {
   var max_risk = nearest_float(problem.target.complement())
   var best: Assessment? = none
   while shortlist.next_budget() is some(budget) {
+    invariant if best is some(found) { is_acceptable(found, problem) }
+
     if best is some(found) and budget.slots > length(found.schedule) { break }
 
     for candidate in shortlist.candidates(budget, max_risk) {
+      invariant if best is some(found) { is_acceptable(found, problem) }
+
       if candidate.least_risk > max_risk { break }
 
       assessment = assess(candidate.schedule, problem.sizes, problem.noise)

@@ -3,7 +3,7 @@
 // Imagine a concentrator that could see how many meters are waiting before it picks each window.
 // No fixed schedule with the same budget of slots and rounds can do better. So that risk is a
 // *floor*, and if the floor for the rest of a schedule is too high, no way to finish it is tried.
-import sorted { SortedSet }
+import sorted { SortedMap }
 import ./contest { Window }
 import ./estimate { Transition, odds_at_start, overall_risk, risks_at_end, surely_at_least }
 import ./forecast { Schedule }
@@ -23,12 +23,20 @@ pub data Candidate { schedule: Schedule, least_risk: F64 }
 
 pub type Shortlist {
   meters: Size,
-  max_rounds: Int,
-  transitions: List<Transition>,
+  pub readonly max_rounds: Int,
+  pub readonly transitions: List<Transition>,
   // For each budget so far, the floor from each number of waiting meters.
   floors: Map<Budget, List<F64>>,
   // The budgets that are one permitted window more than one of those.
-  upcoming: SortedSet<Budget>,
+  upcoming: SortedMap<Budget, ()>,
+}
+  claim @upcoming.is_valid()
+  claim every entry in @upcoming.entries() { entry.key.rounds <= @max_rounds }
+
+// Whether these are just that many windows, and all of them are permitted.
+pub spec fn Shortlist.fits(self, windows: [Window], rounds: Int) -> Bool {
+  windows.size == rounds
+    and every window in windows { @transitions.any(known => known.window == window) }
 }
 
 pub fn Shortlist.new(
@@ -37,12 +45,15 @@ pub fn Shortlist.new(
   noise: Fraction,
   max_rounds: Int,
 ) -> Shortlist {
+  claim result.max_rounds == max_rounds
+  claim every transition in result.transitions { windows.has(transition.window) }
+
   var shortlist = Shortlist {
     meters,
     max_rounds,
     transitions: windows.map(window => Transition(window, noise, meters)),
     floors: Map(),
-    upcoming: SortedSet.new(),
+    upcoming: SortedMap.new(),
   }
 
   shortlist.record(Budget { slots: 0, rounds: 0 }, risks_at_end(meters))
@@ -54,13 +65,18 @@ fn Shortlist.record(edit self, budget: Budget, take floor: List<F64>) {
   if budget.rounds >= @max_rounds { return }
 
   for transition in @transitions {
-    _ = @upcoming.add(Budget { slots: budget.slots + transition.window, rounds: budget.rounds + 1 })
+    _ = @upcoming.put(
+      Budget { slots: budget.slots + transition.window, rounds: budget.rounds + 1 },
+      (),
+    )
   }
 }
 
 // Returns each budget that some schedule has, in order of slots and then of rounds.
 pub fn Shortlist.next_budget(edit self) -> Budget? {
-  budget = try @upcoming.pop_first()
+  claim if result is some(budget) { budget.rounds <= @max_rounds }
+
+  budget = (try @upcoming.pop_first()).key
   var floor = List.filled(@meters + 1, F64.infinity())
   for transition in @transitions {
     rest = @floors.get(budget.without(transition.window)) else continue
@@ -76,11 +92,16 @@ pub fn Shortlist.next_budget(edit self) -> Budget? {
 // Lists every schedule with this budget whose risk may be `max_risk` or less, the safest first.
 // The budget has to be one that `next_budget` has returned.
 pub fn Shortlist.candidates(self, budget: Budget, max_risk: F64) -> List<Candidate> {
+  claim every candidate in result { @fits(candidate.schedule, budget.rounds) }
+
   var found = List<Candidate>()
   var unfinished: List<Opening> = [
     Opening { windows: [], odds: odds_at_start(@meters), rest: budget },
   ]
   while unfinished.pop() is some(opening) {
+    invariant every candidate in found { @fits(candidate.schedule, budget.rounds) }
+    invariant every each in unfinished { @fits(each.windows, budget.rounds - each.rest.rounds) }
+
     floor = @floors.get(opening.rest) else panic("a budget is recorded before it's used")
     least_risk = surely_at_least(overall_risk(opening.odds, floor), @meters, budget.rounds)
     if least_risk > max_risk { continue }
@@ -90,6 +111,8 @@ pub fn Shortlist.candidates(self, budget: Budget, max_risk: F64) -> List<Candida
     }
 
     for transition in @transitions {
+      invariant every each in unfinished { @fits(each.windows, budget.rounds - each.rest.rounds) }
+
       rest = opening.rest.without(transition.window)
       if not @floors.has(rest) { continue }
       unfinished.push(Opening {
