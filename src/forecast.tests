@@ -1,3 +1,4 @@
+import random
 import ./models { Noise, odds_of_waiting }
 
 fn equals(fraction: Fraction, numerator: Int, denominator: Int) -> Bool {
@@ -53,4 +54,37 @@ test "a schedule is judged by its worst size, wherever that's listed" {
   expect assessment.worst().meters == 3
   expect assessment.reaches(Fraction(2, 9))
   expect not assessment.reaches(Fraction(2_000_001, 9_000_000))
+}
+
+// Plays out one outage, meter by meter, and returns how many are never heard.
+fn play(edit rng: random.Rng, meters: Int, schedule: Schedule, noise_percent: Int) -> Int {
+  var is_heard = List.filled(meters, false)
+  for window in schedule {
+    var callers = List.filled(window, List<Int>())
+    for meter in 0..meters {
+      if not is_heard[meter] { callers[rng.below(window)].push(meter) }
+    }
+
+    for slot in callers {
+      if slot is [meter] and rng.below(100) >= noise_percent { is_heard[meter] = true }
+    }
+  }
+
+  is_heard.count(heard => not heard)
+}
+
+test "10,000 simulated outages of 40 meters agree with the forecast" {
+  schedule: Schedule = [48, 32, 16, 16, 8]
+  var rng = random.new(2027)
+  failures = List.filled_by(10_000, _ => play(edit rng, 40, schedule, 5))
+  expected = forecast(40, schedule, Fraction(5, 100))
+
+  // Each margin is at least four standard errors.
+  completed = failures.count(failed => failed == 0)
+  expect is_between(expected.odds, completed - 200, completed + 200)
+  expect is_between(expected.failures, failures.sum() - 1000, failures.sum() + 1000)
+}
+
+fn is_between(average: Fraction, low: Int, high: Int) -> Bool {
+  average.compare(Fraction(low, 10_000)) > 0 and average.compare(Fraction(high, 10_000)) < 0
 }

@@ -1,0 +1,26 @@
+#!/bin/sh
+# Runs the built program, $PROGRAM, on neighborhoods of a real size.
+set -eu
+
+expect_line() {
+  grep -qxF -- "$1" out || { echo "expected the line '$1', but got:"; cat out; exit 1; }
+}
+
+# The example in README.md.
+"$PROGRAM" --meters 20,100 --slot 40ms --noise 2% --windows 8,16,32,64,128,256 > out
+expect_line 'Best schedule: 128,64,64,32,16,16,16,8 (8 rounds, 13.760 s)'
+expect_line 'Worst odds that all are heard: 99.0674%, with 100 meters'
+
+# A large neighborhood, with 19 million schedules to choose from.
+"$PROGRAM" --meters 100,500 --slot 40ms --noise 5% --windows 8,16,32,64,128,256,512,1024 > out
+expect_line 'Best schedule: 512,512,256,256,128,64,16,16 (8 rounds, 70.400 s)'
+expect_line 'Worst odds that all are heard: 99.0015%, with 500 meters'
+
+# Every window size up to 64, and up to 16 rounds.
+"$PROGRAM" --meters 50 --slot 40ms --noise 5% --windows "$(seq 64 | paste -sd, -)" --retries 15 > out
+expect_line 'Best schedule: 50,37,27,20,14,10,7,5,4,3,2 (11 rounds, 7.160 s)'
+
+code=0
+"$PROGRAM" --meters 200 --slot 40ms --noise 2% --windows 8,16 > out || code=$?
+expect_line 'No permitted schedule reaches the target.'
+[ "$code" = 1 ] || { echo "expected exit code 1 for a missed target, but got $code"; exit 1; }
