@@ -65,14 +65,13 @@ pub fn Contest.add_meter(edit self) {
   for heard in reverse 0..@ways.size {
     invariant descending.size == min(meters, @window) + 1 - heard
     invariant heard > 0 or (newcomer_heard.value() == 0 and collisions.value() == 0)
+
+    // What's counted so far is every extension of the old counts from `heard` up, apart from the
+    // two amounts that are being carried down.
     invariant total(descending) + tickets.value() * collisions.value()
       == tickets.value() * @window * total(@ways[heard..]) + newcomer_heard.value()
 
     spec counted = total(descending)
-    prove total(@ways[heard..]) == @ways[heard].value() + total(@ways[heard + 1..])
-    prove tickets.value() * @window * total(@ways[heard..])
-      == tickets.value() * @window * @ways[heard].value()
-        + tickets.value() * @window * total(@ways[heard + 1..])
     earlier_heard = @ways[heard].mul(nat(@window - heard)).add(collisions).mul(tickets)
     newcomer_waits =
       earlier_heard.checked_sub(newcomer_heard) else panic("a part is no more than the whole")

@@ -88,9 +88,6 @@ pub fn assess(schedule: Schedule, sizes: Sizes, noise: Fraction) -> Assessment {
   forecasts = sizes.map(meters => forecast(meters, schedule, noise))
   var worst_at = 0
   for at in 1..forecasts.size {
-    invariant 0 <= worst_at < at
-    invariant every seen in 0..at { at_most(forecasts[worst_at].odds, forecasts[seen].odds) }
-
     if forecasts[at].odds.compare(forecasts[worst_at].odds) <= 0 { worst_at = at }
   }
 

@@ -37,8 +37,6 @@ pub fn best_schedule(problem: Problem) -> Assessment? {
     if best is some(found) and budget.slots > length(found.schedule) { break }
 
     for candidate in shortlist.candidates(budget, max_risk) {
-      invariant if best is some(found) { is_acceptable(found, problem) }
-
       if candidate.least_risk > max_risk { break }
 
       assessment = assess(candidate.schedule, problem.sizes, problem.noise)

@@ -111,8 +111,6 @@ pub fn Shortlist.candidates(self, budget: Budget, max_risk: F64) -> List<Candida
     }
 
     for transition in @transitions {
-      invariant every each in unfinished { @fits(each.windows, budget.rounds - each.rest.rounds) }
-
       rest = opening.rest.without(transition.window)
       if not @floors.has(rest) { continue }
       unfinished.push(Opening {

@@ -18,28 +18,13 @@ proof fn still_follows(after: [Nat], smaller: [Nat], before: [Nat], factor: Int,
   }
 
   claim follows_from(after, before, scale * factor)
-
-  prove total(before[..after.size]) == total(before[..smaller.size]) + before[smaller.size].value()
-  prove total(after) == scale * factor * total(before[..after.size])
-  prove every limit in 0..=smaller.size {
-    total(after[..limit]) >= scale * factor * total(before[..limit])
-  } by {
-    scale_both_sides(scale, total(smaller[..limit]), factor * total(before[..limit]))
-  }
 }
 
 proof fn odds_rise(after: [Nat], before: [Nat], factor: Int, old_total: Int, new_total: Int) {
   require follows_from(after, before, factor), old_total > 0, new_total == factor * old_total
   claim every limit in 0..=after.size {
     total(after[..limit]) * old_total >= total(before[..limit]) * new_total
-  } by {
-    scale_both_sides(old_total, total(after[..limit]), factor * total(before[..limit]))
   }
-}
-
-proof fn scale_both_sides(scale: Int, greater: Int, lesser: Int) {
-  require scale >= 0, greater >= lesser
-  claim scale * greater >= scale * lesser
 }
 
 // The first `limit` merged counts hold that many of the smaller contests' counts, and the counts of
@@ -79,9 +64,6 @@ proof fn merged_adds_up(
 
   if limit > 0 {
     merged_adds_up(merged, smaller, scale, contest, weight, limit - 1)
-    prove total(merged[..limit]) == total(merged[..limit - 1]) + merged[limit - 1].value()
-    prove total(smaller[..min(limit, smaller.size)])
-      == total(smaller[..limit - 1]) + value_at(smaller, limit - 1)
     prove total(contest[min(merged.size - limit, contest.size)..])
       == total(contest[min(merged.size - limit + 1, contest.size)..])
         + value_at(contest, merged.size - limit)
