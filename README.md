@@ -53,7 +53,7 @@ floating point, with a margin for rounding, only to rule out those that can't be
 - A round never adds to the waiting meters: the odds that at most so many are waiting never fall.
 - Between none and all of the meters are waiting after each round, and the odds of those cases add
   up to exactly 100%. The average numbers of heard and waiting meters add up to the starting number.
-- A forecast's failures are the meters still waiting after its last round.
+- A forecast's failures equal the waiting meters that it gives for its last round.
 - The odds that a schedule is judged by are the lowest among its forecasts, one for each size.
 - A schedule that the search returns uses only permitted windows, keeps to the retries, and has
   forecast odds that reach the target for every size.

@@ -34,6 +34,8 @@ pub data Forecast {
 pub fn forecast(meters: Size, schedule: Schedule, noise: Fraction) -> Forecast {
   claim result.meters == meters and result.rounds.size == schedule.size
 
+  claim every round in result.rounds { round.headcount.adds_up_to(meters) }
+
   // Whoever is still waiting after the last round has failed.
   claim result.failures == result.rounds[schedule.size - 1].headcount.waiting
   claim result.odds == result.rounds[schedule.size - 1].odds_all_heard

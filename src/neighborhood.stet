@@ -105,11 +105,14 @@ pub fn Neighborhood.unfinished_histories(self) -> Nat {
 // The average numbers of meters that have been heard and that haven't.
 pub data Headcount { heard: Fraction, waiting: Fraction }
 
+// Heard plus waiting meters equal the starting number.
+pub spec fn Headcount.adds_up_to(self, meters: Int) -> Bool {
+  @heard.denominator == @waiting.denominator
+    and @heard.numerator.value() + @waiting.numerator.value() == meters * @heard.denominator.value()
+}
+
 pub fn Neighborhood.headcount(self) -> Headcount {
-  // Heard plus waiting meters equal the starting number.
-  claim result.heard.denominator == @histories and result.waiting.denominator == @histories
-  claim result.heard.numerator.value() + result.waiting.numerator.value()
-    == @meters * @histories.value()
+  claim result.adds_up_to(@meters)
 
   var heard = nat(0), waiting = nat(0)
   for count, ways in @ways {
