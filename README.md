@@ -41,7 +41,8 @@ output can't be written. If no permitted schedule reaches the target, it reports
 
 On four cores, with windows that are powers of two and 7 retries, 100 meters take 0.05 s, 500 take
 3 s and 1,000 take 35 s. More retries or many close window sizes take longer: 100 meters with every
-size from 1 to 128 take 30 s.
+size from 1 to 128 take 30 s. There's no limit on the number of meters, but doubling it takes about
+ten times as long, and a number in the millions runs out of time or memory.
 
 ## How it works
 Every printed figure comes from whole-number counts of any size (src/contest.stet,
