@@ -1,5 +1,5 @@
 // These tests run the real main on a simulated machine.
-import server/scenarios { CommandResult, run_command }
+import server/scenarios { CommandResult, run_command, start_command }
 
 fn with_tool(scene: fn()) { scenarios.run(main, autostart: false, scene) }
 
@@ -28,6 +28,76 @@ test "a given schedule is reported round by round" with scenarios {
         Average time until all are heard or retries run out: 2.000 s
         Average failures (meters that run out of retries): 0.250
         Exact odds that all are heard: 7/8
+
+        """,
+    }
+  })
+}
+
+// These figures came from a separate program, which tried every choice of slots with exact
+// fractions and put the noise on the slots. In each column, rounding another way would change one
+// of them.
+test "a report with noise rounds each figure its own way, and keeps the windows as given"
+    with scenarios {
+  with_tool(() => {
+    result = run_command("--meters 5,3,5 --slot 1500us --noise 7% --schedule 8,4,4 --fractions")
+    expect result == CommandResult {
+      exit_code: 1,
+      stdout: """
+        Schedule: 8,4,4 (3 rounds, 0.024000 s)
+        Worst odds that all are heard: 80.2148%, with 5 meters
+        Target: 99%, missed
+
+        3 meters
+        Round  Slots     Ends at   Lone  Collided  Noise  Heard  Waiting  All heard
+            1      8  0.012000 s  2.296     0.704  0.161  2.136    0.864   52.7859%
+            2      4  0.018000 s  0.655     0.209  0.046  2.746    0.254   85.4185%
+            3      4  0.024000 s  0.198     0.056  0.014  2.930    0.070   95.9118%
+        Average time until all are heard or retries run out: 0.015708 s
+        Average failures (meters that run out of retries): 0.070
+        Exact odds that all are heard: 1964274126152221061577/2048000000000000000000
+
+        5 meters
+        Round  Slots     Ends at   Lone  Collided  Noise  Heard  Waiting  All heard
+            1      8  0.012000 s  2.930     2.070  0.205  2.725    2.275   14.2670%
+            2      4  0.018000 s  1.327     0.947  0.093  3.960    1.040   53.2396%
+            3      4  0.024000 s  0.691     0.348  0.048  4.604    0.396   80.2148%
+        Average time until all are heard or retries run out: 0.019950 s
+        Average failures (meters that run out of retries): 0.396
+        Exact odds that all are heard: 1682227432263443327906263381827/2097152000000000000000000000000
+
+        """,
+    }
+  })
+}
+
+test "if no schedule will do, the longest is reported with the given noise, for every size"
+    with scenarios {
+  with_tool(() => {
+    result = run_command("--meters 3,2 --slot 1s --noise 10% --windows 2,1 --retries 2")
+    expect result == CommandResult {
+      exit_code: 1,
+      stdout: """
+        No permitted schedule reaches the target.
+        Longest schedule: 2,2,2 (3 rounds, 6.000 s)
+        Worst odds that all are heard: 55.4951%, with 3 meters
+        Target: 99%, missed
+
+        2 meters
+        Round  Slots  Ends at   Lone  Collided  Noise  Heard  Waiting  All heard
+            1      2  2.000 s  1.000     1.000  0.100  0.900    1.100   40.5000%
+            2      2  4.000 s  0.595     0.505  0.060  1.435    0.565   69.0525%
+            3      2  6.000 s  0.309     0.256  0.031  1.714    0.286   84.2815%
+        Average time until all are heard or retries run out: 3.809 s
+        Average failures (meters that run out of retries): 0.286
+
+        3 meters
+        Round  Slots  Ends at   Lone  Collided  Noise  Heard  Waiting  All heard
+            1      2  2.000 s  0.750     2.250  0.075  0.675    2.325    0.0000%
+            2      2  4.000 s  0.918     1.407  0.092  1.501    1.499   27.3375%
+            3      2  6.000 s  0.700     0.798  0.070  2.132    0.868   55.4951%
+        Average time until all are heard or retries run out: 5.453 s
+        Average failures (meters that run out of retries): 0.868
 
         """,
     }
@@ -87,6 +157,43 @@ test "a missed target exits with 1, and still shows the odds" with scenarios {
   })
 }
 
+// One meter with a noise of 50% is still waiting after n rounds with the chance 1 / 2^n.
+test "the search uses the given noise and target, and allows seven retries unless told"
+    with scenarios {
+  with_tool(() => {
+    common = "--meters 1 --slot 1s --noise 50% --windows 1"
+    expect headline("{common} --target 99.6%")
+      == (
+        0,
+        """
+          Best schedule: 1,1,1,1,1,1,1,1 (8 rounds, 8.000 s)
+          Worst odds that all are heard: 99.6093%, with 1 meter
+          Target: 99.6%, reached
+          """,
+      )
+    expect headline("{common} --target 99.7%")
+      == (
+        1,
+        """
+          No permitted schedule reaches the target.
+          Longest schedule: 1,1,1,1,1,1,1,1 (8 rounds, 8.000 s)
+          Worst odds that all are heard: 99.6093%, with 1 meter
+          Target: 99.7%, missed
+          """,
+      )
+  })
+}
+
+test "output that can't be written exits with 3, whether or not the target is reached"
+    with scenarios {
+  with_tool(() => {
+    process = start_command("--meters {each(1, 2)} --slot 1s --noise 0 --schedule 2")
+    process.close_output()
+    expect process.wait_for_exit(1m) == 3
+    expect process.stderr().contains("reconnect: the output is incomplete")
+  })
+}
+
 fn expect_refusal(arguments: Str, message: Str) {
   result = run_command(arguments)
   expect result.exit_code == 2 and result.stdout == ""
@@ -97,6 +204,7 @@ test "a bad value is refused, with its option's name" with scenarios {
   with_tool(() => {
     expect_refusal("--meters 0 --slot 1s --noise 0 --schedule 2", "--meters has to be whole")
     expect_refusal("--meters 2 --slot 0s --noise 0 --schedule 2", "--slot: has to be longer")
+    expect_refusal("--meters 2 --slot 1.5us --noise 0 --schedule 2", "--slot has to be a length")
     expect_refusal("--meters 2 --slot 1s --noise 5 --schedule 2", "--noise has to be a chance")
     expect_refusal("--meters 2 --slot 1s --schedule 2", "--noise is needed")
     expect_refusal("--meters 9 --meters 2 --slot 1s --noise 0 --schedule 2", "given twice")
@@ -112,5 +220,13 @@ test "the search's options are checked" with scenarios {
     expect_refusal("{common} --windows 2 --retries -1", "--retries")
     expect_refusal("{common} --windows 2 --target 100%", "from 0.0001% to 99.9999%")
     expect_refusal("{common} --windows 2 --target 0", "from 0.0001% to 99.9999%")
+  })
+}
+
+test "a target may be at either end of its range, but not past it" with scenarios {
+  with_tool(() => {
+    common = "--meters 1 --slot 1s --noise 0 --windows 2"
+    expect run_command("{common} --target {each("0.0001%", "99.9999%")}").exit_code == 0
+    expect_refusal("{common} --target {each("0.000099%", "99.999901%")}", "from 0.0001% to")
   })
 }
