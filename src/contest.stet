@@ -5,6 +5,7 @@
 // these choices are equally likely. A meter is heard if it's alone in its slot with a clear ticket.
 import big { Nat }
 import ./fraction { Fraction, divide_exactly, nat }
+import ./outcomes { newcomer_heard_in, ways_to_hear }
 
 // A number of meters or of slots, as an engineer gives it.
 pub type Count = Size where it >= 1
@@ -28,6 +29,10 @@ pub type Contest {
 }
   // A round hears no more meters than took part, nor more than it has slots.
   claim @ways.size == min(@meters, @window) + 1
+  // Each count is the one that a list of every outcome would give.
+  claim every heard, count in @ways {
+    count.value() == ways_to_hear(heard, @meters, @window, @noise)
+  }
   // The counts add up to the number of combinations that there are.
   claim total(@ways) == big.power(@window * @noise.denominator.value(), @meters)
 
@@ -35,6 +40,7 @@ pub type Contest {
 pub fn Contest.new(window: Window, noise: Fraction) -> Contest {
   claim result.window == window and result.noise == noise and result.meters == 0
 
+  proof outcomes.nobody_to_hear(window, noise)
   Contest { window, noise, meters: 0, ways: [nat(1)] }
 }
 
@@ -58,6 +64,7 @@ pub fn Contest.add_meter(edit self) {
   // These two are carried down from the count for one more heard meter.
   var newcomer_heard = @ways[most_heard].mul(nat(@window - most_heard)).mul(clear_tickets)
   var collisions = nat(0)
+  proof outcomes.most_heard_facts(most_heard, @meters, @window, @noise)
 
   var descending = List<Nat>()
   if most_heard < @window { descending.push(newcomer_heard) }
@@ -65,6 +72,11 @@ pub fn Contest.add_meter(edit self) {
   for heard in reverse 0..@ways.size {
     invariant descending.size == min(meters, @window) + 1 - heard
     invariant heard > 0 or (newcomer_heard.value() == 0 and collisions.value() == 0)
+    invariant newcomer_heard.value() == newcomer_heard_in(heard, @meters, @window, @noise)
+    invariant collisions.value() == heard * ways_to_hear(heard, @meters, @window, @noise)
+    invariant every at, count in descending {
+      count.value() == ways_to_hear(min(meters, @window) - at, meters, @window, @noise)
+    }
 
     // What's counted so far is every extension of the old counts from `heard` up, apart from the
     // two amounts that are being carried down.
@@ -76,6 +88,14 @@ pub fn Contest.add_meter(edit self) {
     newcomer_waits =
       earlier_heard.checked_sub(newcomer_heard) else panic("a part is no more than the whole")
     newcomer_heard = divide_exactly(newcomer_waits.mul(nat(heard)), nat(meters - heard))
+    proof outcomes.recounted(
+      heard,
+      @meters,
+      @window,
+      @noise,
+      newcomer_waits.value(),
+      newcomer_heard.value(),
+    )
     collisions = @ways[heard].mul(nat(heard))
     descending.push(newcomer_waits.add(newcomer_heard))
     prove total(descending) == counted + newcomer_waits.value() + newcomer_heard.value()
@@ -89,7 +109,12 @@ pub fn Contest.add_meter(edit self) {
 // Counts the combinations of choices that leave just this many meters waiting.
 pub fn Contest.ways_to_leave(self, waiting: Size) -> Nat {
   require waiting <= @meters
+  claim result.value() == ways_to_hear(@meters - waiting, @meters, @window, @noise)
 
   heard = @meters - waiting
+  prove if heard > @window { ways_to_hear(heard, @meters, @window, @noise) == 0 } by {
+    outcomes.one_for_each_slot(heard, @meters, @window, @noise)
+  }
+
   if heard <= @window { @ways[heard] } else { nat(0) }
 }

@@ -1,0 +1,46 @@
+// Says what the odds mean, by listing everything that can happen. Only claims use this module, so
+// it can be as slow as it likes. Keep it obvious, and keep it apart from the code that it judges.
+import ./fraction { Fraction }
+
+part proofs/outcomes
+
+// What one meter does in a round. It picks a slot, and draws one of `noise.denominator` tickets.
+// Noise spoils its message if the ticket is one of the first `noise.numerator`.
+pub spec data Pick { slot: Int, ticket: Int }
+
+spec fn every_pick(window: Int, noise: Fraction) -> List<Pick> {
+  range_list(0, window).flat_map(slot => picks_of(slot, noise))
+}
+
+spec fn picks_of(slot: Int, noise: Fraction) -> List<Pick> {
+  range_list(0, noise.denominator.value()).map(ticket => Pick { slot, ticket })
+}
+
+// The equally likely outcomes of a round. Each has one pick for each meter that takes part.
+spec fn every_outcome(meters: Int, window: Int, noise: Fraction) -> List<List<Pick>> {
+  if meters <= 0 { return [[]] }
+
+  with_newcomer(every_outcome(meters - 1, window, noise), window, noise)
+}
+
+spec fn with_newcomer(outcomes: [List<Pick>], window: Int, noise: Fraction) -> List<List<Pick>> {
+  outcomes.flat_map(earlier => every_pick(window, noise).map(pick => earlier + [pick]))
+}
+
+spec fn callers(outcome: [Pick], slot: Int) -> Int { outcome.count(pick => pick.slot == slot) }
+
+// A meter is heard in a slot if it's the only one there, and noise spares it.
+spec fn is_heard(outcome: [Pick], slot: Int, noise: Fraction) -> Bool {
+  callers(outcome, slot) == 1
+    and outcome.count(pick => pick.slot == slot and pick.ticket >= noise.numerator.value()) == 1
+}
+
+spec fn heard_in(outcome: [Pick], window: Int, noise: Fraction) -> Int {
+  range_list(0, window).count(slot => is_heard(outcome, slot, noise))
+}
+
+// How many of a round's outcomes hear just this many of the meters that take part.
+pub spec fn ways_to_hear(heard: Int, meters: Int, window: Int, noise: Fraction) -> Int {
+  opaque
+  every_outcome(meters, window, noise).count(outcome => heard_in(outcome, window, noise) == heard)
+}
