@@ -3,6 +3,7 @@ import big { Nat }
 import parallel
 import ./contest { Contest, Window, choices, total }
 import ./fraction { Fraction, nat }
+import ./outcomes { histories_leaving, ways_to_hear }
 
 part proofs/neighborhood
 
@@ -17,6 +18,8 @@ pub type Neighborhood {
   claim @ways.size == @meters + 1
   claim total(@ways) == @histories.value() and @histories.value() > 0
 
+pub spec fn Neighborhood.counts(self) -> List<Int> { @ways.map(ways => ways.value()) }
+
 // The power has just returned, so every meter is waiting.
 pub fn Neighborhood.new(meters: Size) -> Neighborhood {
   claim result.meters == meters and result.ways[meters].value() == result.histories.value()
@@ -30,6 +33,9 @@ pub fn Neighborhood.new(meters: Size) -> Neighborhood {
 pub fn Neighborhood.after_round(self, window: Window, noise: Fraction) -> Neighborhood {
   claim result.meters == @meters
 
+  // The counts are those of every outcome for the waiting meters, and the heard ones stay heard.
+  claim result.counts() == outcomes.after_round(@counts(), window, noise)
+
   // A round never adds to the waiting: for any limit, the odds of being under it don't fall.
   claim every limit in 0..=@ways.size {
     total(result.ways[..limit]) * @histories.value()
@@ -39,10 +45,14 @@ pub fn Neighborhood.after_round(self, window: Window, noise: Fraction) -> Neighb
   scale = choices(window, noise)
   var contest = Contest(window, noise)
   var ways: List<Nat> = [@ways[0]]
+  proof none_waiting(@counts(), window, noise)
   for waiting in 1..@ways.size {
     invariant contest.meters == waiting - 1 and contest.window == window and contest.noise == noise
     invariant ways.size == waiting
       and follows_from(ways, @ways, big.power(scale.value(), contest.meters))
+    invariant every left, count in ways {
+      count.value() == histories_leaving(left, @counts()[..waiting], window, noise)
+    }
 
     contest.add_meter()
     spec smaller = ways
@@ -51,6 +61,11 @@ pub fn Neighborhood.after_round(self, window: Window, noise: Fraction) -> Neighb
     prove total(contest.ways) == scale.value() * factor
     ways = with_contest(ways, contest, @ways[waiting])
     proof still_follows(ways, smaller, @ways, factor, scale.value())
+    prove every left, count in ways {
+      count.value() == histories_leaving(left, @counts()[..waiting + 1], window, noise)
+    } by {
+      one_more_waiting(left, @counts(), waiting, window, noise)
+    }
   }
 
   histories = scale.pow(@meters).mul(@histories)
@@ -70,6 +85,17 @@ fn with_contest(smaller: [Nat], contest: Contest, weight: Nat) -> List<Nat> {
   require smaller.size == contest.meters
   spec factor = contest.window * contest.noise.denominator.value()
   claim result.size == smaller.size + 1
+  claim every left, count in result {
+    count.value()
+      == factor * value_at(smaller, left)
+        + weight.value() * ways_to_hear(
+          contest.meters - left,
+          contest.meters,
+          contest.window,
+          contest.noise,
+        )
+  }
+
   claim total(result) == factor * total(smaller) + weight.value() * total(contest.ways)
   claim every limit in 0..=smaller.size {
     total(result[..limit]) >= factor * total(smaller[..limit])

@@ -1,5 +1,6 @@
 // Says what the odds mean, by listing everything that can happen. Only claims use this module, so
 // it can be as slow as it likes. Keep it obvious, and keep it apart from the code that it judges.
+import big
 import ./fraction { Fraction }
 
 part proofs/outcomes
@@ -43,4 +44,23 @@ spec fn heard_in(outcome: [Pick], window: Int, noise: Fraction) -> Int {
 pub spec fn ways_to_hear(heard: Int, meters: Int, window: Int, noise: Fraction) -> Int {
   opaque
   every_outcome(meters, window, noise).count(outcome => heard_in(outcome, window, noise) == heard)
+}
+
+// `before[waiting]` equally likely histories have that many meters waiting. This is how many have
+// `left` waiting after one more round. Only the waiting meters take part in it. The others' picks
+// are ignored, and just multiply the count, so that every history stays equally likely.
+pub spec fn histories_leaving(left: Int, before: [Int], window: Int, noise: Fraction) -> Int {
+  opaque
+
+  require left >= 0
+
+  picks = window * noise.denominator.value()
+  range_list(left, before.size).sum(
+    waiting => before[waiting] * ways_to_hear(waiting - left, waiting, window, noise)
+      * big.power(picks, before.size - 1 - waiting)
+  )
+}
+
+pub spec fn after_round(before: [Int], window: Int, noise: Fraction) -> List<Int> {
+  range_list(0, before.size).map(left => histories_leaving(left, before, window, noise))
 }

@@ -1,5 +1,32 @@
-// Why a round keeps the odds adding up to 100%, and never adds to the waiting.
+// Why a round's counts are right, add up to 100% and never add to the waiting.
 part of neighborhood
+
+proof fn none_waiting(before: [Int], window: Int, noise: Fraction) {
+  require before.size > 0
+  claim histories_leaving(0, before[..1], window, noise) == before[0]
+
+  outcomes.nobody_to_hear(window, noise)
+}
+
+// The counts for one more number of waiting meters follow from those for the smaller numbers.
+proof fn one_more_waiting(left: Int, before: [Int], waiting: Int, window: Int, noise: Fraction) {
+  require 0 <= left <= waiting < before.size
+
+  spec picks = window * noise.denominator.value()
+  claim histories_leaving(waiting, before[..waiting], window, noise) == 0
+  claim histories_leaving(left, before[..waiting + 1], window, noise)
+    == picks * histories_leaving(left, before[..waiting], window, noise)
+      + before[waiting] * ways_to_hear(waiting - left, waiting, window, noise)
+
+  sum_scaled(
+    range_list(left, waiting),
+    picks,
+    fewer => before[fewer] * ways_to_hear(fewer - left, fewer, window, noise)
+      * big.power(picks, waiting - 1 - fewer),
+    fewer => before[fewer] * ways_to_hear(fewer - left, fewer, window, noise)
+      * big.power(picks, waiting - fewer),
+  )
+}
 
 // `after` holds what became of the first counts of `before`, scaled by `factor`. None of them was
 // lost, and none moved to a higher number of waiting meters.
