@@ -2,6 +2,7 @@
 import ./contest { Count, Window, choices }
 import ./fraction { Fraction, at_most, nat }
 import ./neighborhood { Headcount, Neighborhood }
+import ./outcomes { histories_after, is_average_waiting, is_odds_all_heard }
 
 // The window of each round: the first attempt, and then the retries.
 pub type Schedule = List<Window> where it.size > 0
@@ -31,8 +32,27 @@ pub data Forecast {
   average_slots: Fraction,
 }
 
+// Whether these are the true totals for that many meters, when the last of these windows ends.
+spec fn RoundFigures.is_right(self, windows: [Window], meters: Size, noise: Fraction) -> Bool {
+  histories = histories_after(windows, meters, noise)
+  windows.last() == @window
+    and is_odds_all_heard(@odds_all_heard, histories)
+    and is_average_waiting(@headcount.waiting, histories)
+    and @headcount.adds_up_to(meters)
+}
+
+// Whether the odds, the failures and each round's totals are the true ones for this schedule.
+pub spec fn Forecast.is_right(self, schedule: [Window], noise: Fraction) -> Bool {
+  histories = histories_after(schedule, @meters, noise)
+  is_odds_all_heard(@odds, histories)
+    and is_average_waiting(@failures, histories)
+    and @rounds.size == schedule.size
+    and every at, round in @rounds { round.is_right(schedule[..at + 1], @meters, noise) }
+}
+
 pub fn forecast(meters: Size, schedule: Schedule, noise: Fraction) -> Forecast {
   claim result.meters == meters and result.rounds.size == schedule.size
+  claim result.is_right(schedule, noise)
 
   claim every round in result.rounds { round.headcount.adds_up_to(meters) }
 
@@ -43,7 +63,11 @@ pub fn forecast(meters: Size, schedule: Schedule, noise: Fraction) -> Forecast {
   var neighborhood = Neighborhood(meters)
   var rounds = List<RoundFigures>()
   var slots_used = nat(0)  // This is a sum over all the neighborhood's histories.
-  for window in schedule {
+  for done, window in schedule {
+    invariant neighborhood.meters == meters and rounds.size == done
+    invariant neighborhood.counts() == histories_after(schedule[..done], meters, noise)
+    invariant every at, round in rounds { round.is_right(schedule[..at + 1], meters, noise) }
+
     unfinished = neighborhood.unfinished_histories()
     slots_used = slots_used.add(unfinished.mul(nat(window))).mul(choices(window, noise).pow(meters))
 
@@ -72,9 +96,12 @@ pub fn forecast(meters: Size, schedule: Schedule, noise: Fraction) -> Forecast {
 
 pub type Assessment {
   pub readonly schedule: Schedule,
+  pub readonly noise: Fraction,
   pub readonly forecasts: List<Forecast>,
   worst_at: Size,
 }
+  // Every forecast is of this schedule, with this noise.
+  claim every listed in @forecasts { listed.is_right(@schedule, @noise) }
   claim @worst_at < @forecasts.size
   // No neighborhood size has lower odds than the one that the schedule is judged by.
   claim every other in @forecasts { at_most(@forecasts[@worst_at].odds, other.odds) }
@@ -85,7 +112,7 @@ pub spec fn Assessment.covers(self, sizes: [Count]) -> Bool {
 }
 
 pub fn assess(schedule: Schedule, sizes: Sizes, noise: Fraction) -> Assessment {
-  claim result.schedule == schedule and result.covers(sizes)
+  claim result.schedule == schedule and result.noise == noise and result.covers(sizes)
 
   forecasts = sizes.map(meters => forecast(meters, schedule, noise))
   var worst_at = 0
@@ -93,7 +120,7 @@ pub fn assess(schedule: Schedule, sizes: Sizes, noise: Fraction) -> Assessment {
     if forecasts[at].odds.compare(forecasts[worst_at].odds) <= 0 { worst_at = at }
   }
 
-  Assessment { schedule, forecasts, worst_at }
+  Assessment { schedule, noise, forecasts, worst_at }
 }
 
 // The forecast with the lowest odds, or the last of several.

@@ -3,7 +3,7 @@ import big { Nat }
 import parallel
 import ./contest { Contest, Window, choices, total }
 import ./fraction { Fraction, nat }
-import ./outcomes { histories_leaving, ways_to_hear }
+import ./outcomes { histories_leaving, is_average_waiting, is_odds_all_heard, ways_to_hear }
 
 part proofs/neighborhood
 
@@ -23,6 +23,9 @@ pub spec fn Neighborhood.counts(self) -> List<Int> { @ways.map(ways => ways.valu
 // The power has just returned, so every meter is waiting.
 pub fn Neighborhood.new(meters: Size) -> Neighborhood {
   claim result.meters == meters and result.ways[meters].value() == result.histories.value()
+  claim every waiting, ways in result.ways {
+    ways.value() == if waiting == meters { 1 } else { 0 }
+  }
 
   var ways = List.filled(meters, nat(0))
   ways.push(nat(1))
@@ -119,6 +122,7 @@ fn with_contest(smaller: [Nat], contest: Contest, weight: Nat) -> List<Nat> {
 
 pub fn Neighborhood.odds_all_heard(self) -> Fraction {
   claim result.numerator == @ways[0] and result.denominator == @histories
+  claim is_odds_all_heard(result, @counts())
 
   Fraction { numerator: @ways[0], denominator: @histories }
 }
@@ -139,10 +143,12 @@ pub spec fn Headcount.adds_up_to(self, meters: Int) -> Bool {
 
 pub fn Neighborhood.headcount(self) -> Headcount {
   claim result.adds_up_to(@meters)
+  claim is_average_waiting(result.waiting, @counts())
 
   var heard = nat(0), waiting = nat(0)
   for count, ways in @ways {
     invariant heard.value() + waiting.value() == @meters * total(@ways[..count])
+    invariant waiting.value() == range_list(0, count).sum(each => each * @counts()[each])
 
     heard = heard.add(ways.mul(nat(@meters - count)))
     waiting = waiting.add(ways.mul(nat(count)))

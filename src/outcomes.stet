@@ -64,3 +64,25 @@ pub spec fn histories_leaving(left: Int, before: [Int], window: Int, noise: Frac
 pub spec fn after_round(before: [Int], window: Int, noise: Fraction) -> List<Int> {
   range_list(0, before.size).map(left => histories_leaving(left, before, window, noise))
 }
+
+// How many of an outage's histories have each number of meters waiting after these windows. Before
+// the first window there's one history, in which they all are.
+pub spec fn histories_after(windows: [Int], meters: Size, noise: Fraction) -> List<Int> {
+  claim result.size == meters + 1
+
+  last = windows.last()
+    else return range_list(0, meters + 1).map(waiting => if waiting == meters { 1 } else { 0 })
+  after_round(histories_after(windows[..windows.size - 1], meters, noise), last, noise)
+}
+
+// Whether this is the share of the histories in which nobody is waiting.
+pub spec fn is_odds_all_heard(odds: Fraction, histories: [Int]) -> Bool {
+  histories.first() == odds.numerator.value() and odds.denominator.value() == histories.sum()
+}
+
+// Whether this is the average over the histories of the number of meters that are waiting.
+pub spec fn is_average_waiting(average: Fraction, histories: [Int]) -> Bool {
+  average.numerator.value()
+      == range_list(0, histories.size).sum(waiting => waiting * histories[waiting])
+    and average.denominator.value() == histories.sum()
+}
