@@ -2,7 +2,7 @@
 import ./contest { Count, Window, choices }
 import ./fraction { Fraction, at_most, nat }
 import ./neighborhood { Headcount, Neighborhood }
-import ./outcomes { histories_after, is_average_waiting, is_odds_all_heard }
+import ./outcomes { histories_after, is_average_waiting, is_odds_all_heard, reaches_target }
 
 // The window of each round: the first attempt, and then the retries.
 pub type Schedule = List<Window> where it.size > 0
@@ -133,6 +133,8 @@ pub fn Assessment.worst(self) -> read Forecast {
 
 pub fn Assessment.reaches(self, target: Fraction) -> Bool {
   claim result == every listed in @forecasts { at_most(target, listed.odds) }
+  claim result
+    == every listed in @forecasts { reaches_target(@schedule, listed.meters, @noise, target) }
 
   @worst().odds.compare(target) >= 0
 }

@@ -41,6 +41,10 @@ pub Counts is Shown, FromText {
 
 // The numbers in ascending order, each of them once.
 pub fn Counts.distinct(self) -> List<Count> {
+  claim every number in @numbers { result.has(number) }
+  claim every number in result { @numbers.has(number) }
+  claim every at in 1..result.size { result[at - 1] < result[at] }
+
   var numbers = @numbers.sorted()
   numbers.dedup()
   numbers

@@ -1,9 +1,11 @@
 // Reads the command line and prints the report. The other modules only compute.
 import cli
 import io
+import ./contest { Window }
 import ./forecast { Assessment, assess }
 import ./fraction { Fraction }
 import ./inputs { Chance, Counts }
+import ./outcomes { reaches_target }
 import ./report
 import ./search
 
@@ -41,8 +43,41 @@ Options is cli.Cli {
   schedule as "--schedule LIST"
 }
 
+// Whether this schedule's true odds reach the target, with the noise and every size that were
+// typed.
+spec fn Options.is_reached_by(self, schedule: [Window]) -> Bool {
+  every meters in @meters.numbers {
+    reaches_target(schedule, meters, @noise.fraction, @target.fraction)
+  }
+}
+
+// Whether a report on this assessment answers the command line.
+spec fn Options.is_answered_by(self, choice: report.Choice, assessment: Assessment) -> Bool {
+  schedule = assessment.schedule
+  rounds = (@retries else 7) + 1
+  assessment.noise == @noise.fraction
+    and (every meters in @meters.numbers {
+      any listed in assessment.forecasts { listed.meters == meters }
+    })
+    and (every listed in assessment.forecasts { @meters.numbers.has(listed.meters) })
+    and match choice {
+      :given => @schedule is some(given) and schedule == given.numbers
+      :best => @windows is some(permitted)
+        and schedule.size <= rounds
+        and (every window in schedule { permitted.numbers.has(window) })
+        and @is_reached_by(schedule)
+      :longest => @windows is some(permitted)
+        and schedule.size == rounds
+        and every window in schedule {
+          permitted.numbers.has(window) and every other in permitted.numbers { other <= window }
+        }
+    }
+}
+
 // Returns the schedule to report on, and why it's that one.
 fn choose(options: Options) -> (report.Choice, Assessment) {
+  claim options.is_answered_by(result.0, result.1)
+
   sizes = options.meters.distinct()
   noise = options.noise.fraction
   if options.schedule is some(given) { return (:given, assess(given.numbers, sizes, noise)) }
@@ -57,6 +92,26 @@ fn choose(options: Options) -> (report.Choice, Assessment) {
 }
 
 fn main() -> u8 {
+  // The report that's printed is about what was typed.
+  claim before report.describe(choice, assessment, target, style) {
+    last cli.read<Options>(_, _, _, _, _) returned options
+      and options.is_answered_by(choice, assessment)
+      and target == options.target
+      and style.slot == options.slot
+  }
+
+  claim before io.write_stdout(printed) {
+    last report.describe returned text and printed == text.bytes
+  }
+
+  // The exit code says whether the report got out, and then whether its true odds reach the target.
+  claim (result == 3) == (io.write_stdout failed _)
+  claim every report.describe(_, assessment, target, _) returned _ {
+    result == 3 or result == if assessment.reaches(target.fraction) { 0 } else { 1 }
+  }
+
+  claim after report.describe(_, _, _, _) returned _ { io.write_stdout called }
+
   options = cli.read<Options>("reconnect", reject_repeats: true) catch e { return cli.report(e) }
   (choice, assessment) = choose(options)
   style = report.Style { slot: options.slot, shows_fractions: options.fractions }

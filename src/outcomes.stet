@@ -86,3 +86,14 @@ pub spec fn is_average_waiting(average: Fraction, histories: [Int]) -> Bool {
       == range_list(0, histories.size).sum(waiting => waiting * histories[waiting])
     and average.denominator.value() == histories.sum()
 }
+
+// Whether these windows hear all of that many meters with the target odds or better.
+pub spec fn reaches_target(
+  windows: [Int],
+  meters: Size,
+  noise: Fraction,
+  target: Fraction,
+) -> Bool {
+  histories = histories_after(windows, meters, noise)
+  histories[0] * target.denominator.value() >= target.numerator.value() * histories.sum()
+}

@@ -3,6 +3,7 @@ import ./contest { Window }
 import ./estimate { nearest_float }
 import ./forecast { Assessment, Schedule, Sizes, assess }
 import ./fraction { Fraction, at_most }
+import ./outcomes { reaches_target }
 import ./shortlist { Shortlist }
 
 pub data Problem {
@@ -18,6 +19,10 @@ spec fn is_acceptable(assessment: Assessment, problem: Problem) -> Bool {
   assessment.schedule.size <= problem.retries + 1
     and (every window in assessment.schedule { problem.windows.has(window) })
     and assessment.covers(problem.sizes)
+    and assessment.noise == problem.noise
+    and (every meters in problem.sizes {
+      reaches_target(assessment.schedule, meters, problem.noise, problem.target)
+    })
     and every listed in assessment.forecasts { at_most(problem.target, listed.odds) }
 }
 
