@@ -1,0 +1,93 @@
+// Checks what the built program, $PROGRAM, recommends for neighborhoods of a real size.
+import error
+import exec { any_argument }
+import random
+import system
+import ./reference { Answer, Problem, best_of_all }
+
+const random_problems = 60
+
+fn listed(numbers: [Int]) -> Text { numbers.map(number => "{number}").join(",") }
+
+fn report_on(problem: Problem) -> Text {
+  setting = Env.get("PROGRAM") else fail error.other("PROGRAM isn't set")
+  program: Path = "{setting}"
+  (sizes, windows) = (listed(problem.sizes), listed(problem.windows))
+  (noise, target) = ("{problem.noise_percent}%", "{problem.target_percent}%")
+  command: Command = """
+    {program} --slot=40ms --retries={any_argument("{problem.retries}")}
+    --meters={any_argument(sizes)} --windows={any_argument(windows)}
+    --noise={any_argument(noise)} --target={any_argument(target)}
+    """
+  exec.run(command, timeout: 5m).unchecked_output.utf8_lossy()
+}
+
+fn expect_answer(problem: Problem, expected: Answer?) {
+  report = report_on(problem)
+  agrees = match expected {
+    some(answer) => {
+      odds = ((1.0 - answer.risk) * 1e6).floor() / 1e4
+      report.starts_with("Best schedule: {listed(answer.schedule)} (")
+        and report.contains("Worst odds that all are heard: {odds.to_fixed(4)}%")
+    }
+    none => report.starts_with("No permitted schedule reaches the target.")
+  }
+
+  if agrees { return }
+
+  Console.print("For {problem}, the program says:\n{report.cut_text("\n\n").0}")
+  if expected is some(answer) { Console.print("The reference says: {answer}") }
+  fail error.other("the program and the reference disagree")
+}
+
+// Up to 120 meters, with four windows of uneven sizes and up to 8 rounds.
+fn random_problem(edit rng: random.Rng) -> Problem {
+  meters = 13 + rng.below(108)
+  Problem {
+    sizes: [meters, 1 + rng.below(meters)],
+    noise_percent: rng.below(20),
+    windows: [
+      2 + rng.below(10),
+      12 + rng.below(meters),
+      3 + rng.below(meters),
+      meters + rng.below(2 * meters),
+    ],
+    retries: 3 + rng.below(5),
+    target_percent: 50 + rng.below(50),
+  }
+}
+
+fn main() {
+  // The example in README.md.
+  example = Problem {
+    sizes: [20, 100],
+    noise_percent: 2,
+    windows: [8, 16, 32, 64, 128, 256],
+    retries: 7,
+    target_percent: 99,
+  }
+
+  expect_answer(example, best_of_all(example))
+
+  // The large neighborhood in run.sh, which has 19 million schedules.
+  large = Problem {
+    ..example,
+    sizes: [100, 500],
+    noise_percent: 5,
+    windows: example.windows + [512, 1024],
+  }
+
+  expect_answer(large, best_of_all(large))
+
+  var rng = random.new(2027), solved = 0
+  for _ in 0..random_problems {
+    problem = random_problem(edit rng)
+    best = best_of_all(problem)
+    expect_answer(problem, best)
+    if best is not none { solved += 1 }
+  }
+
+  if not (0 < solved < random_problems) {
+    fail error.other("the problems should include some with an answer and some without")
+  }
+}

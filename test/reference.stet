@@ -1,0 +1,165 @@
+// Finds the best schedule in the slow and obvious way, for best.stet to compare the program with.
+//
+// It shares no code with the program, and gets its odds another way: it drops the meters into the
+// slots one at a time, and then lets noise spoil each slot. It works in floating point, so it can't
+// rank two schedules whose odds agree to about 12 digits.
+
+pub data Problem {
+  sizes: List<Int>,
+  noise_percent: Int,
+  windows: List<Int>,
+  retries: Int,
+  target_percent: Int,
+}
+
+// `risk` is the worst chance, across the sizes, that some meter is never heard.
+pub data Answer { schedule: List<Int>, risk: F64 }
+
+// `odds[waiting][left]` is the chance that a round with this window leaves `left` of `waiting`.
+data Window { slots: Int, odds: List<List<F64>> }
+
+fn Window.new(slots: Int, meters: Int, noise: F64) -> Window {
+  // `usage[lone][shared]` is the chance that so many slots have one meter, and so many have more.
+  nowhere = List.filled(meters + 1, List.filled(meters / 2 + 1, 0.0))
+  var usage = copy nowhere
+  usage[0][0] = 1.0
+  var odds = List<List<F64>>()
+  for waiting in 0..=meters {
+    odds.push(odds_of_leaving(usage[..waiting + 1].map(row => total(row)), noise))
+    if waiting == meters { break }
+
+    var next = copy nowhere
+    for lone, row in usage {
+      for crowded, chance in row {
+        if chance == 0.0 { continue }
+        per_slot = chance / F64(slots)
+        next[lone + 1][crowded] += per_slot * F64(slots - lone - crowded)
+        if lone > 0 { next[lone - 1][crowded + 1] += per_slot * F64(lone) }
+        next[lone][crowded] += per_slot * F64(crowded)
+      }
+    }
+
+    usage = next
+  }
+
+  Window { slots, odds }
+}
+
+// Given the odds of each number of lone meters, lets noise have a try at each of them.
+fn odds_of_leaving(odds_of_lone: [F64], noise: F64) -> List<F64> {
+  waiting = odds_of_lone.size - 1
+  var leaving = List.filled(waiting + 1, 0.0)
+  var odds_of_heard = List.filled(waiting + 2, 0.0)
+  odds_of_heard[0] = 1.0
+  for lone, chance in odds_of_lone {
+    for heard in reverse 0..lone + 1 {
+      leaving[waiting - heard] += chance * odds_of_heard[heard]
+      odds_of_heard[heard + 1] += odds_of_heard[heard] * (1.0 - noise)
+      odds_of_heard[heard] *= noise
+    }
+  }
+
+  leaving
+}
+
+fn total(chances: [F64]) -> F64 {
+  var sum = 0.0
+  for chance in chances { sum += chance }
+  sum
+}
+
+fn weigh(odds: [F64], risks: [F64]) -> F64 {
+  var sum = 0.0
+  for waiting, chance in odds { sum += chance * risks[waiting] }
+  sum
+}
+
+fn Window.odds_after(self, before: [F64]) -> List<F64> {
+  var after = List.filled(before.size, 0.0)
+  for waiting, chance in before {
+    for left, share in @odds[waiting] { after[left] += chance * share }
+  }
+
+  after
+}
+
+// The first windows of a schedule, and for each size, the odds of each number waiting after them.
+data Head { windows: List<Int>, slots: Int, odds: List<List<F64>> }
+
+fn Head.then(self, window: Window) -> Head {
+  Head {
+    windows: @windows + [window.slots],
+    slots: @slots + window.slots,
+    odds: @odds.map(odds => window.odds_after(odds)),
+  }
+}
+
+fn Head.worst_risk(self, risks: [F64]) -> F64 {
+  var worst = 0.0
+  for odds in @odds { worst = max(worst, weigh(odds, risks)) }
+  worst
+}
+
+// The last windows of a schedule, and the risk from each number that's waiting before them.
+data Tail { windows: List<Int>, slots: Int, risks: List<F64> }
+
+fn Tail.after(self, window: Window) -> Tail {
+  Tail {
+    windows: [window.slots] + @windows,
+    slots: @slots + window.slots,
+    risks: window.odds.map(odds => weigh(odds, @risks)),
+  }
+}
+
+type Search { windows: List<Window>, start: Head, end: Tail, max_risk: F64, best: Answer? = none }
+
+fn Search.new(problem: Problem) -> Search {
+  meters = problem.sizes.max() else panic("there's at least one size")
+  noise = F64(problem.noise_percent) / 100.0
+  odds = problem.sizes.map(size => List.filled_by(size + 1, left => if left == size {
+    1.0
+  } else {
+    0.0
+  }))
+
+  risks = List.filled_by(meters + 1, left => if left == 0 { 0.0 } else { 1.0 })
+  Search {
+    windows: problem.windows.map(slots => Window(slots, meters, noise)),
+    start: Head { windows: [], slots: 0, odds },
+    end: Tail { windows: [], slots: 0, risks },
+    max_risk: F64(100 - problem.target_percent) / 100.0,
+  }
+}
+
+// Keeps this schedule if it reaches the target, and is the shortest so far or a safer one as short.
+fn keep_better(edit best: Answer?, head: Head, tail: Tail, max_risk: F64) {
+  slots = head.slots + tail.slots
+  if best is some(found) and slots > found.schedule.sum() { return }
+
+  risk = head.worst_risk(tail.risks)
+  if risk > max_risk { return }
+  if best is some(found) and slots == found.schedule.sum() and risk >= found.risk { return }
+
+  best = Answer { schedule: head.windows + tail.windows, risk }
+}
+
+// Tries every permitted schedule. It works out each half just once, so millions take seconds.
+pub fn best_of_all(problem: Problem) -> Answer? {
+  var search = Search(problem)
+  rounds = problem.retries + 1
+  var tails: List<Tail> = [search.end]
+  var heads: List<Head> = [search.start]
+  for round in 0..rounds {
+    if round % 2 == 0 {
+      heads = heads.flat_map(head => search.windows.map(window => head.then(window)))
+    } else {
+      tails = tails.flat_map(tail => search.windows.map(window => tail.after(window)))
+    }
+
+    for head in heads {
+      for tail in tails { keep_better(edit search.best, head, tail, search.max_risk) }
+    }
+  }
+
+  search.best
+}
