@@ -3,7 +3,7 @@ import error
 import exec { any_argument }
 import random
 import system
-import ./reference { Answer, Problem, best_of_all }
+import ./reference { Answer, Problem, best_of_all, best_of_hopeful }
 
 const random_problems = 60
 
@@ -78,6 +78,10 @@ fn main() {
   }
 
   expect_answer(large, best_of_all(large))
+
+  // Every window size up to 64 and up to 16 rounds, as in run.sh, is too many to try them all.
+  dense = Problem { ..large, sizes: [50], windows: List.filled_by(64, at => at + 1), retries: 15 }
+  expect_answer(dense, best_of_hopeful(dense, 64 * 16))
 
   var rng = random.new(2027), solved = 0
   for _ in 0..random_problems {

@@ -163,3 +163,48 @@ pub fn best_of_all(problem: Problem) -> Answer? {
 
   search.best
 }
+
+// With so many slots and rounds to spare, the least risks from each number of waiting meters, if
+// each window could be chosen by someone who sees that number. No fixed schedule does better.
+// `after_choosing` has the same for each window that may come next, by its position.
+data Hope { risks: List<F64>, after_choosing: List<(Int, List<F64>)> }
+
+// `hopes[slots][rounds]` has to hold those for fewer slots.
+fn Hope.new(search: Search, hopes: [List<Hope>], slots: Int, rounds: Int) -> Hope {
+  var hope = Hope { risks: search.end.risks, after_choosing: [] }
+  for at, window in search.windows {
+    if rounds == 0 or window.slots > slots { continue }
+
+    risks = window.odds.map(odds => weigh(odds, hopes[slots - window.slots][rounds - 1].risks))
+    for waiting, risk in risks { hope.risks[waiting] = min(hope.risks[waiting], risk) }
+    hope.after_choosing.push((at, risks))
+  }
+
+  hope
+}
+
+// For a problem with too many schedules to try. It allows one more slot at a time, and skips the
+// schedules that have no hope of reaching the target. The program's search has the same idea.
+pub fn best_of_hopeful(problem: Problem, max_slots: Int) -> Answer? {
+  var search = Search(problem)
+  start = copy search.start
+  var hopes = List<List<Hope>>()
+  for slots in 0..=max_slots {
+    hopes.push(List.filled_by(problem.retries + 2, rounds => Hope(search, hopes, slots, rounds)))
+    try_hopeful(edit search, start, hopes, slots, problem.retries + 1)
+    if search.best is not none { break }
+  }
+
+  search.best
+}
+
+fn try_hopeful(edit search: Search, head: Head, hopes: [List<Hope>], slots: Int, rounds: Int) {
+  keep_better(edit search.best, head, search.end, search.max_risk)
+  for (at, risks) in hopes[slots][rounds].after_choosing {
+    if head.worst_risk(risks) > search.max_risk * 1.000_001 { continue }
+
+    slots_left = slots - search.windows[at].slots
+    longer = head.then(search.windows[at])
+    try_hopeful(edit search, longer, hopes, slots_left, rounds - 1)
+  }
+}

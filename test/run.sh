@@ -1,5 +1,6 @@
 #!/bin/sh
-# Runs the built program, $PROGRAM, on neighborhoods of a real size.
+# Runs the built program, $PROGRAM, on neighborhoods of a real size. best.stet checks the same
+# recommendations against a reference, so the answers here aren't just the program's own.
 set -eu
 
 expect_line() {
