@@ -31,6 +31,13 @@ test "an estimate is never above the exact risk, and is close to it" (
   expect exact * (1.0 - 1e-12) <= least_risk(meters, schedule, noise, Int(split) % 5) <= exact
 }
 
+test "that holds for 150 meters too, where some chances are negligible" {
+  set_time_limit(120s)
+  schedule: Schedule = each([256, 128, 32, 8], [4, 16, 64, 512], [9000, 9000, 9000, 9000])
+  exact = exact_risk(150, schedule, Fraction(1, 20))
+  expect exact * (1.0 - 1e-12) <= least_risk(150, schedule, Fraction(1, 20), 2) <= exact
+}
+
 test "a negligible risk is dropped" {
   noise = Fraction { numerator: nat(1), denominator: nat(10).pow(100) }
   expect least_risk(1, [1, 1], noise, each(0..=2)) == 0.0

@@ -81,3 +81,25 @@ test "it does so with more meters and rounds, where most schedules are ruled out
   best = best_windows(problem)
   expect best is not none and best == best_by_trying_all(problem)
 }
+
+// So little noise changes the odds by less than a float can show, so the estimates tie.
+test "exact odds decide between equally short schedules that estimates can't tell apart" {
+  problem = Problem {
+    ..quiet([2], each([2, 3], [3, 2], [5, 3, 4]), 3, Fraction(each(80, 90, 97), 100)),
+    noise: Fraction { numerator: fraction.nat(1), denominator: fraction.nat(10).pow(30) },
+  }
+
+  best = best_windows(problem)
+  expect best is not none and best == best_by_trying_all(problem)
+}
+
+// The estimates round at every step, and here any error upward would lose the best schedule.
+test "a schedule is still found when the target is its exact odds" {
+  problem = Problem {
+    ..quiet([each(15..=30)], [8, 16, 40], 5, Fraction(9, 10)),
+    noise: Fraction(3, 100),
+  }
+
+  best = best_schedule(problem) else panic("this target can be reached")
+  expect best_windows(Problem { ..problem, target: best.worst().odds }) == best.schedule
+}

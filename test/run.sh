@@ -17,6 +17,16 @@ expect_line 'Worst odds that all are heard: 99.0674%, with 100 meters'
 expect_line 'Best schedule: 512,512,256,256,128,64,16,16 (8 rounds, 70.400 s)'
 expect_line 'Worst odds that all are heard: 99.0015%, with 500 meters'
 
+# These 500 meters' exact odds are between the two targets, which no float can tell apart. The
+# estimates mustn't rule the schedule out for the first, and the exact odds must for the second.
+close_call() {
+  "$PROGRAM" --meters 500 --slot 40ms --noise 5% --windows 16,64,128,256,512 --target "$1" > out
+}
+close_call 0.990015571755638979241082473009
+expect_line 'Best schedule: 512,512,256,256,128,64,16,16 (8 rounds, 70.400 s)'
+close_call 0.990015571755638979241082473010
+if grep -q 512,512,256,256,128,64,16,16 out; then echo "it misses the target by a hair"; exit 1; fi
+
 # Every window size up to 64, and up to 16 rounds.
 "$PROGRAM" --meters 50 --slot 40ms --noise 5% --windows "$(seq 64 | paste -sd, -)" --retries 15 > out
 expect_line 'Best schedule: 50,37,27,20,14,10,7,5,4,3,2 (11 rounds, 7.160 s)'
