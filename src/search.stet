@@ -26,9 +26,26 @@ spec fn is_acceptable(assessment: Assessment, problem: Problem) -> Bool {
     and every listed in assessment.forecasts { at_most(problem.target, listed.odds) }
 }
 
+// Whether the first is shorter, or as short with better worst odds, or as good in fewer rounds.
+spec fn ranks_above(a: Assessment, b: Assessment) -> Bool {
+  if a.schedule.sum() != b.schedule.sum() { return a.schedule.sum() < b.schedule.sum() }
+
+  not at_most(a.worst().odds, b.worst().odds)
+    or (at_most(b.worst().odds, a.worst().odds) and a.schedule.size < b.schedule.size)
+}
+
+spec fn is_no_better(tried: Assessment, best: Assessment?, target: Fraction) -> Bool {
+  not at_most(target, tried.worst().odds) or (best is some(found) and not ranks_above(tried, found))
+}
+
 // Returns the shortest permitted schedule that reaches the target, or none if there isn't one.
 pub fn best_schedule(problem: Problem) -> Assessment? {
   claim if result is some(best) { is_acceptable(best, problem) }
+
+  // Of the schedules that it works out exactly, none that reaches the target ranks above the
+  // result.
+  // - That the estimates only rule out schedules that can't be best is only tested.
+  claim every assess(_, _, _) returned tried { is_no_better(tried, result, problem.target) }
 
   // A schedule's worst risk is no lower than its risk for any one size, so estimates for one size
   // are enough to rule it out. The largest rules out the most.
@@ -38,10 +55,13 @@ pub fn best_schedule(problem: Problem) -> Assessment? {
   var best: Assessment? = none
   while shortlist.next_budget() is some(budget) {
     invariant if best is some(found) { is_acceptable(found, problem) }
+    invariant every assess(_, _, _) returned tried { is_no_better(tried, best, problem.target) }
 
     if best is some(found) and budget.slots > length(found.schedule) { break }
 
     for candidate in shortlist.candidates(budget, max_risk) {
+      invariant every assess(_, _, _) returned tried { is_no_better(tried, best, problem.target) }
+
       if candidate.least_risk > max_risk { break }
 
       assessment = assess(candidate.schedule, problem.sizes, problem.noise)
@@ -61,6 +81,8 @@ fn length(schedule: Schedule) -> i128 { schedule.sum(window => i128(window)) }
 // Ranks two schedules that both reach the target: by length, then by worst odds, then by the
 // number of rounds, and last by which has the narrower window where they first differ.
 fn is_better(a: Assessment, b: Assessment) -> Bool {
+  claim if result { not ranks_above(b, a) } else { not ranks_above(a, b) }
+
   if length(a.schedule) != length(b.schedule) { return length(a.schedule) < length(b.schedule) }
 
   by_odds = a.worst().odds.compare(b.worst().odds)
