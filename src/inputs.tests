@@ -7,12 +7,26 @@ expect chance("0") == Fraction(0, 1)
 expect chance("100%") == Fraction(1, 1)
 expect chance("0.000000000000000001") == Fraction(1, 1_000_000_000_000_000_000)
 
+type Millionths = Int where 0 <= it <= 1_000_000
+
+test "a chance is read exactly, as a percentage or as a fraction of 1" (millionths: Millionths) {
+  typed = each(
+    "{millionths / 10_000}.{(millionths % 10_000).zero_pad(4)}%",
+    "{millionths / 1_000_000}.{(millionths % 1_000_000).zero_pad(6)}",
+  )
+  expect chance(typed)?.compare(Fraction(millionths, 1_000_000)) == 0
+}
+
 test "what isn't a chance is refused" {
   expect chance(each("", "%", ".", "2", "100.01%", "-1%", "1e-3", "0,5", "0.1.2", "5%%")) is none
 }
 
 expect Counts.read("64,16, 16")?.numbers == [64, 16, 16]
 expect Counts { numbers: [64, 16, 16] }.distinct() == [16, 64]
+
+test "counts are read in the order that they're typed, with their repeats" (counts: Counts) {
+  expect Counts.read("{counts}") == counts
+}
 
 test "what isn't a list of counts is refused" {
   expect Counts.read(each("", "0", "4,", "4,,8", "-4", "1.5", "99999999999999999999")) is none

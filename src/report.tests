@@ -30,3 +30,22 @@ test "the printed heard and waiting meters add up" (meters: Few, first: Few, sec
 }
 
 fn thousandths(cell: Str) -> Int { cell.replace(".", "").to_int() else panic("it's a number") }
+
+type Million = Int where 1 <= it <= 1_000_000
+
+// The cubes make odds that are very close to 0% or to 100% common.
+test "printed odds are never too high, and only the certain and the impossible look so" (
+  part: Million,
+  rest: Million,
+) {
+  (heard, all) = (part.pow(3) - 1, part.pow(3) - 1 + rest.pow(3))
+  printed = percent(Fraction(heard, all))
+  expect printed != "100.0000%" and (printed == "0.0000%") == (heard == 0)
+
+  millionths = i128(heard) * 1_000_000 / all
+  if heard > 0 and millionths == 0 {
+    expect printed == "<0.0001%"
+  } else {
+    expect printed == "{millionths / 10_000}.{Int(millionths % 10_000).zero_pad(4)}%"
+  }
+}
