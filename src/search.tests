@@ -19,6 +19,10 @@ test "ties go to better odds, then fewer rounds, then a narrower start" {
   expect best_windows(quiet([2], [3, 2], 3, Fraction(5, 6))) == [2, 3]
 }
 
+test "better odds win over fewer rounds, though the search meets the fewer rounds first" {
+  expect best_windows(quiet([2], [3, 6], 3, Fraction(5, 6))) == [3, 3]
+}
+
 test "the first attempt isn't a retry" {
   expect best_windows(quiet([2], [2], 2, Fraction(7, 8))) == [2, 2, 2]
   expect best_windows(quiet([2], [2], 1, Fraction(7, 8))) is none
