@@ -40,7 +40,6 @@ pub type Contest {
 pub fn Contest.new(window: Window, noise: Fraction) -> Contest {
   claim result.window == window and result.noise == noise and result.meters == 0
 
-  proof outcomes.nobody_to_hear(window, noise)
   Contest { window, noise, meters: 0, ways: [nat(1)] }
 }
 
@@ -112,9 +111,5 @@ pub fn Contest.ways_to_leave(self, waiting: Size) -> Nat {
   claim result.value() == ways_to_hear(@meters - waiting, @meters, @window, @noise)
 
   heard = @meters - waiting
-  prove if heard > @window { ways_to_hear(heard, @meters, @window, @noise) == 0 } by {
-    outcomes.one_for_each_slot(heard, @meters, @window, @noise)
-  }
-
   if heard <= @window { @ways[heard] } else { nat(0) }
 }

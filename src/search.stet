@@ -54,14 +54,9 @@ pub fn best_schedule(problem: Problem) -> Assessment? {
   var max_risk = nearest_float(problem.target.complement())
   var best: Assessment? = none
   while shortlist.next_budget() is some(budget) {
-    invariant if best is some(found) { is_acceptable(found, problem) }
-    invariant every assess(_, _, _) returned tried { is_no_better(tried, best, problem.target) }
-
     if best is some(found) and budget.slots > length(found.schedule) { break }
 
     for candidate in shortlist.candidates(budget, max_risk) {
-      invariant every assess(_, _, _) returned tried { is_no_better(tried, best, problem.target) }
-
       if candidate.least_risk > max_risk { break }
 
       assessment = assess(candidate.schedule, problem.sizes, problem.noise)

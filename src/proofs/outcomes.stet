@@ -309,11 +309,13 @@ proof fn add_up_impossible(limit: Int, meters: Int, window: Int, noise: Fraction
   if limit > 0 {
     add_up_impossible(limit - 1, meters, window, noise)
     impossible_tally(meters + 1, limit - 1, meters, window, noise)
+
+    // If every meter is heard, only one number of empty slots is possible.
     if limit - 1 != window - meters { impossible_tally(meters, limit - 1, meters, window, noise) }
   }
 }
 
-pub proof fn one_for_each_slot(heard: Int, meters: Int, window: Int, noise: Fraction) {
+proof fn one_for_each_slot(heard: Int, meters: Int, window: Int, noise: Fraction) {
   require heard > window >= 0
   claim ways_to_hear(heard, meters, window, noise) == 0
 }
@@ -330,7 +332,6 @@ pub proof fn most_heard_facts(most: Int, meters: Int, window: Int, noise: Fracti
   newcomer_facts(most + 1, meters, window, noise)
   if most == window {
     one_for_each_slot(most + 1, meters, window, noise)
-    one_for_each_slot(most + 1, meters + 1, window, noise)
   } else {
     add_up_impossible(window + 1, meters, window, noise)
     nothing_is_left_out(meters, meters, window, noise)
