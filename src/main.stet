@@ -54,7 +54,7 @@ spec fn Options.is_reached_by(self, schedule: [Window]) -> Bool {
 // Whether a report on this assessment answers the command line.
 spec fn Options.is_answered_by(self, choice: report.Choice, assessment: Assessment) -> Bool {
   schedule = assessment.schedule
-  rounds = (@retries else 7) + 1
+  rounds = (@retries else 7) + 1  // This is README.md's 7, so that it checks `default_retries`.
   assessment.noise == @noise.fraction
     and (every meters in @meters.numbers {
       any listed in assessment.forecasts { listed.meters == meters }
@@ -110,6 +110,8 @@ fn main() -> u8 {
     result == 3 or result == if assessment.reaches(target.fraction) { 0 } else { 1 }
   }
 
+  // Every command line that's accepted gets its report.
+  claim cli.read<Options> failed _ or io.write_stdout called
   claim after report.describe(_, _, _, _) returned _ { io.write_stdout called }
 
   options = cli.read<Options>("reconnect", reject_repeats: true) catch e { return cli.report(e) }
