@@ -28,7 +28,8 @@
 - A round always lasts its whole window, and the next begins at once. The average time counts to
   the end of the round that hears the last meter.
 - Odds, and lone and heard meters, are rounded down. Collided, waiting and failed meters are rounded
-  up. So 100.0000% means certain, and 0.0000% means impossible.
+  up. So 100.0000% means certain, and 0.0000% means impossible. The Noise column and the average time
+  go to the nearest digit, and a tie to the even one.
 - Sizes are reported in ascending order, each once. If several tie for worst, the largest is named.
 - A chance without a percent sign is a fraction of 1, so `--noise 1` is 100%.
 - A slot is a whole number of microseconds. An option that's given twice is refused.

@@ -51,19 +51,47 @@ floating point, with a margin for rounding, only to rule out those that can't be
 (src/estimate.stet and src/shortlist.stet), and exact odds decide among the rest (src/search.stet).
 
 ## What's proved
-- A round never adds to the waiting meters: the odds that at most so many are waiting never fall.
+The proofs measure the program against src/outcomes.stet, a short definition that lists every slot
+and every draw of noise for each waiting meter. *True* below means what that list gives. They hold
+for any number of meters, windows and noise.
+
+- A round's counts of heard meters are the true ones: each way that it can go is counted, just once.
+- Only the waiting meters compete in a round, so one that has been heard stays heard. The odds that
+  at most so many are waiting never fall.
 - Between none and all of the meters are waiting after each round, and the odds of those cases add
   up to exactly 100%. The average numbers of heard and waiting meters add up to the starting number.
-- A forecast's failures equal the waiting meters that it gives for its last round.
-- The odds that a schedule is judged by are the lowest among its forecasts, one for each size.
-- A schedule that the search returns uses only permitted windows, keeps to the retries, and has
-  forecast odds that reach the target for every size.
+- Before they're rounded, the Heard, Waiting and All heard figures of each round are the true ones
+  for the schedule and noise in question. So are the final odds, and the failures, which are the
+  meters still waiting after the last round.
+- The odds that a schedule is judged by are the lowest across the sizes.
+- The figures that the report is made from are for the noise and just the sizes that were read from
+  the command line. Its schedule is the given one, in the given order, or else:
+  - a recommended one, which uses only permitted windows, keeps to the retries and has true odds
+    that reach the target for every size
+  - or the longest, with the widest permitted window in every round that the retries allow.
+- Of the schedules that the search works out exactly, none that reaches the target is shorter than
+  the recommended one, or as short with better worst odds, or as good in fewer rounds. If any of
+  them reaches the target, the search returns a schedule.
+- A command line that's accepted gets a report. The exit code is 3 if that can't be written.
+  Otherwise it's 0 if the true odds reach the target for every size, and 1 if they don't.
+
+The proofs are about runs that finish, so they don't rule out a panic or running out of time or
+memory. They take the claims of Stet's libraries as given, such as those on big numbers.
 
 ## What's only tested
-- That each count is the right one, and so that only waiting meters compete. The counts are compared
-  with lists of every outcome, the textbook formula and simulated outages.
-- That no permitted schedule is better than the recommended one, and that none is found only when
-  none reaches the target. The search is compared with trying every schedule, in small cases.
-- The times, reading the options and the printed report, including which way each figure is rounded.
+- That the floating-point estimates never rule out the best schedule. So it's only tested that no
+  permitted schedule is better than the recommended one, and that none is found only when none
+  reaches the target. So is the last tie-break, by the narrower window.
+  - Up to 12 meters, the search is compared with working out every schedule exactly.
+  - test/best.stet compares the built program with a floating-point reference that shares no code
+    with it. The reference tries every schedule for the example above, for 500 meters with 19 million
+    schedules, and for 60 random problems of up to 120 meters. For 50 meters with 64 window sizes and
+    16 rounds, it skips hopeless schedules by the same idea as the program.
+  - Targets too close to a schedule's odds for a float to tell are tried with up to 500 meters.
+- That src/outcomes.stet describes real outages. The counts are compared with the textbook formula,
+  with simulated outages and with a second list of every outcome.
+- The Lone, Collided and Noise columns, and the times.
+- Reading the options, and turning the figures into text, including which way each is rounded. Whole
+  reports are compared with figures that were worked out separately.
 
 That no count goes negative, and that the divisions in counting are exact, is checked on every call.
