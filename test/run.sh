@@ -31,6 +31,12 @@ if grep -q 512,512,256,256,128,64,16,16 out; then echo "it misses the target by 
 "$PROGRAM" --meters 50 --slot 40ms --noise 5% --windows "$(seq 64 | paste -sd, -)" --retries 15 > out
 expect_line 'Best schedule: 50,37,27,20,14,10,7,5,4,3,2 (11 rounds, 7.160 s)'
 
+# Every window size up to 128. Millions of the shortest schedules reach the target, and finding the
+# safest of them should take about a second.
+timeout 20 "$PROGRAM" --meters 100 --slot 40ms --noise 2% --windows "$(seq 128 | paste -sd, -)" > out ||
+  { echo "expected a schedule within 20 s, but got exit code $?"; exit 1; }
+expect_line 'Best schedule: 111,77,53,36,25,17,12,8 (8 rounds, 13.560 s)'
+
 code=0
 "$PROGRAM" --meters 200 --slot 40ms --noise 2% --windows 8,16 > out || code=$?
 expect_line 'No permitted schedule reaches the target.'
