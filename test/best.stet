@@ -1,4 +1,5 @@
-// Checks what the built program, $PROGRAM, recommends for neighborhoods of a real size.
+// Checks what the built program, $PROGRAM, recommends for neighborhoods of a real size, and that it
+// doesn't take long to.
 import error
 import exec { any_argument }
 import random
@@ -6,10 +7,14 @@ import system
 import ./reference { Answer, Problem, best_of_all, best_of_hopeful }
 
 const random_problems = 60
+const close_problems = 12
+
+// This is some 30 times what one of those needs, so that a slow or busy machine passes too.
+const close_time_limit = 30s
 
 fn listed(numbers: [Int]) -> Text { numbers.map(number => "{number}").join(",") }
 
-fn report_on(problem: Problem) -> Text {
+fn report_on(problem: Problem, time_limit: Duration = 5m) -> Text {
   setting = Env.get("PROGRAM") else fail error.other("PROGRAM isn't set")
   program: Path = "{setting}"
   (sizes, windows) = (listed(problem.sizes), listed(problem.windows))
@@ -19,7 +24,7 @@ fn report_on(problem: Problem) -> Text {
     --meters={any_argument(sizes)} --windows={any_argument(windows)}
     --noise={any_argument(noise)} --target={any_argument(target)}
     """
-  exec.run(command, timeout: 5m).unchecked_output.utf8_lossy()
+  exec.run(command, timeout: time_limit).unchecked_output.utf8_lossy()
 }
 
 fn expect_answer(problem: Problem, expected: Answer?) {
@@ -54,6 +59,18 @@ fn random_problem(edit rng: random.Rng) -> Problem {
     ],
     retries: 3 + rng.below(5),
     target_percent: 50 + rng.below(50),
+  }
+}
+
+// Every window size in a range, so that a great many schedules are almost as good as the best.
+fn close_problem(edit rng: random.Rng, meters: Int) -> Problem {
+  narrowest = 1 + rng.below(4)
+  Problem {
+    sizes: [meters, 1 + rng.below(meters)],
+    noise_percent: rng.below(10),
+    windows: List.filled_by(meters + rng.below(meters / 2), at => narrowest + at),
+    retries: 6 + rng.below(2),
+    target_percent: 90 + rng.below(10),
   }
 }
 
@@ -93,5 +110,14 @@ fn main() {
 
   if not (0 < solved < random_problems) {
     fail error.other("the problems should include some with an answer and some without")
+  }
+
+  // These would take the reference too long, but the program has to answer within the time limit.
+  for _ in 0..close_problems {
+    meters = 100 + rng.below(30)
+    problem = close_problem(edit rng, meters)
+    if not report_on(problem, close_time_limit).starts_with("Best schedule: ") {
+      fail error.other("there should be a schedule for {problem}")
+    }
   }
 }
