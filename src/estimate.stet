@@ -1,7 +1,7 @@
 // Quick floating-point estimates, which the search uses only to rule schedules out.
 //
 // A *risk* is the chance that some meter is never heard. It's made of sums and products of numbers
-// that aren't negative, so its relative error has a known bound, which `surely_at_least` takes off.
+// that aren't negative, so its relative error has a known bound, which is `margin`.
 // Don't subtract here, as in `1.0 - odds`, since that would lose the bound.
 import parallel
 import ./contest { Contest, Window, choices }
@@ -74,11 +74,22 @@ pub fn risks_at_end(meters: Size) -> List<F64> {
   List.filled_by(meters + 1, waiting => if waiting == 0 { 0.0 } else { 1.0 })
 }
 
-// Lowers an estimate by more than rounding can have raised it.
+// More than the share by which rounding can have changed an estimate.
 //
 // In each round, and in the last `overall_risk`, a term is rounded at most `meters + 2` times, each
-// by half an epsilon. We allow four times that, which also covers rounding here and in the risk
-// that this one is compared with.
+// by half an epsilon. We allow four times that, which also covers rounding in the bounds below and
+// in the risk that one is compared with.
+fn margin(meters: Size, rounds: Size) -> F64 {
+  2.0 * F64(meters + 2) * F64(rounds + 1) * F64.epsilon()
+}
+
+// Lowers an estimate by more than rounding can have raised it.
 pub fn surely_at_least(risk: F64, meters: Size, rounds: Size) -> F64 {
-  risk * (1.0 - 2.0 * F64(meters + 2) * F64(rounds + 1) * F64.epsilon())
+  risk * (1.0 - margin(meters, rounds))
+}
+
+// Raises an estimate by more than rounding, and dropping what's negligible, can have lowered it.
+pub fn surely_at_most(risk: F64, meters: Size, rounds: Size) -> F64 {
+  most_dropped = F64(meters + 2) * F64(rounds + 1) * 2.0 * negligible
+  risk * (1.0 + margin(meters, rounds)) + most_dropped
 }

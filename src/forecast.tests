@@ -56,6 +56,17 @@ test "a schedule is judged by its worst size, wherever that's listed" {
   expect not assessment.reaches(Fraction(2_000_001, 9_000_000))
 }
 
+type Few = Int where 1 <= it <= 30
+type Slots = Int where 1 <= it <= 60
+type Percent = Int where 0 <= it <= 100
+
+// The search relies on this, since it estimates for the largest size alone.
+test "one more meter never improves the odds" (meters: Few, windows: [Slots; 4], noise: Percent) {
+  schedule: Schedule = [windows[0], windows[1], windows[2], windows[3]]
+  assessment = assess(schedule, [meters, meters + 1], Fraction(noise, 100))
+  expect assessment.worst().meters == meters + 1
+}
+
 // Plays out one outage, meter by meter, and returns how many are never heard.
 fn play(edit rng: random.Rng, meters: Int, schedule: Schedule, noise_percent: Int) -> Int {
   var is_heard = List.filled(meters, false)

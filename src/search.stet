@@ -47,8 +47,8 @@ pub fn best_schedule(problem: Problem) -> Assessment? {
   // - That the estimates only rule out schedules that can't be best is only tested.
   claim every assess(_, _, _) returned tried { is_no_better(tried, result, problem.target) }
 
-  // A schedule's worst risk is no lower than its risk for any one size, so estimates for one size
-  // are enough to rule it out. The largest rules out the most.
+  // One more meter can only add collisions, so a schedule's worst risk is that of the largest size,
+  // and estimates for that size are enough to rule it out.
   largest = problem.sizes.max() else panic("there's at least one size")
   var shortlist = Shortlist(largest, problem.windows, problem.noise, problem.retries + 1)
   var max_risk = nearest_float(problem.target.complement())

@@ -1,11 +1,14 @@
-// Lists the schedules that may have a low enough risk, shortest first, without trying them all.
+// Lists the safest schedules of each length, shortest first, without trying them all.
 //
 // Imagine a concentrator that could see how many meters are waiting before it picks each window.
 // No fixed schedule with the same budget of slots and rounds can do better. So that risk is a
 // *floor*, and if the floor for the rest of a schedule is too high, no way to finish it is tried.
+import parallel
 import sorted { SortedMap }
 import ./contest { Window }
-import ./estimate { Transition, odds_at_start, overall_risk, risks_at_end, surely_at_least }
+import ./estimate {
+  Transition, odds_at_start, overall_risk, risks_at_end, surely_at_least, surely_at_most,
+}
 import ./forecast { Schedule }
 import ./fraction { Fraction }
 
@@ -72,59 +75,79 @@ fn Shortlist.record(edit self, budget: Budget, take floor: List<F64>) {
   }
 }
 
+// For each transition, the floor of this budget if that one's window comes first. It's none if no
+// schedule with this budget begins so.
+fn Shortlist.floors_by_window(self, budget: Budget) -> List<List<F64>?> {
+  parallel.map(@transitions, transition => {
+    transition.risks_before(try @floors.get(budget.without(transition.window)))
+  })
+}
+
 // Returns each budget that some schedule has, in order of slots and then of rounds.
 pub fn Shortlist.next_budget(edit self) -> Budget? {
   claim if result is some(budget) { budget.rounds <= @max_rounds }
 
   budget = (try @upcoming.pop_first()).key
   var floor = List.filled(@meters + 1, F64.infinity())
-  for transition in @transitions {
-    rest = @floors.get(budget.without(transition.window)) else continue
-    for waiting, risk in transition.risks_before(rest) {
-      floor[waiting] = min(floor[waiting], risk)
-    }
+  for by_window in @floors_by_window(budget) {
+    risks = by_window else continue
+    for waiting, risk in risks { floor[waiting] = min(floor[waiting], risk) }
   }
 
   @record(budget, floor)
   budget
 }
 
-// Lists every schedule with this budget whose risk may be `max_risk` or less, the safest first.
-// The budget has to be one that `next_budget` has returned.
+// Lists the schedules with this budget that may be its safest, if their risk may be `max_risk` or
+// less, the safest first. The budget has to be one that `next_budget` has returned.
 pub fn Shortlist.candidates(self, budget: Budget, max_risk: F64) -> List<Candidate> {
   claim every candidate in result { @fits(candidate.schedule, budget.rounds) }
 
   var found = List<Candidate>()
+  var risk_to_beat = max_risk
+  var next_floors = Map<Budget, List<List<F64>?>>()  // Many openings leave the same budget.
+  floor = @floors.get(budget) else panic("a budget is recorded before it's used")
   var unfinished: List<Opening> = [
-    Opening { windows: [], odds: odds_at_start(@meters), rest: budget },
+    Opening { windows: [], odds: odds_at_start(@meters), rest: budget, floor: floor[@meters] },
   ]
   while unfinished.pop() is some(opening) {
     invariant every candidate in found { @fits(candidate.schedule, budget.rounds) }
     invariant every each in unfinished { @fits(each.windows, budget.rounds - each.rest.rounds) }
 
-    floor = @floors.get(opening.rest) else panic("a budget is recorded before it's used")
-    least_risk = surely_at_least(overall_risk(opening.odds, floor), @meters, budget.rounds)
-    if least_risk > max_risk { continue }
+    least_risk = surely_at_least(opening.floor, @meters, budget.rounds)
+    if least_risk > risk_to_beat { continue }
 
     if opening.rest.rounds == 0 {
       found.push(Candidate { schedule: opening.windows, least_risk })
+      risk_to_beat = min(risk_to_beat, surely_at_most(opening.floor, @meters, budget.rounds))
     }
 
-    for transition in @transitions {
-      rest = opening.rest.without(transition.window)
-      if not @floors.has(rest) { continue }
-      unfinished.push(Opening {
+    var longer = List<Opening>()
+    floors = next_floors.get_or_insert_by(opening.rest, () => @floors_by_window(opening.rest))
+    for at, transition in @transitions {
+      invariant every each in longer { @fits(each.windows, budget.rounds - each.rest.rounds) }
+
+      risk = overall_risk(opening.odds, floors[at] else continue)
+      if surely_at_least(risk, @meters, budget.rounds) > risk_to_beat { continue }
+
+      longer.push(Opening {
         windows: opening.windows + [transition.window],
         odds: transition.odds_after(opening.odds),
-        rest,
+        rest: opening.rest.without(transition.window),
+        floor: risk,
       })
     }
+
+    // The most hopeful is tried first, so that the risk to beat soon falls.
+    longer.sort_by(next => -next.floor)
+    unfinished.append(longer)
   }
 
+  found.retain(candidate => candidate.least_risk <= risk_to_beat)
   found.sort_by(candidate => candidate.least_risk)
   found
 }
 
-// The first windows of a schedule, the odds of each number of waiting meters after them, and the
-// budget that they leave.
-data Opening { windows: List<Window>, odds: List<F64>, rest: Budget }
+// The first windows of a schedule, the odds of each number of waiting meters after them, the budget
+// that they leave, and the floor for the schedules that begin with them.
+data Opening { windows: List<Window>, odds: List<F64>, rest: Budget, floor: F64 }

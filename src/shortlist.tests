@@ -12,19 +12,25 @@ fn listed(meters: Size, windows: [Window], noise: Fraction, max_risk: F64) -> Li
   schedules
 }
 
-test "if any risk will do, every schedule is listed once, the shortest first" {
+// For one meter, only the number of rounds matters.
+test "if any risk will do, schedules that are as safe as each other are all listed, shortest first" {
   windows: List<Window> = [2, 3, 7]
-  schedules = listed(5, windows, Fraction(1, 10), 1.0)
+  schedules = listed(1, windows, Fraction(1, 10), 1.0)
   expect schedules.sorted() == every_schedule(windows, 4).sorted()
   expect schedules.map(schedule => (schedule.sum(), schedule.size)).is_sorted()
 }
 
-test "just the schedules with a low enough risk are listed" {
-  (meters, max_risk) = (each(1, 2, 6), each(0.003, 0.07, 0.6))
-  windows: List<Window> = [3, 8, 11]
+test "just the safest schedules of each budget are listed, if their risk is low enough" {
+  (meters, max_risk) = (each(1, 2, 5, 6), each(0.003, 0.07, 0.6, 1.0))
+  windows: List<Window> = each([3, 8, 11], [2, 3, 7], [2, 3, 4])
   noise = Fraction(1, 20)
-  safe = every_schedule(windows, 4).filter(
-    schedule => nearest_float(forecast(meters, schedule, noise).odds.complement()) <= max_risk
-  )
-  expect listed(meters, windows, noise, max_risk).sorted() == safe.sorted()
+  all = every_schedule(windows, 4)
+    .map(schedule => (schedule, forecast(meters, schedule, noise).odds.complement()))
+  safest = all.filter(((schedule, risk)) => {
+    nearest_float(risk) <= max_risk and not all.any(((other, other_risk)) => {
+      (other.sum(), other.size) == (schedule.sum(), schedule.size) and other_risk.compare(risk) < 0
+    })
+  })
+
+  expect listed(meters, windows, noise, max_risk).sorted() == safest.map(entry => entry.0).sorted()
 }

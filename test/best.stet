@@ -120,4 +120,11 @@ fn main() {
       fail error.other("there should be a schedule for {problem}")
     }
   }
+
+  // Smaller ones are within its reach.
+  for _ in 0..close_problems {
+    meters = 20 + rng.below(30)
+    problem = close_problem(edit rng, meters)
+    expect_answer(problem, best_of_hopeful(problem, problem.windows.sum()))
+  }
 }

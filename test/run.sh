@@ -1,6 +1,7 @@
 #!/bin/sh
 # Runs the built program, $PROGRAM, on neighborhoods of a real size. best.stet checks the same
-# recommendations against a reference, so the answers here aren't just the program's own.
+# recommendations against a reference, so the answers here aren't just the program's own. It leaves
+# out the one with 128 windows, which the reference agrees with but takes too long over.
 set -eu
 
 expect_line() {
