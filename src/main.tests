@@ -211,6 +211,15 @@ test "a bad value is refused, with its option's name" with scenarios {
   })
 }
 
+test "a number with a thousands separator isn't taken for two numbers" with scenarios {
+  with_tool(() => {
+    common = "--slot 1s --noise 0"
+    expect_refusal("{common} --meters 10 --windows 256,512,1,024", "--windows has to be whole")
+    expect_refusal("{common} --meters 1,050 --schedule 64,64,64", "--meters has to be whole")
+    expect_refusal("{common} --meters 10 --schedule 4,096", "--schedule has to be whole")
+  })
+}
+
 test "the search's options are checked" with scenarios {
   with_tool(() => {
     common = "--meters 2 --slot 1s --noise 0"
