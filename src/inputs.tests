@@ -28,6 +28,13 @@ test "counts are read in the order that they're typed, with their repeats" (coun
   expect Counts.read("{counts}") == counts
 }
 
+type Typed = Int where 1 <= it <= 1_000_000
+
+test "a list that's accepted has just the digits that were typed" (numbers: List<Typed>) {
+  typed = numbers.map(number => number.with_commas()).join(",")
+  if Counts.read(typed) is some(counts) { expect "{counts}" == typed }
+}
+
 test "what isn't a list of counts is refused" {
   expect Counts.read(each("", "0", "4,", "4,,8", "-4", "1.5", "99999999999999999999")) is none
 }
