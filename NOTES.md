@@ -10,6 +10,9 @@
   round. It never rescues a collision, and the acknowledgment of a meter that was heard isn't lost.
 - **Should the worst result allow for size?** We compare plain odds, and more meters never improve
   those, so the largest listed size is always the one that decides.
+- **Should a list refuse whatever could be one number with a thousands separator?** `--meters 1,200`
+  is read as 1 and 200, and the report names both. We don't refuse it, since `20,100` has the same
+  form. Another separator for lists would settle it.
 
 ## Rules that must always hold
 1. A meter that has been heard never competes again.
@@ -33,3 +36,4 @@
 - Sizes are reported in ascending order, each once. If several tie for worst, the largest is named.
 - A chance without a percent sign is a fraction of 1, so `--noise 1` is 100%.
 - A slot is a whole number of microseconds. An option that's given twice is refused.
+- A number in a list can't begin with 0, so `1,024` is refused.

@@ -36,6 +36,8 @@ totals when the round ends, and All heard is the odds that nobody is waiting by 
 | `--schedule 64,32,16` | report on this schedule, in place of `--windows` and `--retries` |
 | `--fractions` | also print the final odds as exact fractions |
 
+A comma always begins another number, so write twelve hundred as `1200`: `1,200` means 1 and 200.
+
 It exits with 0 if the target is reached, 1 if it's missed, 2 for a wrong command line and 3 if the
 output can't be written. If no permitted schedule reaches the target, it reports on the longest.
 

@@ -28,13 +28,19 @@ pub Chance is Shown, FromText {
 pub data Counts { numbers: List<Count> } where numbers.size > 0
 
 pub Counts is Shown, FromText {
-  misfit = "has to be whole numbers from 1 up, with commas between them, such as 16,32"
+  misfit = "has to be whole numbers from 1 up, with commas only between them, such as 16,1024"
 
   fn text(self) -> Text { @numbers.map(number => "{number}").join(",") }
 
   fn read(text: Str) -> Counts? {
     var numbers = List<Count>()
-    for part in text.split(',') { numbers.push(try Count.of(try part.trim().to_int())) }
+    for part in text.split(',') {
+      digits = part.trim()
+      if digits.starts_with("0") { return none }  // Or else 1,024 would be taken for 1 and 24.
+
+      numbers.push(try Count.of(try digits.to_int()))
+    }
+
     Counts { numbers }
   }
 }
