@@ -78,6 +78,21 @@ spec fn Options.is_answered_by(self, choice: report.Choice, assessment: Assessme
 fn choose(options: Options) -> (report.Choice, Assessment) {
   claim options.is_answered_by(result.0, result.1)
 
+  // The search is given every schedule that's permitted, and the target that was typed.
+  claim before search.best_schedule(asked) {
+    options.windows is some(permitted)
+      and (every window in permitted.numbers { asked.windows.has(window) })
+      and asked.retries == (options.retries else 7)
+      and asked.target == options.target.fraction
+  }
+
+  // Whatever the search finds is what's recommended.
+  claim every search.best_schedule(_) returned found {
+    if found is some(best) { result.0 == :best and result.1 == best } else { result.0 == :longest }
+  }
+
+  claim result.0 == :given or search.best_schedule called
+
   sizes = options.meters.distinct()
   noise = options.noise.fraction
   if options.schedule is some(given) { return (:given, assess(given.numbers, sizes, noise)) }
