@@ -39,12 +39,22 @@ totals when the round ends, and All heard is the odds that nobody is waiting by 
 A comma always begins another number, so write twelve hundred as `1200`: `1,200` means 1 and 200.
 
 It exits with 0 if the target is reached, 1 if it's missed, 2 for a wrong command line and 3 if the
-output can't be written. If no permitted schedule reaches the target, it reports on the longest.
+report can't be written. If no permitted schedule reaches the target, it reports on the longest.
 
-On four cores, with windows that are powers of two and 7 retries, 100 meters take 0.05 s, 500 take
-3 s and 1,000 take 35 s. More retries or many close window sizes take longer: 100 meters with every
-size from 1 to 128 take 30 s. There's no limit on the number of meters, but doubling it takes about
-ten times as long, and a number in the millions runs out of time or memory.
+There's no limit on the size of a problem, and a large one takes long. Doubling the meters takes
+about ten times as long, so tens of thousands are out of reach. If memory runs out, it exits with
+102. These times are for four cores.
+
+| Meters | Windows | Retries | Time |
+|-|-|-|-|
+| 100 | powers of two | 7 | 0.1 s |
+| 500 | powers of two | 7 | 3 s |
+| 1000 | powers of two | 7 | 25 s |
+| 500 | powers of two | 255 | 90 s |
+| 100 | every size from 1 to 128 | 7 | 1 s |
+| 100 | every size from 1 to 128 | 15 | 8 s |
+| 200 | every size from 1 to 255 | 7 | 6 s |
+| 150 | every size from 1 to 255 | 15 | 160 s |
 
 ## How it works
 Every printed figure comes from whole-number counts of any size (src/contest.stet,
@@ -71,9 +81,12 @@ for any number of meters, windows and noise.
   - a recommended one, which uses only permitted windows, keeps to the retries and has true odds
     that reach the target for every size
   - or the longest, with the widest permitted window in every round that the retries allow.
+- The search is given all the permitted windows and retries, and the target that was read. Whatever
+  it finds is recommended, and the longest is reported only if it finds nothing.
 - Of the schedules that the search works out exactly, none that reaches the target is shorter than
   the recommended one, or as short with better worst odds, or as good in fewer rounds. If any of
-  them reaches the target, the search returns a schedule.
+  them reaches the target, one is recommended. But estimates usually leave just one to work out, so
+  that the recommended schedule is the best of all is only tested.
 - A command line that's accepted gets a report. The exit code is 3 if that can't be written.
   Otherwise it's 0 if the true odds reach the target for every size, and 1 if they don't.
 
@@ -87,11 +100,15 @@ memory. They take the claims of Stet's libraries as given, such as those on big 
   - Up to 12 meters, the search is compared with working out every schedule exactly.
   - test/best.stet compares the built program with a floating-point reference that shares no code
     with it. The reference tries every schedule for the example above, for 500 meters with 19 million
-    schedules, and for 60 random problems of up to 120 meters. For 50 meters with 64 window sizes and
-    16 rounds, it skips hopeless schedules by the same idea as the program.
+    schedules, and for 60 random problems of up to 120 meters. For 13 problems of up to 50 meters with
+    every window size in a range, it skips hopeless schedules by the same idea as the program.
+  - The estimates are for the largest size alone. That one more meter never improves the odds is
+    tried with up to 31 meters.
   - Targets too close to a schedule's odds for a float to tell are tried with up to 500 meters.
 - That src/outcomes.stet describes real outages. The counts are compared with the textbook formula,
   with simulated outages and with a second list of every outcome.
+- That a search of about 100 meters, with every window size in a range and up to 7 retries, takes
+  seconds.
 - The Lone, Collided and Noise columns, and the times.
 - Reading the options, and turning the figures into text, including which way each is rounded. Whole
   reports are compared with figures that were worked out separately.
