@@ -1,18 +1,7 @@
 # Notes
 
 ## Open questions about the spec
-- **What makes a schedule "best"?** The spec doesn't say. By odds alone, the widest window in every
-  round would win, and by time alone the narrowest. So the engineer names a target (99% unless
-  given), and the best schedule is the shortest one whose worst odds of completion reach it.
-  Least average time would be another fair reading, and could pick another schedule.
-- **What bounds a schedule?** We take it to be the number of retries, which is 7 unless given.
-- **What does noise do?** We take it to spoil each slot by itself, with the same chance in every
-  round. It never rescues a collision, and the acknowledgment of a meter that was heard isn't lost.
-- **Should the worst result allow for size?** We compare plain odds, and more meters never improve
-  those, so the largest listed size is always the one that decides.
-- **Should a list refuse whatever could be one number with a thousands separator?** `--meters 1,200`
-  is read as 1 and 200, and the report names both. We don't refuse it, since `20,100` has the same
-  form. Another separator for lists would settle it.
+None.
 
 ## Rules that must always hold
 1. A meter that has been heard never competes again.
@@ -21,12 +10,25 @@
 4. Meters that run out of retries count as failures, and rounding never hides one.
 5. A schedule is judged by its worst result across the listed neighborhood sizes.
 6. The recommended schedule uses only permitted windows, keeps to the retries and reaches the target.
-7. No permitted schedule is better than the recommended one, and none is missed.
+7. No permitted schedule beats the one that's called best or safest, and none is missed.
+8. A meter that's heard after the deadline never counts toward the target, and no schedule that a
+   search reports runs past it.
+9. "Reached" means that every listed size has at least the target odds of enough meters being heard
+   in time.
 
 ## Other rules
-- Between equally short schedules, the better worst odds win, then fewer rounds, and then the
+- Between equally short schedules that reach the target, the better worst odds win, then fewer
+  rounds, and then the narrower window where they first differ.
+- Between equally safe schedules that miss it, the shorter wins, then fewer rounds, and then the
   narrower window where they first differ.
-- Odds that equal the target reach it.
+- Odds that equal the target reach it, and a round that ends just at the deadline counts.
+- Noise spoils each slot by itself, with the same chance in every round. It never rescues a
+  collision, and the acknowledgment of a meter that was heard isn't lost.
+- Sizes are compared by their plain odds. The largest decides, except that with `--heard` any may.
+- A size needs the smallest whole number of meters that's at least the share: 95% of 19 is 19.
+- Meters go on calling once enough are heard, and past the deadline. So neither option changes the
+  other columns, the average time or the failures of a schedule.
+- A given schedule with no round that ends by the deadline has odds of 0.
 - Windows may come in any order in a schedule, and may repeat.
 - A round always lasts its whole window, and the next begins at once. The average time counts to
   the end of the round that hears the last meter.
@@ -34,6 +36,9 @@
   up. So 100.0000% means certain, and 0.0000% means impossible. The Noise column and the average time
   go to the nearest digit, and a tie to the even one.
 - Sizes are reported in ascending order, each once. If several tie for worst, the largest is named.
-- A chance without a percent sign is a fraction of 1, so `--noise 1` is 100%.
-- A slot is a whole number of microseconds. An option that's given twice is refused.
+- A chance without a percent sign is a fraction of 1, so `--noise 1` is 100%. A share has to have
+  the sign, and is printed as it was typed. `--heard 100%` gets the same wording as any other share.
+- A slot and a deadline are whole numbers of microseconds. A deadline is printed with three
+  decimals, or six if it isn't whole milliseconds.
+- An option that's given twice is refused.
 - A number in a list can't begin with 0, so `1,024` is refused.
