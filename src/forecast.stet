@@ -1,8 +1,11 @@
 // Works out what one schedule does for each neighborhood size, and judges it by the worst.
 import ./contest { Count, Window, choices }
 import ./fraction { Fraction, at_most, nat }
+import ./goal { Goal }
 import ./neighborhood { Headcount, Neighborhood }
-import ./outcomes { histories_after, is_average_waiting, is_odds_all_heard, reaches_target }
+import ./outcomes {
+  histories_after, is_average_waiting, is_odds_all_heard, is_odds_enough_heard, reaches_target,
+}
 
 // The window of each round: the first attempt, and then the retries.
 pub type Schedule = List<Window> where it.size > 0
@@ -19,6 +22,7 @@ pub data RoundFigures {
   // These are the totals when it ends.
   headcount: Headcount,
   odds_all_heard: Fraction,
+  odds_enough_heard: Fraction,
 }
 
 pub data Forecast {
@@ -30,29 +34,44 @@ pub data Forecast {
   failures: Fraction,
   // The average number of slots until a round ends with every meter heard, or the last round ends.
   average_slots: Fraction,
+  // The odds of meeting the goal, which are what's ranked and compared with the target.
+  goal_odds: Fraction,
 }
 
 // Whether these are the true totals for that many meters, when the last of these windows ends.
-spec fn RoundFigures.is_right(self, windows: [Window], meters: Size, noise: Fraction) -> Bool {
+spec fn RoundFigures.is_right(
+  self,
+  windows: [Window],
+  meters: Size,
+  noise: Fraction,
+  goal: Goal,
+) -> Bool {
   histories = histories_after(windows, meters, noise)
   windows.last() == @window
     and is_odds_all_heard(@odds_all_heard, histories)
+    and is_odds_enough_heard(@odds_enough_heard, histories, goal.share)
     and is_average_waiting(@headcount.waiting, histories)
     and @headcount.adds_up_to(meters)
 }
 
 // Whether the odds, the failures and each round's totals are the true ones for this schedule.
-pub spec fn Forecast.is_right(self, schedule: [Window], noise: Fraction) -> Bool {
+pub spec fn Forecast.is_right(self, schedule: [Window], noise: Fraction, goal: Goal) -> Bool {
   histories = histories_after(schedule, @meters, noise)
   is_odds_all_heard(@odds, histories)
+    and is_odds_enough_heard(@goal_odds, histories, goal.share)
     and is_average_waiting(@failures, histories)
     and @rounds.size == schedule.size
-    and every at, round in @rounds { round.is_right(schedule[..at + 1], @meters, noise) }
+    and every at, round in @rounds { round.is_right(schedule[..at + 1], @meters, noise, goal) }
 }
 
-pub fn forecast(meters: Size, schedule: Schedule, noise: Fraction) -> Forecast {
+pub fn forecast(
+  meters: Size,
+  schedule: Schedule,
+  noise: Fraction,
+  goal: Goal = Goal {},
+) -> Forecast {
   claim result.meters == meters and result.rounds.size == schedule.size
-  claim result.is_right(schedule, noise)
+  claim result.is_right(schedule, noise, goal)
 
   claim every round in result.rounds { round.headcount.adds_up_to(meters) }
 
@@ -66,7 +85,7 @@ pub fn forecast(meters: Size, schedule: Schedule, noise: Fraction) -> Forecast {
   for done, window in schedule {
     invariant neighborhood.meters == meters and rounds.size == done
     invariant neighborhood.counts() == histories_after(schedule[..done], meters, noise)
-    invariant every at, round in rounds { round.is_right(schedule[..at + 1], meters, noise) }
+    invariant every at, round in rounds { round.is_right(schedule[..at + 1], meters, noise, goal) }
 
     unfinished = neighborhood.unfinished_histories()
     slots_used = slots_used.add(unfinished.mul(nat(window))).mul(choices(window, noise).pow(meters))
@@ -81,6 +100,7 @@ pub fn forecast(meters: Size, schedule: Schedule, noise: Fraction) -> Forecast {
       lost_to_noise: lone.times(noise),
       headcount: neighborhood.headcount(),
       odds_all_heard: neighborhood.odds_all_heard(),
+      odds_enough_heard: neighborhood.odds_enough_heard(goal),
     })
   }
 
@@ -91,50 +111,59 @@ pub fn forecast(meters: Size, schedule: Schedule, noise: Fraction) -> Forecast {
     odds: last.odds_all_heard,
     failures: last.headcount.waiting,
     average_slots: Fraction { numerator: slots_used, denominator: neighborhood.histories },
+    goal_odds: last.odds_enough_heard,
   }
 }
 
 pub type Assessment {
   pub readonly schedule: Schedule,
   pub readonly noise: Fraction,
+  pub readonly goal: Goal,
   pub readonly forecasts: List<Forecast>,
   worst_at: Size,
 }
-  // Every forecast is of this schedule, with this noise.
-  claim every listed in @forecasts { listed.is_right(@schedule, @noise) }
+  // Every forecast is of this schedule, with this noise and goal.
+  claim every listed in @forecasts { listed.is_right(@schedule, @noise, @goal) }
   claim @worst_at < @forecasts.size
   // No neighborhood size has lower odds than the one that the schedule is judged by.
-  claim every other in @forecasts { at_most(@forecasts[@worst_at].odds, other.odds) }
+  claim every other in @forecasts { at_most(@forecasts[@worst_at].goal_odds, other.goal_odds) }
 
 // Whether there's a forecast for each of these sizes.
 pub spec fn Assessment.covers(self, sizes: [Count]) -> Bool {
   @forecasts.size == sizes.size and every at in 0..sizes.size { @forecasts[at].meters == sizes[at] }
 }
 
-pub fn assess(schedule: Schedule, sizes: Sizes, noise: Fraction) -> Assessment {
-  claim result.schedule == schedule and result.noise == noise and result.covers(sizes)
+pub fn assess(
+  schedule: Schedule,
+  sizes: Sizes,
+  noise: Fraction,
+  goal: Goal = Goal {},
+) -> Assessment {
+  claim result.schedule == schedule and result.noise == noise and result.goal == goal
+  claim result.covers(sizes)
 
-  forecasts = sizes.map(meters => forecast(meters, schedule, noise))
+  forecasts = sizes.map(meters => forecast(meters, schedule, noise, goal))
   var worst_at = 0
   for at in 1..forecasts.size {
-    if forecasts[at].odds.compare(forecasts[worst_at].odds) <= 0 { worst_at = at }
+    if forecasts[at].goal_odds.compare(forecasts[worst_at].goal_odds) <= 0 { worst_at = at }
   }
 
-  Assessment { schedule, noise, forecasts, worst_at }
+  Assessment { schedule, noise, goal, forecasts, worst_at }
 }
 
-// The forecast with the lowest odds, or the last of several.
+// The forecast with the lowest odds of meeting the goal, or the last of several.
 pub fn Assessment.worst(self) -> read Forecast {
   claim @forecasts.has(result)
-  claim every listed in @forecasts { at_most(result.odds, listed.odds) }
+  claim every listed in @forecasts { at_most(result.goal_odds, listed.goal_odds) }
 
   @forecasts[@worst_at]
 }
 
 pub fn Assessment.reaches(self, target: Fraction) -> Bool {
-  claim result == every listed in @forecasts { at_most(target, listed.odds) }
-  claim result
-    == every listed in @forecasts { reaches_target(@schedule, listed.meters, @noise, target) }
+  claim result == every listed in @forecasts { at_most(target, listed.goal_odds) }
+  claim result == every listed in @forecasts {
+    reaches_target(@schedule, listed.meters, @noise, @goal, target)
+  }
 
-  @worst().odds.compare(target) >= 0
+  @worst().goal_odds.compare(target) >= 0
 }

@@ -56,6 +56,29 @@ test "a schedule is judged by its worst size, wherever that's listed" {
   expect not assessment.reaches(Fraction(2_000_001, 9_000_000))
 }
 
+test "the odds that enough are heard match following every outcome" {
+  (meters, noise, percent) = (each(1..=3), each(Noise.all), each(1, 34, 50, 66, 67, 100))
+  schedule: Schedule = [each(1..=3), 2]
+  found = forecast(meters, schedule, noise.chance(), Goal { share: Fraction(percent, 100) })
+  for at, round in found.rounds {
+    var odds = Fraction(0, 1)
+    for waiting, chance in odds_of_waiting(meters, schedule[..at + 1], noise) {
+      if (meters - waiting) * 100 >= meters * percent { odds = odds.plus(chance) }
+    }
+
+    expect round.odds_enough_heard.compare(odds) == 0
+  }
+
+  expect found.goal_odds == found.rounds[1].odds_enough_heard
+}
+
+// Both need 19 heard, so the larger can spare one.
+test "with a share, a smaller size can be the worst" {
+  assessment = assess([64, 32], [19, 20], Fraction(1, 10), Goal { share: Fraction(95, 100) })
+  expect assessment.worst().meters == 19
+  expect not assessment.reaches(assessment.forecasts[1].goal_odds)
+}
+
 type Few = Int where 1 <= it <= 30
 type Slots = Int where 1 <= it <= 60
 type Percent = Int where 0 <= it <= 100

@@ -77,7 +77,7 @@ pub fn divide_exactly(dividend: Nat, divisor: Nat) -> Nat {
 }
 
 // Counts the fraction in units of its last decimal place, so 2/3 to two places is 66 or 67.
-fn Fraction.units(self, places: Size, rounding: Round) -> Nat {
+pub fn Fraction.units(self, places: Size, rounding: Round) -> Nat {
   claim big.is_rounded_quotient(
     result.value(),
     @numerator.value() * big.power(10, places),

@@ -4,6 +4,7 @@ import io
 import ./contest { Window }
 import ./forecast { Assessment, assess }
 import ./fraction { Fraction }
+import ./goal { Goal }
 import ./inputs { Chance, Counts }
 import ./outcomes { reaches_target }
 import ./report
@@ -47,7 +48,7 @@ Options is cli.Cli {
 // typed.
 spec fn Options.is_reached_by(self, schedule: [Window]) -> Bool {
   every meters in @meters.numbers {
-    reaches_target(schedule, meters, @noise.fraction, @target.fraction)
+    reaches_target(schedule, meters, @noise.fraction, Goal {}, @target.fraction)
   }
 }
 

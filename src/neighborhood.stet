@@ -3,7 +3,10 @@ import big { Nat }
 import parallel
 import ./contest { Contest, Window, choices, total }
 import ./fraction { Fraction, nat }
-import ./outcomes { histories_leaving, is_average_waiting, is_odds_all_heard, ways_to_hear }
+import ./goal { Goal }
+import ./outcomes {
+  histories_leaving, is_average_waiting, is_odds_all_heard, is_odds_enough_heard, ways_to_hear,
+}
 
 part proofs/neighborhood
 
@@ -125,6 +128,18 @@ pub fn Neighborhood.odds_all_heard(self) -> Fraction {
   claim is_odds_all_heard(result, @counts())
 
   Fraction { numerator: @ways[0], denominator: @histories }
+}
+
+pub fn Neighborhood.odds_enough_heard(self, goal: Goal) -> Fraction {
+  claim is_odds_enough_heard(result, @counts(), goal.share)
+
+  needed = goal.needed(@meters)
+  var enough = nat(0)
+  for waiting, ways in @ways {
+    if @meters - waiting >= needed { enough = enough.add(ways) }
+  }
+
+  Fraction { numerator: enough, denominator: @histories }
 }
 
 // Counts the histories in which some meter is still waiting.

@@ -2,6 +2,7 @@
 // it can be as slow as it likes. Keep it obvious, and keep it apart from the code that it judges.
 import big
 import ./fraction { Fraction }
+import ./goal { Goal }
 
 part proofs/outcomes
 
@@ -87,13 +88,32 @@ pub spec fn is_average_waiting(average: Fraction, histories: [Int]) -> Bool {
     and average.denominator.value() == histories.sum()
 }
 
-// Whether these windows hear all of that many meters with the target odds or better.
+// Whether that many heard meters are at least this share of them all.
+pub spec fn is_enough(heard: Int, meters: Int, share: Fraction) -> Bool {
+  heard * share.denominator.value() >= meters * share.numerator.value()
+}
+
+// How many of the histories have at least this share of the meters heard.
+pub spec fn with_enough_heard(histories: [Int], share: Fraction) -> Int {
+  meters = histories.size - 1
+  range_list(0, histories.size)
+    .sum(waiting => if is_enough(meters - waiting, meters, share) { histories[waiting] } else { 0 })
+}
+
+pub spec fn is_odds_enough_heard(odds: Fraction, histories: [Int], share: Fraction) -> Bool {
+  odds.numerator.value() == with_enough_heard(histories, share)
+    and odds.denominator.value() == histories.sum()
+}
+
+// Whether these windows hear enough of that many meters, with the target odds or better.
 pub spec fn reaches_target(
   windows: [Int],
   meters: Size,
   noise: Fraction,
+  goal: Goal,
   target: Fraction,
 ) -> Bool {
   histories = histories_after(windows, meters, noise)
-  histories[0] * target.denominator.value() >= target.numerator.value() * histories.sum()
+  with_enough_heard(histories, goal.share) * target.denominator.value()
+    >= target.numerator.value() * histories.sum()
 }

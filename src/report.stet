@@ -43,7 +43,7 @@ pub fn describe(choice: Choice, assessment: Assessment, target: Chance, style: S
   rounds = assessment.schedule.size.with_noun("round", "rounds")
   worst = assessment.worst()
   var report = "{choice.title}: {windows} ({rounds}, {whole_seconds(slots, style.slot)})\n"
-  report += "Worst odds that all are heard: {percent(worst.odds)}, with {meter_count(worst)}\n"
+  report += "Worst odds that all are heard: {percent(worst.goal_odds)}, with {meter_count(worst)}\n"
   verdict = if assessment.reaches(target.fraction) { "reached" } else { "missed" }
   report += "Target: {target}, {verdict}\n"
   for forecast in assessment.forecasts {

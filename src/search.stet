@@ -3,6 +3,7 @@ import ./contest { Window }
 import ./estimate { nearest_float }
 import ./forecast { Assessment, Schedule, Sizes, assess }
 import ./fraction { Fraction, at_most }
+import ./goal { Goal }
 import ./outcomes { reaches_target }
 import ./shortlist { Shortlist }
 
@@ -21,21 +22,22 @@ spec fn is_acceptable(assessment: Assessment, problem: Problem) -> Bool {
     and assessment.covers(problem.sizes)
     and assessment.noise == problem.noise
     and (every meters in problem.sizes {
-      reaches_target(assessment.schedule, meters, problem.noise, problem.target)
+      reaches_target(assessment.schedule, meters, problem.noise, Goal {}, problem.target)
     })
-    and every listed in assessment.forecasts { at_most(problem.target, listed.odds) }
+    and every listed in assessment.forecasts { at_most(problem.target, listed.goal_odds) }
 }
 
 // Whether the first is shorter, or as short with better worst odds, or as good in fewer rounds.
 spec fn ranks_above(a: Assessment, b: Assessment) -> Bool {
   if a.schedule.sum() != b.schedule.sum() { return a.schedule.sum() < b.schedule.sum() }
 
-  not at_most(a.worst().odds, b.worst().odds)
-    or (at_most(b.worst().odds, a.worst().odds) and a.schedule.size < b.schedule.size)
+  not at_most(a.worst().goal_odds, b.worst().goal_odds)
+    or (at_most(b.worst().goal_odds, a.worst().goal_odds) and a.schedule.size < b.schedule.size)
 }
 
 spec fn is_no_better(tried: Assessment, best: Assessment?, target: Fraction) -> Bool {
-  not at_most(target, tried.worst().odds) or (best is some(found) and not ranks_above(tried, found))
+  not at_most(target, tried.worst().goal_odds)
+    or (best is some(found) and not ranks_above(tried, found))
 }
 
 // Returns the shortest permitted schedule that reaches the target, or none if there isn't one.
@@ -45,7 +47,7 @@ pub fn best_schedule(problem: Problem) -> Assessment? {
   // Of the schedules that it works out exactly, none that reaches the target ranks above the
   // result.
   // - That the estimates only rule out schedules that can't be best is only tested.
-  claim every assess(_, _, _) returned tried { is_no_better(tried, result, problem.target) }
+  claim every assess(_, _, _, _) returned tried { is_no_better(tried, result, problem.target) }
 
   // One more meter can only add collisions, so a schedule's worst risk is that of the largest size,
   // and estimates for that size are enough to rule it out.
@@ -63,7 +65,7 @@ pub fn best_schedule(problem: Problem) -> Assessment? {
       if not assessment.reaches(problem.target) { continue }
       if best is some(found) and not is_better(assessment, found) { continue }
 
-      max_risk = nearest_float(assessment.worst().odds.complement())
+      max_risk = nearest_float(assessment.worst().goal_odds.complement())
       best = assessment
     }
   }
@@ -80,7 +82,7 @@ fn is_better(a: Assessment, b: Assessment) -> Bool {
 
   if length(a.schedule) != length(b.schedule) { return length(a.schedule) < length(b.schedule) }
 
-  by_odds = a.worst().odds.compare(b.worst().odds)
+  by_odds = a.worst().goal_odds.compare(b.worst().goal_odds)
   if by_odds != 0 { return by_odds > 0 }
   if a.schedule.size != b.schedule.size { return a.schedule.size < b.schedule.size }
 

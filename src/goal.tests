@@ -1,0 +1,5 @@
+expect Goal { share: Fraction(95, 100) }.needed(20) == 19
+expect Goal { share: Fraction(95, 100) }.needed(19) == 19
+expect Goal { share: Fraction(28, 100) }.needed(25) == 7  // In floating point, it's just over 7.
+expect Goal { share: Fraction(1, 1_000_000) }.needed(1) == 1
+expect Goal {}.needed(1 << 56) == 1 << 56
