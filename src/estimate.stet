@@ -1,11 +1,15 @@
 // Quick floating-point estimates, which the search uses only to rule schedules out.
 //
-// A *risk* is the chance that some meter is never heard. It's made of sums and products of numbers
-// that aren't negative, so its relative error has a known bound, which is `margin`.
+// A *risk* is the chance that too few meters are ever heard. It's made of sums and products of
+// numbers that aren't negative, so its relative error has a known bound, which is `margin`.
 // Don't subtract here, as in `1.0 - odds`, since that would lose the bound.
+//
+// Lists of odds and of risks are indexed by the *shortfall*, which is how many more meters have to
+// be heard. With none there's no risk, so the odds of that case aren't kept up.
 import parallel
 import ./contest { Contest, Window, choices }
 import ./fraction { Fraction, nat }
+import ./goal { Need }
 
 // Smaller numbers are dropped, which can only lower a risk. So no product underflows, which would
 // be slow and would break the bound on the error.
@@ -41,55 +45,55 @@ pub fn Transition.new(window: Window, noise: Fraction, meters: Size) -> Transiti
   Transition { window, odds }
 }
 
-// Given the odds of each number of waiting meters before this round, returns those after it.
-pub fn Transition.odds_after(self, before: [F64]) -> List<F64> {
+// Given the odds of each shortfall before this round, returns those after it.
+pub fn Transition.odds_after(self, before: [F64], need: Need) -> List<F64> {
   var after = List.filled(before.size, 0.0)
-  for waiting, chance in before {
+  for shortfall, chance in before {
     if chance == 0.0 { continue }
-    for left, share in @odds[waiting] { after[left] += chance * share }
+    for left, share in @odds[need.spare + shortfall][need.spare..] { after[left] += chance * share }
   }
 
   after.map(chance => unless_negligible(chance))
 }
 
-// Given the risk from each number of waiting meters after this round, returns those before it.
-pub fn Transition.risks_before(self, after: [F64]) -> List<F64> {
-  @odds.map(outcomes => overall_risk(outcomes, after))
+// Given the risk from each shortfall after this round, returns those before it.
+pub fn Transition.risks_before(self, after: [F64], need: Need) -> List<F64> {
+  @odds[need.spare..need.meters() + 1].map(outcomes => overall_risk(outcomes[need.spare..], after))
 }
 
-// Weighs the risk from each number of waiting meters by its odds.
+// Weighs the risk from each shortfall by its odds.
 pub fn overall_risk(odds: [F64], risks: [F64]) -> F64 {
   var risk = 0.0
-  for waiting, chance in odds { risk += chance * risks[waiting] }
+  for shortfall, chance in odds { risk += chance * risks[shortfall] }
   unless_negligible(risk)
 }
 
-// The odds of each number of waiting meters before the first round.
-pub fn odds_at_start(meters: Size) -> List<F64> {
-  List.filled_by(meters + 1, waiting => if waiting == meters { 1.0 } else { 0.0 })
+// The odds of each shortfall before the first round.
+pub fn odds_at_start(need: Need) -> List<F64> {
+  List.filled_by(need.needed + 1, shortfall => if shortfall == need.needed { 1.0 } else { 0.0 })
 }
 
-// The risk from each number of waiting meters when the retries have run out.
-pub fn risks_at_end(meters: Size) -> List<F64> {
-  List.filled_by(meters + 1, waiting => if waiting == 0 { 0.0 } else { 1.0 })
+// The risk from each shortfall when the retries have run out.
+pub fn risks_at_end(need: Need) -> List<F64> {
+  List.filled_by(need.needed + 1, shortfall => if shortfall == 0 { 0.0 } else { 1.0 })
 }
 
 // More than the share by which rounding can have changed an estimate.
 //
-// In each round, and in the last `overall_risk`, a term is rounded at most `meters + 2` times, each
+// In each round, and in the last `overall_risk`, a term is rounded at most `needed + 2` times, each
 // by half an epsilon. We allow four times that, which also covers rounding in the bounds below and
 // in the risk that one is compared with.
-fn margin(meters: Size, rounds: Size) -> F64 {
-  2.0 * F64(meters + 2) * F64(rounds + 1) * F64.epsilon()
+fn margin(needed: Size, rounds: Size) -> F64 {
+  2.0 * F64(needed + 2) * F64(rounds + 1) * F64.epsilon()
 }
 
 // Lowers an estimate by more than rounding can have raised it.
-pub fn surely_at_least(risk: F64, meters: Size, rounds: Size) -> F64 {
-  risk * (1.0 - margin(meters, rounds))
+pub fn surely_at_least(risk: F64, needed: Size, rounds: Size) -> F64 {
+  risk * (1.0 - margin(needed, rounds))
 }
 
 // Raises an estimate by more than rounding, and dropping what's negligible, can have lowered it.
-pub fn surely_at_most(risk: F64, meters: Size, rounds: Size) -> F64 {
-  most_dropped = F64(meters + 2) * F64(rounds + 1) * 2.0 * negligible
-  risk * (1.0 + margin(meters, rounds)) + most_dropped
+pub fn surely_at_most(risk: F64, needed: Size, rounds: Size) -> F64 {
+  most_dropped = F64(needed + 2) * F64(rounds + 1) * 2.0 * negligible
+  risk * (1.0 + margin(needed, rounds)) + most_dropped
 }

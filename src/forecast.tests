@@ -83,11 +83,26 @@ type Few = Int where 1 <= it <= 30
 type Slots = Int where 1 <= it <= 60
 type Percent = Int where 0 <= it <= 100
 
-// The search relies on this, since it estimates for the largest size alone.
+// The search relies on these two, since it leaves out the sizes that they show aren't the worst.
 test "one more meter never improves the odds" (meters: Few, windows: [Slots; 4], noise: Percent) {
   schedule: Schedule = [windows[0], windows[1], windows[2], windows[3]]
   assessment = assess(schedule, [meters, meters + 1], Fraction(noise, 100))
   expect assessment.worst().meters == meters + 1
+}
+
+test "nor does it if the same number may be left waiting" (
+  needed: Few,
+  spare: Few,
+  windows: [Slots; 3],
+  noise: Percent,
+) {
+  schedule: Schedule = [windows[0], windows[1], windows[2]]
+  odds = [needed, needed + 1].map(heard => {
+    goal = Goal { share: Fraction(heard, heard + spare) }
+    forecast(heard + spare, schedule, Fraction(noise, 100), goal).goal_odds
+  })
+
+  expect odds[1].compare(odds[0]) <= 0
 }
 
 // Plays out one outage, meter by meter, and returns how many are never heard.

@@ -1,4 +1,5 @@
 // What a schedule is judged by: the odds that enough of the meters are heard.
+import ./contest { Count }
 import ./fraction { Fraction, nat }
 import ./outcomes { is_enough }
 
@@ -15,4 +16,24 @@ pub fn Goal.needed(self, meters: Size) -> Size {
 
   needed = @share.times(Fraction(meters, 1)).units(0, :up)
   Int(needed.to_u64() else panic("a share is no more than the whole"))
+}
+
+// What the goal asks of one size: `needed` meters have to be heard, and `spare` more needn't be.
+pub data Need { needed: Size, spare: Size }
+
+pub fn Need.meters(self) -> Size { @needed + @spare }
+
+// The needs of the sizes that may have a schedule's worst odds.
+//
+// One more meter can only add collisions, so it never leaves fewer waiting. A size is thus no worse
+// off than a larger one that has no more to spare. If all are needed, just the largest is left.
+pub fn Goal.hardest_needs(self, sizes: [Count]) -> List<Need> {
+  var needs = List<Need>()
+  for meters in reverse sizes.sorted() {
+    needed = @needed(meters)
+    spare = meters - needed
+    if needs.all(larger => larger.spare > spare) { needs.push(Need { needed, spare }) }
+  }
+
+  needs
 }

@@ -12,8 +12,9 @@ pub data Problem {
   noise: Fraction,
   windows: List<Window>,
   retries: Size,
-  // The odds that all meters are heard have to be this or better, for every size.
+  // The odds of meeting the goal have to be this or better, for every size.
   target: Fraction,
+  goal: Goal = Goal {},
 }
 
 spec fn is_acceptable(assessment: Assessment, problem: Problem) -> Bool {
@@ -21,8 +22,9 @@ spec fn is_acceptable(assessment: Assessment, problem: Problem) -> Bool {
     and (every window in assessment.schedule { problem.windows.has(window) })
     and assessment.covers(problem.sizes)
     and assessment.noise == problem.noise
+    and assessment.goal == problem.goal
     and (every meters in problem.sizes {
-      reaches_target(assessment.schedule, meters, problem.noise, Goal {}, problem.target)
+      reaches_target(assessment.schedule, meters, problem.noise, problem.goal, problem.target)
     })
     and every listed in assessment.forecasts { at_most(problem.target, listed.goal_odds) }
 }
@@ -49,10 +51,8 @@ pub fn best_schedule(problem: Problem) -> Assessment? {
   // - That the estimates only rule out schedules that can't be best is only tested.
   claim every assess(_, _, _, _) returned tried { is_no_better(tried, result, problem.target) }
 
-  // One more meter can only add collisions, so a schedule's worst risk is that of the largest size,
-  // and estimates for that size are enough to rule it out.
-  largest = problem.sizes.max() else panic("there's at least one size")
-  var shortlist = Shortlist(largest, problem.windows, problem.noise, problem.retries + 1)
+  needs = problem.goal.hardest_needs(problem.sizes)
+  var shortlist = Shortlist(needs, problem.windows, problem.noise, problem.retries + 1)
   var max_risk = nearest_float(problem.target.complement())
   var best: Assessment? = none
   while shortlist.next_budget() is some(budget) {
@@ -61,7 +61,7 @@ pub fn best_schedule(problem: Problem) -> Assessment? {
     for candidate in shortlist.candidates(budget, max_risk) {
       if candidate.least_risk > max_risk { break }
 
-      assessment = assess(candidate.schedule, problem.sizes, problem.noise)
+      assessment = assess(candidate.schedule, problem.sizes, problem.noise, problem.goal)
       if not assessment.reaches(problem.target) { continue }
       if best is some(found) and not is_better(assessment, found) { continue }
 

@@ -38,7 +38,9 @@ test "a schedule may have more slots than an Int holds" {
 fn best_by_trying_all(problem: Problem) -> Schedule? {
   var reaching = List<(Schedule, Fraction)>()
   for schedule in every_schedule(problem.windows, problem.retries + 1) {
-    var odds = problem.sizes.map(meters => forecast.forecast(meters, schedule, problem.noise).odds)
+    var odds = problem.sizes.map(
+      meters => forecast.forecast(meters, schedule, problem.noise, problem.goal).goal_odds
+    )
     odds.sort_with((a, b) => a.compare(b) < 0)
     if odds[0].compare(problem.target) >= 0 { reaching.push((schedule, odds[0])) }
   }
@@ -68,6 +70,28 @@ test "the search finds what trying every schedule does" (
     windows: [windows[0], windows[1], windows[2]],
     retries,
     target: Fraction(target, 100),
+  }
+
+  expect best_windows(problem) == best_by_trying_all(problem)
+}
+
+type Share = Int where 1 <= it <= 100
+
+test "it does so for a share, where any size may be the worst" (
+  sizes: [Few; 3],
+  windows: [Slots; 3],
+  retries: Retries,
+  noise: Percent,
+  target: Percent,
+  share: Share,
+) {
+  problem = Problem {
+    sizes: [sizes[0], sizes[1], sizes[2]],
+    noise: Fraction(noise, 100),
+    windows: [windows[0], windows[1], windows[2]],
+    retries,
+    target: Fraction(target, 100),
+    goal: Goal { share: Fraction(share, 100) },
   }
 
   expect best_windows(problem) == best_by_trying_all(problem)

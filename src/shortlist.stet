@@ -3,6 +3,7 @@
 // Imagine a concentrator that could see how many meters are waiting before it picks each window.
 // No fixed schedule with the same budget of slots and rounds can do better. So that risk is a
 // *floor*, and if the floor for the rest of a schedule is too high, no way to finish it is tried.
+// Each size has its own floor, and the highest is a floor for the worst of them.
 import parallel
 import sorted { SortedMap }
 import ./contest { Window }
@@ -11,6 +12,7 @@ import ./estimate {
 }
 import ./forecast { Schedule }
 import ./fraction { Fraction }
+import ./goal { Need }
 
 // The exact totals of a schedule, or of the part of it that's left.
 pub data Budget { slots: i128, rounds: Int }
@@ -21,15 +23,19 @@ fn Budget.without(self, window: Window) -> Budget {
   Budget { slots: @slots - window, rounds: @rounds - 1 }
 }
 
-// The schedule's exact risk is no lower than `least_risk`.
+// The schedule's exact worst risk is no lower than `least_risk`.
 pub data Candidate { schedule: Schedule, least_risk: F64 }
 
+// For each need, the odds of each shortfall, or the risk from it.
+type ByNeed = List<List<F64>>
+
 pub type Shortlist {
-  meters: Size,
+  needs: List<Need>,
+  most_needed: Size,
   pub readonly max_rounds: Int,
   pub readonly transitions: List<Transition>,
-  // For each budget so far, the floor from each number of waiting meters.
-  floors: Map<Budget, List<F64>>,
+  // For each budget so far, its floors.
+  floors: Map<Budget, ByNeed>,
   // The budgets that are one permitted window more than one of those.
   upcoming: SortedMap<Budget, ()>,
 }
@@ -43,7 +49,7 @@ pub spec fn Shortlist.fits(self, windows: [Window], rounds: Int) -> Bool {
 }
 
 pub fn Shortlist.new(
-  meters: Size,
+  needs: [Need],
   windows: [Window],
   noise: Fraction,
   max_rounds: Int,
@@ -51,20 +57,22 @@ pub fn Shortlist.new(
   claim result.max_rounds == max_rounds
   claim every transition in result.transitions { windows.has(transition.window) }
 
+  largest = needs.max_by(need => need.meters()) else panic("there's at least one size")
   var shortlist = Shortlist {
-    meters,
+    needs,
+    most_needed: needs.map(need => need.needed).max() else panic("there's at least one size"),
     max_rounds,
-    transitions: windows.map(window => Transition(window, noise, meters)),
+    transitions: windows.map(window => Transition(window, noise, largest.meters())),
     floors: Map(),
     upcoming: SortedMap.new(),
   }
 
-  shortlist.record(Budget { slots: 0, rounds: 0 }, risks_at_end(meters))
+  shortlist.record(Budget { slots: 0, rounds: 0 }, needs.map(need => risks_at_end(need)))
   shortlist
 }
 
-fn Shortlist.record(edit self, budget: Budget, take floor: List<F64>) {
-  @floors[budget] = floor
+fn Shortlist.record(edit self, budget: Budget, take floors: ByNeed) {
+  @floors[budget] = floors
   if budget.rounds >= @max_rounds { return }
 
   for transition in @transitions {
@@ -75,11 +83,12 @@ fn Shortlist.record(edit self, budget: Budget, take floor: List<F64>) {
   }
 }
 
-// For each transition, the floor of this budget if that one's window comes first. It's none if no
+// For each transition, the floors of this budget if that one's window comes first. It's none if no
 // schedule with this budget begins so.
-fn Shortlist.floors_by_window(self, budget: Budget) -> List<List<F64>?> {
+fn Shortlist.floors_by_window(self, budget: Budget) -> List<ByNeed?> {
   parallel.map(@transitions, transition => {
-    transition.risks_before(try @floors.get(budget.without(transition.window)))
+    after = try @floors.get(budget.without(transition.window))
+    List.filled_by(@needs.size, at => transition.risks_before(after[at], @needs[at]))
   })
 }
 
@@ -88,13 +97,14 @@ pub fn Shortlist.next_budget(edit self) -> Budget? {
   claim if result is some(budget) { budget.rounds <= @max_rounds }
 
   budget = (try @upcoming.pop_first()).key
-  var floor = List.filled(@meters + 1, F64.infinity())
+  var floors = @needs.map(need => List.filled(need.needed + 1, F64.infinity()))
   for by_window in @floors_by_window(budget) {
-    risks = by_window else continue
-    for waiting, risk in risks { floor[waiting] = min(floor[waiting], risk) }
+    for at, risks in by_window else continue {
+      for shortfall, risk in risks { floors[at][shortfall] = min(floors[at][shortfall], risk) }
+    }
   }
 
-  @record(budget, floor)
+  @record(budget, floors)
   budget
 }
 
@@ -105,21 +115,22 @@ pub fn Shortlist.candidates(self, budget: Budget, max_risk: F64) -> List<Candida
 
   var found = List<Candidate>()
   var risk_to_beat = max_risk
-  var next_floors = Map<Budget, List<List<F64>?>>()  // Many openings leave the same budget.
-  floor = @floors.get(budget) else panic("a budget is recorded before it's used")
+  var next_floors = Map<Budget, List<ByNeed?>>()  // Many openings leave the same budget.
+  recorded = @floors.get(budget) else panic("a budget is recorded before it's used")
+  odds = @needs.map(need => odds_at_start(need))
   var unfinished: List<Opening> = [
-    Opening { windows: [], odds: odds_at_start(@meters), rest: budget, floor: floor[@meters] },
+    Opening { windows: [], odds, rest: budget, floor: worst_risk(odds, recorded) },
   ]
   while unfinished.pop() is some(opening) {
     invariant every candidate in found { @fits(candidate.schedule, budget.rounds) }
     invariant every each in unfinished { @fits(each.windows, budget.rounds - each.rest.rounds) }
 
-    least_risk = surely_at_least(opening.floor, @meters, budget.rounds)
+    least_risk = surely_at_least(opening.floor, @most_needed, budget.rounds)
     if least_risk > risk_to_beat { continue }
 
     if opening.rest.rounds == 0 {
       found.push(Candidate { schedule: opening.windows, least_risk })
-      risk_to_beat = min(risk_to_beat, surely_at_most(opening.floor, @meters, budget.rounds))
+      risk_to_beat = min(risk_to_beat, surely_at_most(opening.floor, @most_needed, budget.rounds))
     }
 
     var longer = List<Opening>()
@@ -127,12 +138,15 @@ pub fn Shortlist.candidates(self, budget: Budget, max_risk: F64) -> List<Candida
     for at, transition in @transitions {
       invariant every each in longer { @fits(each.windows, budget.rounds - each.rest.rounds) }
 
-      risk = overall_risk(opening.odds, floors[at] else continue)
-      if surely_at_least(risk, @meters, budget.rounds) > risk_to_beat { continue }
+      risk = worst_risk(opening.odds, floors[at] else continue)
+      if surely_at_least(risk, @most_needed, budget.rounds) > risk_to_beat { continue }
 
       longer.push(Opening {
         windows: opening.windows + [transition.window],
-        odds: transition.odds_after(opening.odds),
+        odds: List.filled_by(
+          @needs.size,
+          need => transition.odds_after(opening.odds[need], @needs[need]),
+        ),
         rest: opening.rest.without(transition.window),
         floor: risk,
       })
@@ -148,6 +162,12 @@ pub fn Shortlist.candidates(self, budget: Budget, max_risk: F64) -> List<Candida
   found
 }
 
-// The first windows of a schedule, the odds of each number of waiting meters after them, the budget
-// that they leave, and the floor for the schedules that begin with them.
-data Opening { windows: List<Window>, odds: List<F64>, rest: Budget, floor: F64 }
+fn worst_risk(odds: ByNeed, risks: ByNeed) -> F64 {
+  var worst = 0.0
+  for at in 0..odds.size { worst = max(worst, overall_risk(odds[at], risks[at])) }
+  worst
+}
+
+// The first windows of a schedule, the odds of each shortfall after them, the budget that they
+// leave, and the floor for the schedules that begin with them.
+data Opening { windows: List<Window>, odds: ByNeed, rest: Budget, floor: F64 }
