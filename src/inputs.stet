@@ -2,6 +2,7 @@
 import big { Nat }
 import ./contest { Count }
 import ./fraction { Fraction, nat }
+import ./goal { Portion }
 
 // A chance, typed as 2.5% or as 0.025.
 pub type Chance { pub readonly fraction: Fraction, typed: Text }
@@ -21,6 +22,21 @@ pub Chance is Shown, FromText {
 
     // The counts grow with the denominator, so 5% is much quicker as 1/20.
     Chance { fraction: fraction.in_lowest_terms(), typed: text }
+  }
+}
+
+// A share of the meters, typed as 95%. It needs the sign, so that nobody takes it for a count.
+pub type Share { pub readonly portion: Portion, typed: Text }
+
+pub Share is Shown, FromText {
+  misfit = "has to be a share above 0% and up to 100%, with its percent sign, such as 95%"
+
+  fn text(self) -> Text { @typed }
+
+  fn read(text: Str) -> Share? {
+    if not text.ends_with("%") { return none }
+
+    Share { portion: try Portion.of((try Chance.read(text)).fraction), typed: text }
   }
 }
 

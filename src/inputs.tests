@@ -21,6 +21,13 @@ test "what isn't a chance is refused" {
   expect chance(each("", "%", ".", "2", "100.01%", "-1%", "1e-3", "0,5", "0.1.2", "5%%")) is none
 }
 
+expect Share.read("99.50%")?.portion == Fraction(199, 200)
+expect Share.read("100%")?.portion == Fraction(1, 1)
+
+test "what isn't a share is refused" {
+  expect Share.read(each("", "%", "1", "0.95", "95", "0%", "0.00%", "100.01%", "-5%")) is none
+}
+
 expect Counts.read("64,16, 16")?.numbers == [64, 16, 16]
 expect Counts { numbers: [64, 16, 16] }.distinct() == [16, 64]
 
@@ -41,5 +48,6 @@ test "what isn't a list of counts is refused" {
 
 test "any text is read or refused without a panic" (text: Text) {
   _ = Chance.read(text)
+  _ = Share.read(text)
   _ = Counts.read(text)
 }

@@ -4,8 +4,8 @@ import io
 import ./contest { Window }
 import ./forecast { Assessment, assess }
 import ./fraction { Fraction }
-import ./goal { Goal }
-import ./inputs { Chance, Counts }
+import ./goal { Goal, all_meters }
+import ./inputs { Chance, Counts, Share }
 import ./outcomes { reaches_target }
 import ./report
 import ./search
@@ -21,16 +21,17 @@ type Target = Chance
       and it.fraction.compare(Fraction(999_999, 1_000_000)) <= 0,
     "has to be from 0.0001% to 99.9999%"
 
-// Finds the shortest schedule of retry windows that reconnects every meter with the target odds.
+// Finds the shortest schedule of retry windows that reconnects enough meters with the target odds.
 data Options {
-  meters: Counts,                   // the possible numbers of meters, such as 20,50,100
-  slot: SlotLength,                 // the length of one slot, such as 40ms
-  noise: Chance,                    // the chance that noise spoils a slot, such as 2%
-  windows: Counts?,                 // the permitted window sizes, in slots, such as 16,32,64,128
-  retries: Size?,                   // the most rounds after the first (default: 7)
-  target: Target = default_target,  // the odds needed that all meters are heard
-  schedule: Counts?,                // don't search, but report on these windows, such as 64,32,16
-  fractions: Bool,                  // also print the odds as exact fractions
+  meters: Counts,  // the possible numbers of meters, such as 20,50,100
+  slot: SlotLength,  // the length of one slot, such as 40ms
+  noise: Chance,  // the chance that noise spoils a slot, such as 2%
+  windows: Counts?,  // the permitted window sizes, in slots, such as 16,32,64,128
+  retries: Size?,  // the most rounds after the first (default: 7)
+  target: Target = default_target,  // the odds needed that enough meters are heard
+  heard: Share?,  // the share of the meters that's enough, such as 95% (default: all)
+  schedule: Counts?,  // don't search, but report on these windows, such as 64,32,16
+  fractions: Bool,  // also print the odds as exact fractions
 }
   where windows is not none or schedule is not none, "--windows is needed, or else --schedule",
     schedule is none or (windows is none and retries is none),
@@ -41,14 +42,17 @@ Options is cli.Cli {
   noise as "--noise CHANCE",
   windows as "--windows LIST",
   target as "--target CHANCE",
+  heard as "--heard SHARE",
   schedule as "--schedule LIST"
 }
 
-// Whether this schedule's true odds reach the target, with the noise and every size that were
-// typed.
+fn Options.goal(self) -> Goal { Goal { share: @heard?.portion else all_meters } }
+
+// Whether this schedule's true odds reach the target, with the noise, the goal and every size that
+// were typed.
 spec fn Options.is_reached_by(self, schedule: [Window]) -> Bool {
   every meters in @meters.numbers {
-    reaches_target(schedule, meters, @noise.fraction, Goal {}, @target.fraction)
+    reaches_target(schedule, meters, @noise.fraction, @goal(), @target.fraction)
   }
 }
 
@@ -57,6 +61,7 @@ spec fn Options.is_answered_by(self, choice: report.Choice, assessment: Assessme
   schedule = assessment.schedule
   rounds = (@retries else 7) + 1  // This is README.md's 7, so that it checks `default_retries`.
   assessment.noise == @noise.fraction
+    and assessment.goal == @goal()
     and (every meters in @meters.numbers {
       any listed in assessment.forecasts { listed.meters == meters }
     })
@@ -85,6 +90,7 @@ fn choose(options: Options) -> (report.Choice, Assessment) {
       and (every window in permitted.numbers { asked.windows.has(window) })
       and asked.retries == (options.retries else 7)
       and asked.target == options.target.fraction
+      and asked.goal == options.goal()
   }
 
   // Whatever the search finds is what's recommended.
@@ -96,15 +102,16 @@ fn choose(options: Options) -> (report.Choice, Assessment) {
 
   sizes = options.meters.distinct()
   noise = options.noise.fraction
-  if options.schedule is some(given) { return (:given, assess(given.numbers, sizes, noise)) }
+  goal = options.goal()
+  if options.schedule is some(given) { return (:given, assess(given.numbers, sizes, noise, goal)) }
 
   windows = (options.windows else panic("there's a schedule or there are windows")).distinct()
   retries = options.retries else default_retries
-  problem = search.Problem { sizes, noise, windows, retries, target: options.target.fraction }
+  problem = search.Problem { sizes, noise, windows, retries, goal, target: options.target.fraction }
   if search.best_schedule(problem) is some(best) { return (:best, best) }
 
   widest = windows.max() else panic("there's at least one window")
-  (:longest, assess(List.filled(retries + 1, widest), sizes, noise))
+  (:longest, assess(List.filled(retries + 1, widest), sizes, noise, goal))
 }
 
 fn main() -> u8 {
@@ -114,6 +121,7 @@ fn main() -> u8 {
       and options.is_answered_by(choice, assessment)
       and target == options.target
       and style.slot == options.slot
+      and style.share == options.heard
   }
 
   claim before io.write_stdout(printed) {
@@ -132,7 +140,12 @@ fn main() -> u8 {
 
   options = cli.read<Options>("reconnect", reject_repeats: true) catch e { return cli.report(e) }
   (choice, assessment) = choose(options)
-  style = report.Style { slot: options.slot, shows_fractions: options.fractions }
+  style = report.Style {
+    slot: options.slot,
+    shows_fractions: options.fractions,
+    share: options.heard,
+  }
+
   io.write_stdout(report.describe(choice, assessment, options.target, style)) catch e {
     return io.report(3, "reconnect: the output is incomplete: {e}")
   }

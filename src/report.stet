@@ -4,12 +4,13 @@ import big { Nat }
 import unicode
 import ./forecast { Assessment, Forecast }
 import ./fraction { Fraction, nat }
-import ./inputs { Chance }
+import ./inputs { Chance, Share }
 
 const meter_places = 3
 const percent_places = 4
 
-pub data Style { slot: Duration, shows_fractions: Bool }
+// The report only mentions a share if one was typed.
+pub data Style { slot: Duration, shows_fractions: Bool, share: Share? = none }
 
 // Why the report is about this schedule.
 pub table Choice | title: Str {
@@ -22,6 +23,11 @@ fn percent(odds: Fraction) -> Text {
   if not odds.numerator.is_zero() and odds.compare(Fraction(1, 1_000_000)) < 0 { return "<0.0001%" }
 
   "{odds.times(Fraction(100, 1)).to_fixed(percent_places, :down)}%"
+}
+
+fn exact(odds: Fraction) -> Text {
+  lowest = odds.in_lowest_terms()
+  "{lowest.numerator}/{lowest.denominator}"
 }
 
 // There are enough places for a whole number of slots to be exact.
@@ -43,23 +49,33 @@ pub fn describe(choice: Choice, assessment: Assessment, target: Chance, style: S
   rounds = assessment.schedule.size.with_noun("round", "rounds")
   worst = assessment.worst()
   var report = "{choice.title}: {windows} ({rounds}, {whole_seconds(slots, style.slot)})\n"
-  report += "Worst odds that all are heard: {percent(worst.goal_odds)}, with {meter_count(worst)}\n"
+  report += "Worst odds that {goal_wording(style)}: {percent(worst.goal_odds)}, "
+  report += "with {meter_count(worst)}\n"
   verdict = if assessment.reaches(target.fraction) { "reached" } else { "missed" }
   report += "Target: {target}, {verdict}\n"
   for forecast in assessment.forecasts {
-    report += "\n{meter_count(forecast)}\n{round_table(forecast, style.slot)}"
-    report += summary(forecast, style)
+    report += "\n{meter_count(forecast)}"
+    if style.share is not none {
+      report += ", {assessment.goal.needed(forecast.meters)} needed"
+    }
+
+    report += "\n{round_table(forecast, style)}{summary(forecast, style)}"
   }
 
   report
 }
 
+fn goal_wording(style: Style) -> Text {
+  if style.share is some(share) { "at least {share} are heard" } else { "all are heard" }
+}
+
 fn meter_count(forecast: Forecast) -> Text { forecast.meters.with_noun("meter", "meters") }
 
-fn round_table(forecast: Forecast, slot: Duration) -> Text {
+fn round_table(forecast: Forecast, style: Style) -> Text {
   var rows: List<List<Text>> = [
     ["Round", "Slots", "Ends at", "Lone", "Collided", "Noise", "Heard", "Waiting", "All heard"],
   ]
+  if style.share is not none { rows[0].push("Enough heard") }
 
   var elapsed = nat(0)
   for at, round in forecast.rounds {
@@ -67,7 +83,7 @@ fn round_table(forecast: Forecast, slot: Duration) -> Text {
     rows.push([
       "{at + 1}",
       "{round.window}",
-      whole_seconds(elapsed, slot),
+      whole_seconds(elapsed, style.slot),
       round.lone.to_fixed(meter_places, :down),
       round.collided.to_fixed(meter_places, :up),
       round.lost_to_noise.to_fixed(meter_places, :half_even),
@@ -75,6 +91,7 @@ fn round_table(forecast: Forecast, slot: Duration) -> Text {
       round.headcount.waiting.to_fixed(meter_places, :up),
       percent(round.odds_all_heard),
     ])
+    if style.share is not none { rows[at + 1].push(percent(round.odds_enough_heard)) }
   }
 
   unicode.format_table(rows, List.filled(rows[0].size, unicode.Align.right))
@@ -86,8 +103,10 @@ fn summary(forecast: Forecast, style: Style) -> Text {
   lines += "{seconds(forecast.average_slots, style.slot)}\n"
   lines += "Average failures (meters that run out of retries): {failures}\n"
   if style.shows_fractions {
-    odds = forecast.odds.in_lowest_terms()
-    lines += "Exact odds that all are heard: {odds.numerator}/{odds.denominator}\n"
+    lines += "Exact odds that all are heard: {exact(forecast.odds)}\n"
+    if style.share is not none {
+      lines += "Exact odds for the target: {exact(forecast.goal_odds)}\n"
+    }
   }
 
   lines

@@ -21,7 +21,7 @@ type Few = Int where 1 <= it <= 12
 
 test "the printed heard and waiting meters add up" (meters: Few, first: Few, second: Few) {
   assessment = assess([first, second], [meters], Fraction(1, 7))
-  rows = round_table(assessment.worst(), 1s).lines()
+  rows = round_table(assessment.worst(), Style { slot: 1s, shows_fractions: false }).lines()
   expect rows.size == 3
   for row in rows[1..] {
     [.., heard, waiting, _] = row.words().list() else panic("a row has all its columns")
