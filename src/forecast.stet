@@ -5,6 +5,7 @@ import ./goal { Goal }
 import ./neighborhood { Headcount, Neighborhood }
 import ./outcomes {
   histories_after, is_average_waiting, is_odds_all_heard, is_odds_enough_heard, reaches_target,
+  rounds_in_time,
 }
 
 // The window of each round: the first attempt, and then the retries.
@@ -57,8 +58,9 @@ spec fn RoundFigures.is_right(
 // Whether the odds, the failures and each round's totals are the true ones for this schedule.
 pub spec fn Forecast.is_right(self, schedule: [Window], noise: Fraction, goal: Goal) -> Bool {
   histories = histories_after(schedule, @meters, noise)
+  in_time = histories_after(rounds_in_time(schedule, goal), @meters, noise)
   is_odds_all_heard(@odds, histories)
-    and is_odds_enough_heard(@goal_odds, histories, goal.share)
+    and is_odds_enough_heard(@goal_odds, in_time, goal.share)
     and is_average_waiting(@failures, histories)
     and @rounds.size == schedule.size
     and every at, round in @rounds { round.is_right(schedule[..at + 1], @meters, noise, goal) }
@@ -82,6 +84,7 @@ pub fn forecast(
   var neighborhood = Neighborhood(meters)
   var rounds = List<RoundFigures>()
   var slots_used = nat(0)  // This is a sum over all the neighborhood's histories.
+  var elapsed: i128 = 0, goal_odds = neighborhood.odds_enough_heard(goal)
   for done, window in schedule {
     invariant neighborhood.meters == meters and rounds.size == done
     invariant neighborhood.counts() == histories_after(schedule[..done], meters, noise)
@@ -102,6 +105,9 @@ pub fn forecast(
       odds_all_heard: neighborhood.odds_all_heard(),
       odds_enough_heard: neighborhood.odds_enough_heard(goal),
     })
+
+    elapsed += window
+    if goal.is_in_time(elapsed) { goal_odds = rounds[done].odds_enough_heard }
   }
 
   last = rounds[rounds.size - 1]
@@ -111,7 +117,7 @@ pub fn forecast(
     odds: last.odds_all_heard,
     failures: last.headcount.waiting,
     average_slots: Fraction { numerator: slots_used, denominator: neighborhood.histories },
-    goal_odds: last.odds_enough_heard,
+    goal_odds,
   }
 }
 

@@ -72,6 +72,17 @@ test "the odds that enough are heard match following every outcome" {
   expect found.goal_odds == found.rounds[1].odds_enough_heard
 }
 
+test "only the rounds that end by the deadline count, and nothing else changes" {
+  (max_slots, odds) = each((0, 0), (1, 0), (2, 4), (5, 4), (6, 7), (7, 7), (8, 7))
+  timed = forecast(2, [2, 4, 1], Fraction(0, 1), Goal { max_slots })
+  expect equals(timed.goal_odds, odds, 8)
+  expect timed == Forecast { ..forecast(2, [2, 4, 1], Fraction(0, 1)), goal_odds: timed.goal_odds }
+}
+
+test "a short round doesn't count after a long one that the deadline cuts short" {
+  expect equals(forecast(1, [5, 1], Fraction(0, 1), Goal { max_slots: 4 }).goal_odds, 0, 1)
+}
+
 // Both need 19 heard, so the larger can spare one.
 test "with a share, a smaller size can be the worst" {
   assessment = assess([64, 32], [19, 20], Fraction(1, 10), Goal { share: Fraction(95, 100) })

@@ -1,4 +1,4 @@
-// What a schedule is judged by: the odds that enough of the meters are heard.
+// What a schedule is judged by: the odds that enough of the meters are heard in time.
 import ./contest { Count }
 import ./fraction { Fraction, nat }
 import ./outcomes { is_enough }
@@ -7,7 +7,16 @@ pub type Portion = Fraction where not it.numerator.is_zero() and it.compare(Frac
 
 pub const all_meters: Portion = Fraction(1, 1)
 
-pub data Goal { share: Portion = all_meters }
+pub data Goal {
+  share: Portion = all_meters,
+  // The number of whole slots before the deadline, if there is one.
+  max_slots: Int? = none,
+}
+
+// Whether a round that ends after this many slots counts.
+pub fn Goal.is_in_time(self, slots: i128) -> Bool {
+  if @max_slots is some(limit) { slots <= limit } else { true }
+}
 
 // The smallest whole number that's at least the share of these meters.
 pub fn Goal.needed(self, meters: Size) -> Size {

@@ -105,7 +105,19 @@ pub spec fn is_odds_enough_heard(odds: Fraction, histories: [Int], share: Fracti
     and odds.denominator.value() == histories.sum()
 }
 
-// Whether these windows hear enough of that many meters, with the target odds or better.
+// Whether the last of these rounds ends at or before the deadline.
+pub spec fn ends_in_time(windows: [Int], goal: Goal) -> Bool {
+  if goal.max_slots is some(limit) { windows.sum() <= limit } else { true }
+}
+
+// The rounds that count toward the target.
+pub spec fn rounds_in_time(windows: [Int], goal: Goal) -> [Int] {
+  if windows.size == 0 or ends_in_time(windows, goal) { return windows }
+
+  rounds_in_time(windows[..windows.size - 1], goal)
+}
+
+// Whether these windows hear enough of that many meters in time, with the target odds or better.
 pub spec fn reaches_target(
   windows: [Int],
   meters: Size,
@@ -113,7 +125,7 @@ pub spec fn reaches_target(
   goal: Goal,
   target: Fraction,
 ) -> Bool {
-  histories = histories_after(windows, meters, noise)
+  histories = histories_after(rounds_in_time(windows, goal), meters, noise)
   with_enough_heard(histories, goal.share) * target.denominator.value()
     >= target.numerator.value() * histories.sum()
 }

@@ -51,8 +51,8 @@ pub fn best_schedule(problem: Problem) -> Assessment? {
   // - That the estimates only rule out schedules that can't be best is only tested.
   claim every assess(_, _, _, _) returned tried { is_no_better(tried, result, problem.target) }
 
-  needs = problem.goal.hardest_needs(problem.sizes)
-  var shortlist = Shortlist(needs, problem.windows, problem.noise, problem.retries + 1)
+  var shortlist =
+    Shortlist(problem.sizes, problem.goal, problem.windows, problem.noise, problem.retries + 1)
   var max_risk = nearest_float(problem.target.complement())
   var best: Assessment? = none
   while shortlist.next_budget() is some(budget) {

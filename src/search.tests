@@ -28,6 +28,12 @@ test "the first attempt isn't a retry" {
   expect best_windows(quiet([2], [2], 1, Fraction(7, 8))) is none
 }
 
+test "a schedule may end at the deadline, but not after it" {
+  problem = quiet([2], [2], 7, Fraction(7, 8))
+  expect best_windows(Problem { ..problem, goal: Goal { max_slots: 6 } }) == [2, 2, 2]
+  expect best_windows(Problem { ..problem, goal: Goal { max_slots: 5 } }) is none
+}
+
 test "a schedule may have more slots than an Int holds" {
   widest = 1 << 56
   problem = Problem { ..quiet([1], [widest], 200, Fraction(1, 2)), noise: Fraction(199, 200) }
@@ -38,6 +44,8 @@ test "a schedule may have more slots than an Int holds" {
 fn best_by_trying_all(problem: Problem) -> Schedule? {
   var reaching = List<(Schedule, Fraction)>()
   for schedule in every_schedule(problem.windows, problem.retries + 1) {
+    if problem.goal.max_slots is some(limit) and schedule.sum() > limit { continue }
+
     var odds = problem.sizes.map(
       meters => forecast.forecast(meters, schedule, problem.noise, problem.goal).goal_odds
     )
@@ -76,14 +84,16 @@ test "the search finds what trying every schedule does" (
 }
 
 type Share = Int where 1 <= it <= 100
+type Deadline = Int where 0 <= it <= 64
 
-test "it does so for a share, where any size may be the worst" (
+test "it does so for a share and a deadline, where any size may be the worst" (
   sizes: [Few; 3],
   windows: [Slots; 3],
   retries: Retries,
   noise: Percent,
   target: Percent,
   share: Share,
+  max_slots: Deadline?,
 ) {
   problem = Problem {
     sizes: [sizes[0], sizes[1], sizes[2]],
@@ -91,7 +101,7 @@ test "it does so for a share, where any size may be the worst" (
     windows: [windows[0], windows[1], windows[2]],
     retries,
     target: Fraction(target, 100),
-    goal: Goal { share: Fraction(share, 100) },
+    goal: Goal { share: Fraction(share, 100), max_slots },
   }
 
   expect best_windows(problem) == best_by_trying_all(problem)

@@ -10,9 +10,9 @@ import ./contest { Window }
 import ./estimate {
   Transition, odds_at_start, overall_risk, risks_at_end, surely_at_least, surely_at_most,
 }
-import ./forecast { Schedule }
+import ./forecast { Schedule, Sizes }
 import ./fraction { Fraction }
-import ./goal { Need }
+import ./goal { Goal, Need }
 
 // The exact totals of a schedule, or of the part of it that's left.
 pub data Budget { slots: i128, rounds: Int }
@@ -30,6 +30,7 @@ pub data Candidate { schedule: Schedule, least_risk: F64 }
 type ByNeed = List<List<F64>>
 
 pub type Shortlist {
+  pub readonly goal: Goal,
   needs: List<Need>,
   most_needed: Size,
   pub readonly max_rounds: Int,
@@ -49,7 +50,8 @@ pub spec fn Shortlist.fits(self, windows: [Window], rounds: Int) -> Bool {
 }
 
 pub fn Shortlist.new(
-  needs: [Need],
+  sizes: Sizes,
+  goal: Goal,
   windows: [Window],
   noise: Fraction,
   max_rounds: Int,
@@ -57,12 +59,14 @@ pub fn Shortlist.new(
   claim result.max_rounds == max_rounds
   claim every transition in result.transitions { windows.has(transition.window) }
 
-  largest = needs.max_by(need => need.meters()) else panic("there's at least one size")
+  needs = goal.hardest_needs(sizes)
+  largest = sizes.max() else panic("there's at least one size")
   var shortlist = Shortlist {
+    goal,
     needs,
     most_needed: needs.map(need => need.needed).max() else panic("there's at least one size"),
     max_rounds,
-    transitions: windows.map(window => Transition(window, noise, largest.meters())),
+    transitions: windows.map(window => Transition(window, noise, largest)),
     floors: Map(),
     upcoming: SortedMap.new(),
   }
@@ -76,10 +80,8 @@ fn Shortlist.record(edit self, budget: Budget, take floors: ByNeed) {
   if budget.rounds >= @max_rounds { return }
 
   for transition in @transitions {
-    _ = @upcoming.put(
-      Budget { slots: budget.slots + transition.window, rounds: budget.rounds + 1 },
-      (),
-    )
+    longer = Budget { slots: budget.slots + transition.window, rounds: budget.rounds + 1 }
+    if @goal.is_in_time(longer.slots) { _ = @upcoming.put(longer, ()) }
   }
 }
 
@@ -92,7 +94,7 @@ fn Shortlist.floors_by_window(self, budget: Budget) -> List<ByNeed?> {
   })
 }
 
-// Returns each budget that some schedule has, in order of slots and then of rounds.
+// Returns each budget that some permitted schedule has, in order of slots and then of rounds.
 pub fn Shortlist.next_budget(edit self) -> Budget? {
   claim if result is some(budget) { budget.rounds <= @max_rounds }
 

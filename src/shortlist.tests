@@ -3,7 +3,7 @@ import ./forecast { forecast }
 import ./models { every_schedule }
 
 fn listed(meters: Size, windows: [Window], noise: Fraction, max_risk: F64) -> List<Schedule> {
-  var shortlist = Shortlist([Need { needed: meters, spare: 0 }], windows, noise, 4)
+  var shortlist = Shortlist([meters], Goal {}, windows, noise, 4)
   var schedules = List<Schedule>()
   while shortlist.next_budget() is some(budget) {
     schedules.append(shortlist.candidates(budget, max_risk).map(candidate => candidate.schedule))
