@@ -1,11 +1,14 @@
-// Finds the best permitted schedule. Estimates propose candidates, and exact odds decide.
+// Finds the best permitted schedule, or the safest. Estimates propose, and exact odds decide.
 import ./contest { Window }
 import ./estimate { nearest_float }
 import ./forecast { Assessment, Schedule, Sizes, assess }
 import ./fraction { Fraction, at_most }
 import ./goal { Goal }
 import ./outcomes { reaches_target }
-import ./shortlist { Shortlist }
+import ./shortlist { Budget, Shortlist }
+
+// With lower odds than these, estimates of the risk can't tell schedules apart.
+pub const least_odds = Fraction(1, 1_000_000)
 
 pub data Problem {
   sizes: Sizes,
@@ -16,6 +19,8 @@ pub data Problem {
   target: Fraction,
   goal: Goal = Goal {},
 }
+
+fn Problem.shortlist(self) -> Shortlist { Shortlist(@sizes, @goal, @windows, @noise, @retries + 1) }
 
 spec fn is_acceptable(assessment: Assessment, problem: Problem) -> Bool {
   assessment.schedule.size <= problem.retries + 1
@@ -51,14 +56,13 @@ pub fn best_schedule(problem: Problem) -> Assessment? {
   // - That the estimates only rule out schedules that can't be best is only tested.
   claim every assess(_, _, _, _) returned tried { is_no_better(tried, result, problem.target) }
 
-  var shortlist =
-    Shortlist(problem.sizes, problem.goal, problem.windows, problem.noise, problem.retries + 1)
+  var shortlist = problem.shortlist()
   var max_risk = nearest_float(problem.target.complement())
   var best: Assessment? = none
   while shortlist.next_budget() is some(budget) {
     if best is some(found) and budget.slots > length(found.schedule) { break }
 
-    for candidate in shortlist.candidates(budget, max_risk) {
+    for candidate in shortlist.candidates([budget], max_risk) {
       if candidate.least_risk > max_risk { break }
 
       assessment = assess(candidate.schedule, problem.sizes, problem.noise, problem.goal)
@@ -71,6 +75,25 @@ pub fn best_schedule(problem: Problem) -> Assessment? {
   }
 
   best
+}
+
+// Returns the permitted schedule with the best worst odds, or none if none has `least_odds` or
+// more.
+pub fn safest_schedule(problem: Problem) -> Assessment? {
+  var shortlist = problem.shortlist()
+  var budgets = List<Budget>()
+  while shortlist.next_budget() is some(budget) { budgets.push(budget) }
+
+  var safest: Assessment? = none
+  for candidate in shortlist.candidates(budgets, nearest_float(least_odds.complement())) {
+    assessment = assess(candidate.schedule, problem.sizes, problem.noise, problem.goal)
+    if not assessment.reaches(least_odds) { continue }
+    if safest is some(found) and not is_safer(assessment, found) { continue }
+
+    safest = assessment
+  }
+
+  safest
 }
 
 fn length(schedule: Schedule) -> i128 { schedule.sum(window => i128(window)) }
@@ -87,4 +110,10 @@ fn is_better(a: Assessment, b: Assessment) -> Bool {
   if a.schedule.size != b.schedule.size { return a.schedule.size < b.schedule.size }
 
   a.schedule < b.schedule
+}
+
+// Ranks two schedules by worst odds, and then as `is_better` does.
+fn is_safer(a: Assessment, b: Assessment) -> Bool {
+  by_odds = a.worst().goal_odds.compare(b.worst().goal_odds)
+  if by_odds != 0 { by_odds > 0 } else { is_better(a, b) }
 }

@@ -2,6 +2,8 @@ import ./models { every_schedule }
 
 fn best_windows(problem: Problem) -> Schedule? { best_schedule(problem)?.schedule }
 
+fn safest_windows(problem: Problem) -> Schedule? { safest_schedule(problem)?.schedule }
+
 fn quiet(sizes: Sizes, windows: List<Window>, retries: Size, target: Fraction) -> Problem {
   Problem { sizes, noise: Fraction(0, 1), windows, retries, target }
 }
@@ -34,14 +36,34 @@ test "a schedule may end at the deadline, but not after it" {
   expect best_windows(Problem { ..problem, goal: Goal { max_slots: 5 } }) is none
 }
 
+fn by_deadline(sizes: Sizes, windows: List<Window>, noise: Fraction, max_slots: Int) -> Problem {
+  Problem { ..quiet(sizes, windows, 3, Fraction(1, 1)), noise, goal: Goal { max_slots } }
+}
+
+test "the safest has the best odds, then is shorter, has fewer rounds and has a narrower start" {
+  none_lost = Fraction(0, 1)
+  expect safest_windows(by_deadline([2], [2, 3, 6], none_lost, 6)) == [3, 3]
+  expect safest_windows(by_deadline([2], [1, 3], none_lost, 4)) == [3]
+  expect safest_windows(by_deadline([2], [2, 4], none_lost, 4)) == [4]
+  expect safest_windows(by_deadline([2], [3, 2], none_lost, 5)) == [2, 3]
+}
+
+test "there's no safest schedule if none fits, or none has odds of one in a million" {
+  expect safest_windows(by_deadline([1], [4], Fraction(0, 1), 3)) is none
+  expect safest_windows(by_deadline([1], [4], Fraction(999_999, 1_000_000), 4)) == [4]
+  a_hair_more = Fraction(999_999_000_000_000_001, 1_000_000_000_000_000_000)
+  expect safest_windows(by_deadline([1], [4], a_hair_more, 4)) is none
+}
+
 test "a schedule may have more slots than an Int holds" {
   widest = 1 << 56
   problem = Problem { ..quiet([1], [widest], 200, Fraction(1, 2)), noise: Fraction(199, 200) }
   expect best_windows(problem) == List.filled(139, widest)
 }
 
-// Works out every permitted schedule exactly, for every size.
-fn best_by_trying_all(problem: Problem) -> Schedule? {
+// Works out every permitted schedule exactly, for every size, and lists those that have the given
+// worst odds or better. They're in the order of the last two tie-breaks.
+fn all_reaching(problem: Problem, target: Fraction) -> List<(Schedule, Fraction)> {
   var reaching = List<(Schedule, Fraction)>()
   for schedule in every_schedule(problem.windows, problem.retries + 1) {
     if problem.goal.max_slots is some(limit) and schedule.sum() > limit { continue }
@@ -50,13 +72,24 @@ fn best_by_trying_all(problem: Problem) -> Schedule? {
       meters => forecast.forecast(meters, schedule, problem.noise, problem.goal).goal_odds
     )
     odds.sort_with((a, b) => a.compare(b) < 0)
-    if odds[0].compare(problem.target) >= 0 { reaching.push((schedule, odds[0])) }
+    if odds[0].compare(target) >= 0 { reaching.push((schedule, odds[0])) }
   }
 
-  // The sorts are stable, so the last one counts the most.
-  reaching.sort_by(entry => (entry.0.size, entry.0))
+  reaching.sorted_by(entry => (entry.0.size, entry.0))
+}
+
+// The sorts are stable, so the last one counts the most.
+fn best_by_trying_all(problem: Problem) -> Schedule? {
+  var reaching = all_reaching(problem, problem.target)
   reaching.sort_with((a, b) => a.1.compare(b.1) > 0)
   reaching.sort_by(entry => entry.0.sum())
+  (try reaching.first()).0
+}
+
+fn safest_by_trying_all(problem: Problem) -> Schedule? {
+  var reaching = all_reaching(problem, Fraction(1, 1_000_000))
+  reaching.sort_by(entry => entry.0.sum())
+  reaching.sort_with((a, b) => a.1.compare(b.1) > 0)
   (try reaching.first()).0
 }
 
@@ -105,6 +138,7 @@ test "it does so for a share and a deadline, where any size may be the worst" (
   }
 
   expect best_windows(problem) == best_by_trying_all(problem)
+  expect safest_windows(problem) == safest_by_trying_all(problem)
 }
 
 test "it does so with more meters and rounds, where most schedules are ruled out" {

@@ -110,38 +110,29 @@ pub fn Shortlist.next_budget(edit self) -> Budget? {
   budget
 }
 
-// Lists the schedules with this budget that may be its safest, if their risk may be `max_risk` or
-// less, the safest first. The budget has to be one that `next_budget` has returned.
-pub fn Shortlist.candidates(self, budget: Budget, max_risk: F64) -> List<Candidate> {
-  claim every candidate in result { @fits(candidate.schedule, budget.rounds) }
-
+// Lists the schedules that may be the safest of all that have one of these budgets, if their risk
+// may be `max_risk` or less, the safest first. The budgets have to be ones that `next_budget` has
+// returned.
+pub fn Shortlist.candidates(self, budgets: [Budget], max_risk: F64) -> List<Candidate> {
   var found = List<Candidate>()
   var risk_to_beat = max_risk
   var next_floors = Map<Budget, List<ByNeed?>>()  // Many openings leave the same budget.
-  recorded = @floors.get(budget) else panic("a budget is recorded before it's used")
-  odds = @needs.map(need => odds_at_start(need))
-  var unfinished: List<Opening> = [
-    Opening { windows: [], odds, rest: budget, floor: worst_risk(odds, recorded) },
-  ]
+  var unfinished = most_hopeful_last(budgets.map(budget => @start(budget)))
   while unfinished.pop() is some(opening) {
-    invariant every candidate in found { @fits(candidate.schedule, budget.rounds) }
-    invariant every each in unfinished { @fits(each.windows, budget.rounds - each.rest.rounds) }
-
-    least_risk = surely_at_least(opening.floor, @most_needed, budget.rounds)
+    rounds = opening.windows.size + opening.rest.rounds
+    least_risk = surely_at_least(opening.floor, @most_needed, rounds)
     if least_risk > risk_to_beat { continue }
 
     if opening.rest.rounds == 0 {
       found.push(Candidate { schedule: opening.windows, least_risk })
-      risk_to_beat = min(risk_to_beat, surely_at_most(opening.floor, @most_needed, budget.rounds))
+      risk_to_beat = min(risk_to_beat, surely_at_most(opening.floor, @most_needed, rounds))
     }
 
     var longer = List<Opening>()
     floors = next_floors.get_or_insert_by(opening.rest, () => @floors_by_window(opening.rest))
     for at, transition in @transitions {
-      invariant every each in longer { @fits(each.windows, budget.rounds - each.rest.rounds) }
-
       risk = worst_risk(opening.odds, floors[at] else continue)
-      if surely_at_least(risk, @most_needed, budget.rounds) > risk_to_beat { continue }
+      if surely_at_least(risk, @most_needed, rounds) > risk_to_beat { continue }
 
       longer.push(Opening {
         windows: opening.windows + [transition.window],
@@ -154,14 +145,24 @@ pub fn Shortlist.candidates(self, budget: Budget, max_risk: F64) -> List<Candida
       })
     }
 
-    // The most hopeful is tried first, so that the risk to beat soon falls.
-    longer.sort_by(next => -next.floor)
-    unfinished.append(longer)
+    unfinished.append(most_hopeful_last(longer))
   }
 
   found.retain(candidate => candidate.least_risk <= risk_to_beat)
   found.sort_by(candidate => candidate.least_risk)
   found
+}
+
+fn Shortlist.start(self, budget: Budget) -> Opening {
+  floors = @floors.get(budget) else panic("a budget is recorded before it's used")
+  odds = @needs.map(need => odds_at_start(need))
+  Opening { windows: [], odds, rest: budget, floor: worst_risk(odds, floors) }
+}
+
+// The last is tried first, so this makes the risk to beat fall soon.
+fn most_hopeful_last(take openings: List<Opening>) -> List<Opening> {
+  openings.sort_by(opening => -opening.floor)
+  openings
 }
 
 fn worst_risk(odds: ByNeed, risks: ByNeed) -> F64 {

@@ -6,7 +6,7 @@ fn listed(meters: Size, windows: [Window], noise: Fraction, max_risk: F64) -> Li
   var shortlist = Shortlist([meters], Goal {}, windows, noise, 4)
   var schedules = List<Schedule>()
   while shortlist.next_budget() is some(budget) {
-    schedules.append(shortlist.candidates(budget, max_risk).map(candidate => candidate.schedule))
+    schedules.append(shortlist.candidates([budget], max_risk).map(candidate => candidate.schedule))
   }
 
   schedules
