@@ -13,7 +13,7 @@ import ./search
 const default_retries = 7
 const default_target: Target = Chance.read("99%") else panic("that's a chance")
 
-type SlotLength = Duration where it > 0s, "has to be longer than 0s"
+type Period = Duration where it > 0s, "has to be longer than 0s"
 
 // This is the range in which printed odds, and the search's estimates, tell schedules apart.
 type Target = Chance
@@ -23,15 +23,16 @@ type Target = Chance
 
 // Finds the shortest schedule of retry windows that reconnects enough meters with the target odds.
 data Options {
-  meters: Counts,  // the possible numbers of meters, such as 20,50,100
-  slot: SlotLength,  // the length of one slot, such as 40ms
-  noise: Chance,  // the chance that noise spoils a slot, such as 2%
-  windows: Counts?,  // the permitted window sizes, in slots, such as 16,32,64,128
-  retries: Size?,  // the most rounds after the first (default: 7)
+  meters: Counts,                   // the possible numbers of meters, such as 20,50,100
+  slot: Period,                     // the length of one slot, such as 40ms
+  noise: Chance,                    // the chance that noise spoils a slot, such as 2%
+  windows: Counts?,                 // the permitted window sizes, in slots, such as 16,32,64,128
+  retries: Size?,                   // the most rounds after the first (default: 7)
   target: Target = default_target,  // the odds needed that enough meters are heard
-  heard: Share?,  // the share of the meters that's enough, such as 95% (default: all)
-  schedule: Counts?,  // don't search, but report on these windows, such as 64,32,16
-  fractions: Bool,  // also print the odds as exact fractions
+  heard: Share?,                    // the share of the meters that's enough, such as 95%
+  deadline: Period?,                // the time within which they have to be heard, such as 30s
+  schedule: Counts?,                // don't search, but report on these windows, such as 64,32,16
+  fractions: Bool,                  // also print the odds as exact fractions
 }
   where windows is not none or schedule is not none, "--windows is needed, or else --schedule",
     schedule is none or (windows is none and retries is none),
@@ -46,7 +47,9 @@ Options is cli.Cli {
   schedule as "--schedule LIST"
 }
 
-fn Options.goal(self) -> Goal { Goal { share: @heard?.portion else all_meters } }
+fn Options.goal(self) -> Goal {
+  Goal { share: @heard?.portion else all_meters, max_slots: @deadline.map(time => time / @slot) }
+}
 
 // Whether this schedule's true odds reach the target, with the noise, the goal and every size that
 // were typed.
@@ -72,6 +75,9 @@ spec fn Options.is_answered_by(self, choice: report.Choice, assessment: Assessme
         and schedule.size <= rounds
         and (every window in schedule { permitted.numbers.has(window) })
         and @is_reached_by(schedule)
+      :safest => @windows is some(permitted)
+        and schedule.size <= rounds
+        and every window in schedule { permitted.numbers.has(window) }
       :longest => @windows is some(permitted)
         and schedule.size == rounds
         and every window in schedule {
@@ -80,9 +86,9 @@ spec fn Options.is_answered_by(self, choice: report.Choice, assessment: Assessme
     }
 }
 
-// Returns the schedule to report on, and why it's that one.
-fn choose(options: Options) -> (report.Choice, Assessment) {
-  claim options.is_answered_by(result.0, result.1)
+// Returns the schedule to report on, and why it's that one. Only a deadline can leave none.
+fn choose(options: Options) -> (report.Choice, Assessment)? {
+  claim if result is some((choice, assessment)) { options.is_answered_by(choice, assessment) }
 
   // The search is given every schedule that's permitted, and the target that was typed.
   claim before search.best_schedule(asked) {
@@ -95,10 +101,14 @@ fn choose(options: Options) -> (report.Choice, Assessment) {
 
   // Whatever the search finds is what's recommended.
   claim every search.best_schedule(_) returned found {
-    if found is some(best) { result.0 == :best and result.1 == best } else { result.0 == :longest }
+    if found is some(best) {
+      result == some((report.Choice.best, best))
+    } else {
+      result is not some((:best, _))
+    }
   }
 
-  claim result.0 == :given or search.best_schedule called
+  claim result is some((:given, _)) or search.best_schedule called
 
   sizes = options.meters.distinct()
   noise = options.noise.fraction
@@ -109,6 +119,7 @@ fn choose(options: Options) -> (report.Choice, Assessment) {
   retries = options.retries else default_retries
   problem = search.Problem { sizes, noise, windows, retries, goal, target: options.target.fraction }
   if search.best_schedule(problem) is some(best) { return (:best, best) }
+  if options.deadline is not none { return (:safest, try search.safest_schedule(problem)) }
 
   widest = windows.max() else panic("there's at least one window")
   (:longest, assess(List.filled(retries + 1, widest), sizes, noise, goal))
@@ -122,6 +133,7 @@ fn main() -> u8 {
       and target == options.target
       and style.slot == options.slot
       and style.share == options.heard
+      and style.deadline == options.deadline
   }
 
   claim before io.write_stdout(printed) {
@@ -139,16 +151,26 @@ fn main() -> u8 {
   claim after report.describe(_, _, _, _) returned _ { io.write_stdout called }
 
   options = cli.read<Options>("reconnect", reject_repeats: true) catch e { return cli.report(e) }
-  (choice, assessment) = choose(options)
+  chosen = choose(options)
   style = report.Style {
     slot: options.slot,
     shows_fractions: options.fractions,
     share: options.heard,
+    deadline: options.deadline,
   }
 
-  io.write_stdout(report.describe(choice, assessment, options.target, style)) catch e {
+  text = match chosen {
+    some((choice, assessment)) => report.describe(choice, assessment, options.target, style)
+    none => report.no_schedule(options.deadline else panic("only a deadline can leave none"))
+  }
+
+  io.write_stdout(text) catch e {
     return io.report(3, "reconnect: the output is incomplete: {e}")
   }
 
-  if assessment.reaches(options.target.fraction) { 0 } else { 1 }
+  if chosen is some((_, assessment)) and assessment.reaches(options.target.fraction) {
+    0
+  } else {
+    1
+  }
 }

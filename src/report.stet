@@ -9,13 +9,19 @@ import ./inputs { Chance, Share }
 const meter_places = 3
 const percent_places = 4
 
-// The report only mentions a share if one was typed.
-pub data Style { slot: Duration, shows_fractions: Bool, share: Share? = none }
+// The report only mentions a share or a deadline if one was typed.
+pub data Style {
+  slot: Duration,
+  shows_fractions: Bool,
+  share: Share? = none,
+  deadline: Duration? = none,
+}
 
 // Why the report is about this schedule.
 pub table Choice | title: Str {
   given          | "Schedule"
   best           | "Best schedule"
+  safest         | "No permitted schedule reaches the target.\nSafest schedule"
   longest        | "No permitted schedule reaches the target.\nLongest schedule"
 }
 
@@ -38,6 +44,13 @@ fn seconds(slots: Fraction, slot: Duration) -> Text {
 
 fn whole_seconds(slots: Nat, slot: Duration) -> Text {
   seconds(Fraction { numerator: slots, denominator: nat(1) }, slot)
+}
+
+fn within(deadline: Duration) -> Text { "within {whole_seconds(nat(1), deadline)}" }
+
+// The whole report, if a search has no schedule worth showing.
+pub fn no_schedule(deadline: Duration) -> Text {
+  "No permitted schedule has odds of 0.0001% or more {within(deadline)}.\n"
 }
 
 // The schedule, its worst result and a table for each size.
@@ -66,7 +79,12 @@ pub fn describe(choice: Choice, assessment: Assessment, target: Chance, style: S
 }
 
 fn goal_wording(style: Style) -> Text {
-  if style.share is some(share) { "at least {share} are heard" } else { "all are heard" }
+  who = if style.share is some(share) { "at least {share}" } else { "all" }
+  if style.deadline is some(deadline) {
+    "{who} are heard {within(deadline)}"
+  } else {
+    "{who} are heard"
+  }
 }
 
 fn meter_count(forecast: Forecast) -> Text { forecast.meters.with_noun("meter", "meters") }
@@ -104,7 +122,7 @@ fn summary(forecast: Forecast, style: Style) -> Text {
   lines += "Average failures (meters that run out of retries): {failures}\n"
   if style.shows_fractions {
     lines += "Exact odds that all are heard: {exact(forecast.odds)}\n"
-    if style.share is not none {
+    if style.share is not none or style.deadline is not none {
       lines += "Exact odds for the target: {exact(forecast.goal_odds)}\n"
     }
   }
