@@ -63,8 +63,6 @@ pub fn best_schedule(problem: Problem) -> Assessment? {
     if best is some(found) and budget.slots > length(found.schedule) { break }
 
     for candidate in shortlist.candidates([budget], max_risk) {
-      if candidate.least_risk > max_risk { break }
-
       assessment = assess(candidate.schedule, problem.sizes, problem.noise, problem.goal)
       if not assessment.reaches(problem.target) { continue }
       if best is some(found) and not is_better(assessment, found) { continue }

@@ -55,6 +55,25 @@ test "there's no safest schedule if none fits, or none has odds of one in a mill
   expect safest_windows(by_deadline([1], [4], a_hair_more, 4)) is none
 }
 
+test "if one meter is the worst size, the first schedule that does as well for the rest wins" {
+  problem = Problem {
+    sizes: [1, each(4, 12)],
+    noise: Fraction(1, 2),
+    windows: [1, 4, 6, 16],
+    retries: 3,
+    target: Fraction(each(85, 90), 100),
+    goal: Goal { share: Fraction(1, 4), max_slots: each(15, 30, 64) },
+  }
+
+  expect best_windows(problem) == best_by_trying_all(problem)
+  expect safest_windows(problem) == safest_by_trying_all(problem)
+}
+
+test "it's found without trying the 100 million schedules that are just as safe" {
+  problem = by_deadline([1], List.filled_by(10, power => 1 << power), Fraction(1, 2), 5000)
+  expect safest_windows(Problem { ..problem, retries: 7 }) == List.filled(8, 1)
+}
+
 test "a schedule may have more slots than an Int holds" {
   widest = 1 << 56
   problem = Problem { ..quiet([1], [widest], 200, Fraction(1, 2)), noise: Fraction(199, 200) }

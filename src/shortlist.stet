@@ -23,8 +23,8 @@ fn Budget.without(self, window: Window) -> Budget {
   Budget { slots: @slots - window, rounds: @rounds - 1 }
 }
 
-// The schedule's exact worst risk is no lower than `least_risk`.
-pub data Candidate { schedule: Schedule, least_risk: F64 }
+// The schedule's exact worst risk is no lower than `least_risk`, and is that of a `deciding` need.
+pub data Candidate { schedule: Schedule, least_risk: F64, deciding: List<Need> }
 
 // For each need, the odds of each shortfall, or the risk from it.
 type ByNeed = List<List<F64>>
@@ -111,21 +111,27 @@ pub fn Shortlist.next_budget(edit self) -> Budget? {
 }
 
 // Lists the schedules that may be the safest of all that have one of these budgets, if their risk
-// may be `max_risk` or less, the safest first. The budgets have to be ones that `next_budget` has
-// returned.
+// may be `max_risk` or less. Of several that are just as safe, it may leave out those that lose the
+// tie. The budgets have to be ones that `next_budget` has returned, in that order.
 pub fn Shortlist.candidates(self, budgets: [Budget], max_risk: F64) -> List<Candidate> {
   var found = List<Candidate>()
   var risk_to_beat = max_risk
+  var held_by_one_meter: Opening? = none
   var next_floors = Map<Budget, List<ByNeed?>>()  // Many openings leave the same budget.
   var unfinished = most_hopeful_last(budgets.map(budget => @start(budget)))
   while unfinished.pop() is some(opening) {
-    rounds = opening.windows.size + opening.rest.rounds
+    rounds = opening.whole.rounds
     least_risk = surely_at_least(opening.floor, @most_needed, rounds)
     if least_risk > risk_to_beat { continue }
+    if held_by_one_meter is some(held) and opening.loses_to(held) { continue }
 
     if opening.rest.rounds == 0 {
-      found.push(Candidate { schedule: opening.windows, least_risk })
+      deciding = @deciding_needs(opening, least_risk)
+      if deciding.all(need => need.meters() == 1) { held_by_one_meter = opening }
+
+      found.push(Candidate { schedule: opening.windows, least_risk, deciding })
       risk_to_beat = min(risk_to_beat, surely_at_most(opening.floor, @most_needed, rounds))
+      continue
     }
 
     var longer = List<Opening>()
@@ -140,6 +146,7 @@ pub fn Shortlist.candidates(self, budgets: [Budget], max_risk: F64) -> List<Cand
           @needs.size,
           need => transition.odds_after(opening.odds[need], @needs[need]),
         ),
+        whole: opening.whole,
         rest: opening.rest.without(transition.window),
         floor: risk,
       })
@@ -149,19 +156,34 @@ pub fn Shortlist.candidates(self, budgets: [Budget], max_risk: F64) -> List<Cand
   }
 
   found.retain(candidate => candidate.least_risk <= risk_to_beat)
-  found.sort_by(candidate => candidate.least_risk)
   found
 }
 
 fn Shortlist.start(self, budget: Budget) -> Opening {
   floors = @floors.get(budget) else panic("a budget is recorded before it's used")
   odds = @needs.map(need => odds_at_start(need))
-  Opening { windows: [], odds, rest: budget, floor: worst_risk(odds, floors) }
+  Opening { windows: [], odds, whole: budget, rest: budget, floor: worst_risk(odds, floors) }
 }
 
-// The last is tried first, so this makes the risk to beat fall soon.
+// The needs whose risk may be the worst, for a finished schedule whose worst is `least_risk` or
+// more.
+fn Shortlist.deciding_needs(self, finished: Opening, least_risk: F64) -> List<Need> {
+  var deciding = List<Need>()
+  for at, need in @needs {
+    risk = overall_risk(finished.odds[at], risks_at_end(need))
+    if surely_at_most(risk, @most_needed, finished.whole.rounds) >= least_risk {
+      deciding.push(need)
+    }
+  }
+
+  deciding
+}
+
+// The last is tried first, so this makes the risk to beat fall soon. Openings that are as hopeful
+// as each other are tried in the order that they were given.
 fn most_hopeful_last(take openings: List<Opening>) -> List<Opening> {
-  openings.sort_by(opening => -opening.floor)
+  openings.sort_by(opening => opening.floor)
+  openings.reverse()
   openings
 }
 
@@ -171,6 +193,14 @@ fn worst_risk(odds: ByNeed, risks: ByNeed) -> F64 {
   worst
 }
 
-// The first windows of a schedule, the odds of each shortfall after them, the budget that they
-// leave, and the floor for the schedules that begin with them.
-data Opening { windows: List<Window>, odds: ByNeed, rest: Budget, floor: F64 }
+// The first windows of a schedule, the odds of each shortfall after them, the schedule's budget and
+// what they leave of it, and the floor for the schedules that begin with them.
+data Opening { windows: List<Window>, odds: ByNeed, whole: Budget, rest: Budget, floor: F64 }
+
+// Whether every way to finish this one loses to a schedule whose worst size is a single meter.
+//
+// That meter never collides, so only more rounds can improve its odds. Millions of schedules may
+// then be exactly as safe, which no floor can rule out, but only the first of them can win.
+fn Opening.loses_to(self, held: Opening) -> Bool {
+  @whole.rounds <= held.whole.rounds and (@whole, @windows) > (held.whole, held.windows)
+}

@@ -13,11 +13,19 @@ fn listed(meters: Size, windows: [Window], noise: Fraction, max_risk: F64) -> Li
 }
 
 // For one meter, only the number of rounds matters.
-test "if any risk will do, schedules that are as safe as each other are all listed, shortest first" {
-  windows: List<Window> = [2, 3, 7]
-  schedules = listed(1, windows, Fraction(1, 10), 1.0)
-  expect schedules.sorted() == every_schedule(windows, 4).sorted()
-  expect schedules.map(schedule => (schedule.sum(), schedule.size)).is_sorted()
+test "if any risk will do for one meter, the first schedule of each budget is listed, shortest first" {
+  windows: List<Window> = [2, 3, 4, 7]
+  var firsts =
+    every_schedule(windows, 4).sorted_by(schedule => (schedule.sum(), schedule.size, schedule))
+  firsts.dedup_by(schedule => (schedule.sum(), schedule.size))
+  expect listed(1, windows, Fraction(1, 10), 1.0) == firsts
+}
+
+// With no noise, two meters fail with the chance 1 / (the product of the windows).
+test "otherwise, schedules that are as safe as each other are all listed" {
+  of_twelve = listed(2, [2, 3, 7], Fraction(0, 1), 1.0)
+    .filter(schedule => schedule.sum() == 12 and schedule.size == 3)
+  expect of_twelve.sorted() == [[2, 3, 7], [2, 7, 3], [3, 2, 7], [3, 7, 2], [7, 2, 3], [7, 3, 2]]
 }
 
 test "just the safest schedules of each budget are listed, if their risk is low enough" {
@@ -28,7 +36,8 @@ test "just the safest schedules of each budget are listed, if their risk is low 
     .map(schedule => (schedule, forecast(meters, schedule, noise).odds.complement()))
   safest = all.filter(((schedule, risk)) => {
     nearest_float(risk) <= max_risk and not all.any(((other, other_risk)) => {
-      (other.sum(), other.size) == (schedule.sum(), schedule.size) and other_risk.compare(risk) < 0
+      (other.sum(), other.size) == (schedule.sum(), schedule.size)
+        and (other_risk.compare(risk) < 0 or (meters == 1 and other < schedule))
     })
   })
 
