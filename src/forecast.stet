@@ -11,6 +11,8 @@ import ./outcomes {
 // The window of each round: the first attempt, and then the retries.
 pub type Schedule = List<Window> where it.size > 0
 
+pub fn length(schedule: Schedule) -> i128 { schedule.sum(window => i128(window)) }
+
 pub type Sizes = List<Count> where it.size > 0
 
 // The meters are counted as averages over all outages.

@@ -1,10 +1,11 @@
 // Finds the best permitted schedule, or the safest. Estimates propose, and exact odds decide.
 import ./contest { Window }
 import ./estimate { nearest_float }
-import ./forecast { Assessment, Schedule, Sizes, assess }
+import ./forecast { Assessment, Schedule, Sizes, assess, length }
 import ./fraction { Fraction, at_most }
 import ./goal { Goal }
 import ./outcomes { reaches_target }
+import ./runoff { finalists }
 import ./shortlist { Budget, Shortlist }
 
 // With lower odds than these, estimates of the risk can't tell schedules apart.
@@ -62,7 +63,7 @@ pub fn best_schedule(problem: Problem) -> Assessment? {
   while shortlist.next_budget() is some(budget) {
     if best is some(found) and budget.slots > length(found.schedule) { break }
 
-    for candidate in shortlist.candidates([budget], max_risk) {
+    for candidate in finalists(shortlist.candidates([budget], max_risk), problem.noise) {
       assessment = assess(candidate.schedule, problem.sizes, problem.noise, problem.goal)
       if not assessment.reaches(problem.target) { continue }
       if best is some(found) and not is_better(assessment, found) { continue }
@@ -83,7 +84,8 @@ pub fn safest_schedule(problem: Problem) -> Assessment? {
   while shortlist.next_budget() is some(budget) { budgets.push(budget) }
 
   var safest: Assessment? = none
-  for candidate in shortlist.candidates(budgets, nearest_float(least_odds.complement())) {
+  max_risk = nearest_float(least_odds.complement())
+  for candidate in finalists(shortlist.candidates(budgets, max_risk), problem.noise) {
     assessment = assess(candidate.schedule, problem.sizes, problem.noise, problem.goal)
     if not assessment.reaches(least_odds) { continue }
     if safest is some(found) and not is_safer(assessment, found) { continue }
@@ -93,8 +95,6 @@ pub fn safest_schedule(problem: Problem) -> Assessment? {
 
   safest
 }
-
-fn length(schedule: Schedule) -> i128 { schedule.sum(window => i128(window)) }
 
 // Ranks two schedules that both reach the target: by length, then by worst odds, then by the
 // number of rounds, and last by which has the narrower window where they first differ.

@@ -1,0 +1,29 @@
+import ./forecast { forecast }
+import ./goal { Goal }
+import ./models { Noise }
+
+fn exact_odds(windows: [Window], need: Need, noise: Fraction) -> Fraction {
+  schedule = Schedule.of(copy windows) else return Fraction(0, 1)
+  goal = Goal { share: Fraction(need.needed, need.meters()) }
+  forecast(need.meters(), schedule, noise, goal).goal_odds
+}
+
+test "a schedule's essence has exactly its odds" {
+  need = Need { needed: each(1..=3), spare: each(0..=2) }
+  schedule: Schedule = [each(1, 2, 5), each(1, 3), each(1, 2, 4)]
+  noise = each(Noise.all).chance()
+  expect exact_odds(essence(schedule, need, noise), need, noise)
+      .compare(exact_odds(schedule, need, noise))
+    == 0
+}
+
+fn left_of(schedules: List<Schedule>, deciding: List<Need>) -> List<Schedule> {
+  candidates = schedules.map(schedule => Candidate { schedule, least_risk: 0.0, deciding })
+  finalists(candidates, Fraction(1, 10)).map(candidate => candidate.schedule)
+}
+
+test "of schedules that are exactly as safe, only the one that wins the tie is left" {
+  expect left_of([[8, 1, 4], [8, 4], [1, 8, 4]], [Need { needed: 3, spare: 1 }]) == [[8, 4]]
+  expect left_of([[8, 2, 4], [4, 8, 2], [4, 2, 8]], [Need { needed: 1, spare: 9 }]) == [[4, 2, 8]]
+  expect left_of([[1, 8], [4, 2], [2, 4]], [Need { needed: 1, spare: 0 }]) == [[2, 4]]
+}
