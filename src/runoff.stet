@@ -1,9 +1,13 @@
 // Thins out the candidates that floating point can't tell apart.
 //
-// There can be thousands, and working out one exactly takes a second for 300 meters.
+// If a deadline leaves a few slots over while hundreds of meters are waiting, every way to use them
+// improves the odds, but by less than a float can show. So there can be thousands of candidates,
+// and working out one exactly takes a second.
+import big { Nat }
 import ./contest { Window }
+import ./fine_estimate
 import ./forecast { Schedule, length }
-import ./fraction { Fraction }
+import ./fraction { Fraction, nat }
 import ./goal { Need }
 import ./shortlist { Candidate }
 
@@ -14,7 +18,44 @@ pub fn finalists(take candidates: List<Candidate>, noise: Fraction) -> List<Cand
   candidates.retain(
     each => seen.add(each.deciding.map(need => (need, essence(each.schedule, need, noise))))
   )
-  candidates
+  if candidates.size <= 1 { return candidates }
+
+  (risks, margin) = worst_risks(candidates, noise)
+  var lowest = risks[0]
+  for risk in risks {
+    if risk.compare(lowest) < 0 { lowest = risk }
+  }
+
+  risk_to_beat = lowest.add(margin)
+  var left = List<Candidate>()
+  for at, candidate in candidates {
+    if risks[at].compare(risk_to_beat) <= 0 { left.push(candidate) }
+  }
+
+  left
+}
+
+// A fine estimate of each candidate's worst risk, and the most by which one can be too low.
+fn worst_risks(candidates: [Candidate], noise: Fraction) -> (List<Nat>, Nat) {
+  needs = Set.of(candidates.flat_map(each => each.deciding)).keys()
+  rounds = candidates.map(each => each.schedule.size).max() else panic("there are candidates")
+  largest = needs.map(need => need.meters()).max() else panic("some need decides")
+
+  // Two slots hear one of n meters with a chance of about 1 / 2^n, and the order of two such rounds
+  // matters by the square of that. Fewer places would only leave more candidates.
+  places = 2 * largest + 128
+
+  var worst = List.filled(candidates.size, nat(0))
+  for need in needs {
+    essences = candidates.map(each => essence(each.schedule, need, noise))
+    risks = fine_estimate.risks(essences, noise, need, places)
+    for at, windows in essences {
+      risk = risks.get(windows) else panic("each has an estimate")
+      if risk.compare(worst[at]) > 0 { worst[at] = risk }
+    }
+  }
+
+  (worst, fine_estimate.margin(largest, rounds))
 }
 
 // Windows that give this need exactly the odds that the schedule does. They're the same for

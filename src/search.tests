@@ -184,6 +184,19 @@ test "exact odds decide between equally short schedules that estimates can't tel
   expect best is not none and best == best_by_trying_all(problem)
 }
 
+// With this many waiting, windows of 1, 2 and 3 are worth nothing or less than a float can show.
+test "the safest schedule makes the best use of the slots that are left over" {
+  set_time_limit(120s)
+  problem = Problem {
+    ..quiet(each([90], [1, 90]), [1, 2, 3, 32], 3, Fraction(1, 1)),
+    noise: Fraction(1, 2),
+    goal: Goal { share: Fraction(each(1, 3), 100), max_slots: each(33, 37) },
+  }
+
+  safest = safest_windows(problem)
+  expect safest is not none and safest == safest_by_trying_all(problem)
+}
+
 // The estimates round at every step, and here any error upward would lose the best schedule.
 test "a schedule is still found when the target is its exact odds" {
   problem = Problem {
