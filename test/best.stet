@@ -4,9 +4,10 @@ import error
 import exec { any_argument }
 import random
 import system
-import ./reference { Answer, Problem, best_of_all, best_of_hopeful }
+import ./reference { Answer, Problem, Terms, all_in_time, best_of_all, best_of_hopeful }
 
 const random_problems = 60
+const problems_with_terms = 100
 const close_problems = 12
 
 // This is some 30 times what one of those needs, so that a slow or busy machine passes too.
@@ -14,16 +15,26 @@ const close_time_limit = 30s
 
 fn listed(numbers: [Int]) -> Text { numbers.map(number => "{number}").join(",") }
 
-fn report_on(problem: Problem, time_limit: Duration = 5m) -> Text {
+fn report_on(problem: Problem, time_limit: Duration = 5m, terms: Terms? = none) -> Text {
   setting = Env.get("PROGRAM") else fail error.other("PROGRAM isn't set")
   program: Path = "{setting}"
   (sizes, windows) = (listed(problem.sizes), listed(problem.windows))
   (noise, target) = ("{problem.noise_percent}%", "{problem.target_percent}%")
-  command: Command = """
+  var command: Command = """
     {program} --slot=40ms --retries={any_argument("{problem.retries}")}
     --meters={any_argument(sizes)} --windows={any_argument(windows)}
     --noise={any_argument(noise)} --target={any_argument(target)}
     """
+  if terms is some(given) {
+    (heard, deadline) = ("{given.heard_percent}%", "{given.max_slots * 40}ms")
+    command = """
+      {program} --slot=40ms --retries={any_argument("{problem.retries}")}
+      --meters={any_argument(sizes)} --windows={any_argument(windows)}
+      --noise={any_argument(noise)} --target={any_argument(target)}
+      --heard={any_argument(heard)} --deadline={any_argument(deadline)}
+      """
+  }
+
   exec.run(command, timeout: time_limit).unchecked_output.utf8_lossy()
 }
 
@@ -42,6 +53,31 @@ fn expect_answer(problem: Problem, expected: Answer?) {
 
   Console.print("For {problem}, the program says:\n{report.cut_text("\n\n").0}")
   if expected is some(answer) { Console.print("The reference says: {answer}") }
+  fail error.other("the program and the reference disagree")
+}
+
+// Returns the first word of the report's verdict: Best, Safest or No. The reference can't rank
+// close calls, so any schedule that's as safe as its own to 12 places will do.
+fn expect_answer_on(problem: Problem, terms: Terms) -> Str {
+  answers = all_in_time(problem, terms)
+  reaching = answers.filter(answer => answer.risk <= F64(100 - problem.target_percent) / 100.0)
+  shortest = reaching.map(answer => answer.schedule.sum()).min()
+  (title, rivals) = match shortest {
+    some(slots) => ("Best", reaching.filter(answer => answer.schedule.sum() == slots))
+    none => ("Safest", answers.filter(answer => answer.risk <= 0.999_999))
+  }
+
+  report = report_on(problem, terms: terms)
+  if rivals.min_by(answer => answer.risk) is some(safest) {
+    close = rivals.filter(answer => answer.risk <= safest.risk + 1e-12)
+    if close.any(answer => report.contains("{title} schedule: {listed(answer.schedule)} (")) {
+      return title
+    }
+  } else if report.starts_with("No permitted schedule has odds") {
+    return "No"
+  }
+
+  Console.print("For {problem} and {terms}, the program says:\n{report.cut_text("\n\n").0}")
   fail error.other("the program and the reference disagree")
 }
 
@@ -126,5 +162,26 @@ fn main() {
     meters = 20 + rng.below(30)
     problem = close_problem(edit rng, meters)
     expect_answer(problem, best_of_hopeful(problem, problem.windows.sum()))
+  }
+
+  var verdicts = Set<Text>()
+  for _ in 0..problems_with_terms {
+    drawn = random_problem(edit rng)
+    problem = Problem {
+      ..drawn,
+      sizes: drawn.sizes + [2 + rng.below(20)],
+      retries: 2 + rng.below(4),
+    }
+
+    terms = Terms {
+      heard_percent: 1 + rng.below(100),
+      max_slots: 1 + rng.below(4 * drawn.sizes[0]),
+    }
+
+    verdicts.add(expect_answer_on(problem, terms))
+  }
+
+  if verdicts.size != 3 {
+    fail error.other("the problems should have all three kinds of answer")
   }
 }

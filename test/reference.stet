@@ -12,7 +12,7 @@ pub data Problem {
   target_percent: Int,
 }
 
-// `risk` is the worst chance, across the sizes, that some meter is never heard.
+// `risk` is the worst chance, across the sizes, that too few meters are ever heard.
 pub data Answer { schedule: List<Int>, risk: F64 }
 
 // `odds[waiting][left]` is the chance that a round with this window leaves `left` of `waiting`.
@@ -162,6 +162,41 @@ pub fn best_of_all(problem: Problem) -> Answer? {
   }
 
   search.best
+}
+
+// The share of the meters that's enough, and the number of slots before the deadline.
+pub data Terms { heard_percent: Int, max_slots: Int }
+
+// Lists every permitted schedule that ends by the deadline, with its risk on these terms.
+pub fn all_in_time(problem: Problem, terms: Terms) -> List<Answer> {
+  search = Search(problem)
+  var answers = List<Answer>()
+  var heads: List<Head> = [search.start]
+  for _ in 0..=problem.retries {
+    heads = heads.flat_map(head => {
+      search.windows
+        .filter(window => head.slots + window.slots <= terms.max_slots)
+        .map(window => head.then(window))
+    })
+
+    for head in heads {
+      var risk = 0.0
+      for odds in head.odds { risk = max(risk, odds_of_too_few(odds, terms.heard_percent)) }
+      answers.push(Answer { schedule: head.windows, risk })
+    }
+  }
+
+  answers
+}
+
+fn odds_of_too_few(odds_of_waiting: [F64], heard_percent: Int) -> F64 {
+  meters = odds_of_waiting.size - 1
+  var sum = 0.0
+  for waiting, chance in odds_of_waiting {
+    if (meters - waiting) * 100 < meters * heard_percent { sum += chance }
+  }
+
+  sum
 }
 
 // With so many slots and rounds to spare, the least risks from each number of waiting meters, if
