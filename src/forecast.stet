@@ -90,6 +90,12 @@ pub fn forecast(
   for done, window in schedule {
     invariant neighborhood.meters == meters and rounds.size == done
     invariant neighborhood.counts() == histories_after(schedule[..done], meters, noise)
+    invariant elapsed == schedule[..done].sum()
+    invariant is_odds_enough_heard(
+      goal_odds,
+      histories_after(rounds_in_time(schedule[..done], goal), meters, noise),
+      goal.share,
+    )
     invariant every at, round in rounds { round.is_right(schedule[..at + 1], meters, noise, goal) }
 
     unfinished = neighborhood.unfinished_histories()

@@ -48,21 +48,45 @@ Options is cli.Cli {
 }
 
 fn Options.goal(self) -> Goal {
+  claim result.share == if @heard is some(share) { share.portion } else { Fraction(1, 1) }
+
+  // The last slot that counts ends at or before the deadline, and the next one ends after it.
+  claim if @deadline is some(time) {
+    result.max_slots is some(slots)
+      and slots * @slot.micros() <= time.micros() < (slots + 1) * @slot.micros()
+  } else {
+    result.max_slots is none
+  }
+
   Goal { share: @heard?.portion else all_meters, max_slots: @deadline.map(time => time / @slot) }
 }
 
-// Whether this schedule's true odds reach the target, with the noise, the goal and every size that
-// were typed.
-spec fn Options.is_reached_by(self, schedule: [Window]) -> Bool {
+// Whether this schedule's true odds are these or better, with the noise, the goal and every size
+// that were typed.
+spec fn Options.is_reached_by(self, schedule: [Window], odds: Fraction) -> Bool {
   every meters in @meters.numbers {
-    reaches_target(schedule, meters, @noise.fraction, @goal(), @target.fraction)
+    reaches_target(schedule, meters, @noise.fraction, @goal(), odds)
   }
+}
+
+// This is README.md's 7, so that it checks `default_retries`.
+spec fn Options.max_rounds(self) -> Int { (@retries else 7) + 1 }
+
+// Whether a search may report this schedule.
+spec fn Options.permits(self, schedule: [Window]) -> Bool {
+  @windows is some(permitted)
+    and (every window in schedule { permitted.numbers.has(window) })
+    and schedule.size <= @max_rounds()
+    and if @deadline is some(time) {
+      schedule.sum() * @slot.micros() <= time.micros()
+    } else {
+      true
+    }
 }
 
 // Whether a report on this assessment answers the command line.
 spec fn Options.is_answered_by(self, choice: report.Choice, assessment: Assessment) -> Bool {
   schedule = assessment.schedule
-  rounds = (@retries else 7) + 1  // This is README.md's 7, so that it checks `default_retries`.
   assessment.noise == @noise.fraction
     and assessment.goal == @goal()
     and (every meters in @meters.numbers {
@@ -71,44 +95,58 @@ spec fn Options.is_answered_by(self, choice: report.Choice, assessment: Assessme
     and (every listed in assessment.forecasts { @meters.numbers.has(listed.meters) })
     and match choice {
       :given => @schedule is some(given) and schedule == given.numbers
-      :best => @windows is some(permitted)
-        and schedule.size <= rounds
-        and (every window in schedule { permitted.numbers.has(window) })
-        and @is_reached_by(schedule)
-      :safest => @windows is some(permitted)
-        and schedule.size <= rounds
-        and every window in schedule { permitted.numbers.has(window) }
-      :longest => @windows is some(permitted)
-        and schedule.size == rounds
+      :best => @permits(schedule) and @is_reached_by(schedule, @target.fraction)
+      :safest => @deadline is not none
+        and @permits(schedule)
+        and @is_reached_by(schedule, Fraction(1, 1_000_000))
+      :longest => @deadline is none
+        and @permits(schedule)
+        and schedule.size == @max_rounds()
+        and @windows is some(permitted)
         and every window in schedule {
-          permitted.numbers.has(window) and every other in permitted.numbers { other <= window }
+          every other in permitted.numbers { other <= window }
         }
     }
+}
+
+// Whether a search is given every schedule that's permitted, and all else as it was typed.
+spec fn Options.is_asked_by(self, problem: search.Problem) -> Bool {
+  @windows is some(permitted)
+    and (every window in permitted.numbers { problem.windows.has(window) })
+    and problem.retries + 1 == @max_rounds()
+    and problem.target == @target.fraction
+    and problem.goal == @goal()
+    and problem.noise == @noise.fraction
+    and problem.sizes == @meters.distinct()
 }
 
 // Returns the schedule to report on, and why it's that one. Only a deadline can leave none.
 fn choose(options: Options) -> (report.Choice, Assessment)? {
   claim if result is some((choice, assessment)) { options.is_answered_by(choice, assessment) }
 
-  // The search is given every schedule that's permitted, and the target that was typed.
-  claim before search.best_schedule(asked) {
-    options.windows is some(permitted)
-      and (every window in permitted.numbers { asked.windows.has(window) })
-      and asked.retries == (options.retries else 7)
-      and asked.target == options.target.fraction
-      and asked.goal == options.goal()
-  }
+  claim before search.best_schedule(asked) { options.is_asked_by(asked) }
+  claim before search.safest_schedule(asked) { options.is_asked_by(asked) }
 
-  // Whatever the search finds is what's recommended.
+  // Whatever the search finds is what's recommended, and failing that, whatever is safest.
   claim every search.best_schedule(_) returned found {
     if found is some(best) {
       result == some((report.Choice.best, best))
     } else {
-      result is not some((:best, _))
+      result is not some((:best | :given, _))
+    }
+  }
+
+  claim every search.safest_schedule(_) returned found {
+    if found is some(safest) {
+      result == some((report.Choice.safest, safest))
+    } else {
+      result is none
     }
   }
 
   claim result is some((:given, _)) or search.best_schedule called
+  claim result is some((:given | :best | :longest, _)) or search.safest_schedule called
+  claim result is not none or options.deadline is not none
 
   sizes = options.meters.distinct()
   noise = options.noise.fraction
@@ -136,8 +174,15 @@ fn main() -> u8 {
       and style.deadline == options.deadline
   }
 
+  claim before report.no_schedule(deadline) {
+    last cli.read<Options>(_, _, _, _, _) returned options
+      and options.deadline == deadline
+      and last choose(options) returned none
+  }
+
   claim before io.write_stdout(printed) {
-    last report.describe returned text and printed == text.bytes
+    (last report.describe returned text and printed == text.bytes)
+      or (last report.no_schedule returned line and printed == line.bytes)
   }
 
   // The exit code says whether the report got out, and then whether its true odds reach the target.
@@ -145,6 +190,8 @@ fn main() -> u8 {
   claim every report.describe(_, assessment, target, _) returned _ {
     result == 3 or result == if assessment.reaches(target.fraction) { 0 } else { 1 }
   }
+
+  claim every report.no_schedule(_) returned _ { result == 3 or result == 1 }
 
   // Every command line that's accepted gets its report.
   claim cli.read<Options> failed _ or io.write_stdout called

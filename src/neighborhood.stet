@@ -5,7 +5,8 @@ import ./contest { Contest, Window, choices, total }
 import ./fraction { Fraction, nat }
 import ./goal { Goal }
 import ./outcomes {
-  histories_leaving, is_average_waiting, is_odds_all_heard, is_odds_enough_heard, ways_to_hear,
+  histories_leaving, is_average_waiting, is_enough, is_odds_all_heard, is_odds_enough_heard,
+  ways_to_hear,
 }
 
 part proofs/neighborhood
@@ -136,6 +137,13 @@ pub fn Neighborhood.odds_enough_heard(self, goal: Goal) -> Fraction {
   needed = goal.needed(@meters)
   var enough = nat(0)
   for waiting, ways in @ways {
+    invariant enough.value()
+      == range_list(0, waiting).sum(each => if is_enough(@meters - each, @meters, goal.share) {
+        @counts()[each]
+      } else {
+        0
+      })
+
     if @meters - waiting >= needed { enough = enough.add(ways) }
   }
 

@@ -112,6 +112,11 @@ pub spec fn ends_in_time(windows: [Int], goal: Goal) -> Bool {
 
 // The rounds that count toward the target.
 pub spec fn rounds_in_time(windows: [Int], goal: Goal) -> [Int] {
+  // They're the first rounds, none ends after the deadline, and the next one does.
+  claim result.size <= windows.size and result == windows[..result.size]
+  claim result.size == 0 or ends_in_time(result, goal)
+  claim result.size == windows.size or not ends_in_time(windows[..result.size + 1], goal)
+
   if windows.size == 0 or ends_in_time(windows, goal) { return windows }
 
   rounds_in_time(windows[..windows.size - 1], goal)

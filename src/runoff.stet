@@ -13,6 +13,10 @@ import ./shortlist { Candidate }
 
 // Leaves out each candidate that's surely riskier than another, or as safe and loses the tie.
 pub fn finalists(take candidates: List<Candidate>, noise: Fraction) -> List<Candidate> {
+  claim every finalist in result {
+    any each in old candidates { each.schedule == finalist.schedule }
+  }
+
   candidates.sort_by(each => (length(each.schedule), each.schedule.size, each.schedule[..]))
   var seen = Set<List<(Need, List<Window>)>>()
   candidates.retain(

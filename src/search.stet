@@ -4,7 +4,7 @@ import ./estimate { nearest_float }
 import ./forecast { Assessment, Schedule, Sizes, assess, length }
 import ./fraction { Fraction, at_most }
 import ./goal { Goal }
-import ./outcomes { reaches_target }
+import ./outcomes { ends_in_time, reaches_target }
 import ./runoff { finalists }
 import ./shortlist { Budget, Shortlist }
 
@@ -23,16 +23,18 @@ pub data Problem {
 
 fn Problem.shortlist(self) -> Shortlist { Shortlist(@sizes, @goal, @windows, @noise, @retries + 1) }
 
-spec fn is_acceptable(assessment: Assessment, problem: Problem) -> Bool {
+// Whether this is a permitted schedule, whose true odds are these or better for every size.
+spec fn is_acceptable(assessment: Assessment, problem: Problem, odds: Fraction) -> Bool {
   assessment.schedule.size <= problem.retries + 1
+    and ends_in_time(assessment.schedule, problem.goal)
     and (every window in assessment.schedule { problem.windows.has(window) })
     and assessment.covers(problem.sizes)
     and assessment.noise == problem.noise
     and assessment.goal == problem.goal
     and (every meters in problem.sizes {
-      reaches_target(assessment.schedule, meters, problem.noise, problem.goal, problem.target)
+      reaches_target(assessment.schedule, meters, problem.noise, problem.goal, odds)
     })
-    and every listed in assessment.forecasts { at_most(problem.target, listed.goal_odds) }
+    and every listed in assessment.forecasts { at_most(odds, listed.goal_odds) }
 }
 
 // Whether the first is shorter, or as short with better worst odds, or as good in fewer rounds.
@@ -48,9 +50,20 @@ spec fn is_no_better(tried: Assessment, best: Assessment?, target: Fraction) -> 
     or (best is some(found) and not ranks_above(tried, found))
 }
 
+// Whether the first has better worst odds, or is as good and shorter, or as short in fewer rounds.
+spec fn is_safer_than(a: Assessment, b: Assessment) -> Bool {
+  not at_most(a.worst().goal_odds, b.worst().goal_odds)
+    or (at_most(b.worst().goal_odds, a.worst().goal_odds) and ranks_above(a, b))
+}
+
+spec fn is_no_safer(tried: Assessment, safest: Assessment?) -> Bool {
+  not at_most(least_odds, tried.worst().goal_odds)
+    or (safest is some(found) and not is_safer_than(tried, found))
+}
+
 // Returns the shortest permitted schedule that reaches the target, or none if there isn't one.
 pub fn best_schedule(problem: Problem) -> Assessment? {
-  claim if result is some(best) { is_acceptable(best, problem) }
+  claim if result is some(best) { is_acceptable(best, problem, problem.target) }
 
   // Of the schedules that it works out exactly, none that reaches the target ranks above the
   // result.
@@ -79,6 +92,12 @@ pub fn best_schedule(problem: Problem) -> Assessment? {
 // Returns the permitted schedule with the best worst odds, or none if none has `least_odds` or
 // more.
 pub fn safest_schedule(problem: Problem) -> Assessment? {
+  claim if result is some(safest) { is_acceptable(safest, problem, least_odds) }
+
+  // Of the schedules that it works out exactly, none is safer than the result.
+  // - That the estimates only rule out schedules that can't be safest is only tested.
+  claim every assess(_, _, _, _) returned tried { is_no_safer(tried, result) }
+
   var shortlist = problem.shortlist()
   var budgets = List<Budget>()
   while shortlist.next_budget() is some(budget) { budgets.push(budget) }
@@ -112,6 +131,8 @@ fn is_better(a: Assessment, b: Assessment) -> Bool {
 
 // Ranks two schedules by worst odds, and then as `is_better` does.
 fn is_safer(a: Assessment, b: Assessment) -> Bool {
+  claim if result { not is_safer_than(b, a) } else { not is_safer_than(a, b) }
+
   by_odds = a.worst().goal_odds.compare(b.worst().goal_odds)
   if by_odds != 0 { by_odds > 0 } else { is_better(a, b) }
 }

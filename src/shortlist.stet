@@ -13,11 +13,14 @@ import ./estimate {
 import ./forecast { Schedule, Sizes }
 import ./fraction { Fraction }
 import ./goal { Goal, Need }
+import ./outcomes { ends_in_time }
 
 // The exact totals of a schedule, or of the part of it that's left.
 pub data Budget { slots: i128, rounds: Int }
 
 Budget is Ordered
+
+const nothing_left = Budget { slots: 0, rounds: 0 }
 
 fn Budget.without(self, window: Window) -> Budget {
   Budget { slots: @slots - window, rounds: @rounds - 1 }
@@ -41,12 +44,28 @@ pub type Shortlist {
   upcoming: SortedMap<Budget, ()>,
 }
   claim @upcoming.is_valid()
-  claim every entry in @upcoming.entries() { entry.key.rounds <= @max_rounds }
+  claim every entry in @upcoming.entries() {
+    entry.key.rounds <= @max_rounds and @goal.is_in_time(entry.key.slots)
+  }
 
-// Whether these are just that many windows, and all of them are permitted.
-pub spec fn Shortlist.fits(self, windows: [Window], rounds: Int) -> Bool {
-  windows.size == rounds
-    and every window in windows { @transitions.any(known => known.window == window) }
+pub spec fn Shortlist.allows(self, budget: Budget) -> Bool {
+  budget.rounds <= @max_rounds and @goal.is_in_time(budget.slots)
+}
+
+pub spec fn Shortlist.knows(self, windows: [Window]) -> Bool {
+  every window in windows { @transitions.any(known => known.window == window) }
+}
+
+pub spec fn Shortlist.permits(self, schedule: [Window]) -> Bool {
+  schedule.size <= @max_rounds and ends_in_time(schedule, @goal) and @knows(schedule)
+}
+
+// Whether the windows are permitted, and add up with what's left to a budget that's allowed.
+spec fn Shortlist.can_finish(self, opening: Opening) -> Bool {
+  @knows(opening.windows)
+    and @allows(opening.whole)
+    and opening.windows.size + opening.rest.rounds == opening.whole.rounds
+    and opening.windows.sum() + opening.rest.slots == opening.whole.slots
 }
 
 pub fn Shortlist.new(
@@ -56,7 +75,7 @@ pub fn Shortlist.new(
   noise: Fraction,
   max_rounds: Int,
 ) -> Shortlist {
-  claim result.max_rounds == max_rounds
+  claim result.max_rounds == max_rounds and result.goal == goal
   claim every transition in result.transitions { windows.has(transition.window) }
 
   needs = goal.hardest_needs(sizes)
@@ -71,7 +90,7 @@ pub fn Shortlist.new(
     upcoming: SortedMap.new(),
   }
 
-  shortlist.record(Budget { slots: 0, rounds: 0 }, needs.map(need => risks_at_end(need)))
+  shortlist.record(nothing_left, needs.map(need => risks_at_end(need)))
   shortlist
 }
 
@@ -96,7 +115,7 @@ fn Shortlist.floors_by_window(self, budget: Budget) -> List<ByNeed?> {
 
 // Returns each budget that some permitted schedule has, in order of slots and then of rounds.
 pub fn Shortlist.next_budget(edit self) -> Budget? {
-  claim if result is some(budget) { budget.rounds <= @max_rounds }
+  claim if result is some(budget) { @allows(budget) }
 
   budget = (try @upcoming.pop_first()).key
   var floors = @needs.map(need => List.filled(need.needed + 1, F64.infinity()))
@@ -114,18 +133,24 @@ pub fn Shortlist.next_budget(edit self) -> Budget? {
 // may be `max_risk` or less. Of several that are just as safe, it may leave out those that lose the
 // tie. The budgets have to be ones that `next_budget` has returned, in that order.
 pub fn Shortlist.candidates(self, budgets: [Budget], max_risk: F64) -> List<Candidate> {
+  proved require every budget in budgets { @allows(budget) }
+  claim every candidate in result { @permits(candidate.schedule) }
+
   var found = List<Candidate>()
   var risk_to_beat = max_risk
   var held_by_one_meter: Opening? = none
   var next_floors = Map<Budget, List<ByNeed?>>()  // Many openings leave the same budget.
   var unfinished = most_hopeful_last(budgets.map(budget => @start(budget)))
   while unfinished.pop() is some(opening) {
+    invariant every candidate in found { @permits(candidate.schedule) }
+    invariant every each in unfinished { @can_finish(each) }
+
     rounds = opening.whole.rounds
     least_risk = surely_at_least(opening.floor, @most_needed, rounds)
     if least_risk > risk_to_beat { continue }
     if held_by_one_meter is some(held) and opening.loses_to(held) { continue }
 
-    if opening.rest.rounds == 0 {
+    if opening.rest == nothing_left {
       deciding = @deciding_needs(opening, least_risk)
       if deciding.all(need => need.meters() == 1) { held_by_one_meter = opening }
 
@@ -137,6 +162,8 @@ pub fn Shortlist.candidates(self, budgets: [Budget], max_risk: F64) -> List<Cand
     var longer = List<Opening>()
     floors = next_floors.get_or_insert_by(opening.rest, () => @floors_by_window(opening.rest))
     for at, transition in @transitions {
+      invariant every each in longer { @can_finish(each) }
+
       risk = worst_risk(opening.odds, floors[at] else continue)
       if surely_at_least(risk, @most_needed, rounds) > risk_to_beat { continue }
 
