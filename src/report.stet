@@ -69,7 +69,7 @@ pub fn describe(choice: Choice, assessment: Assessment, target: Chance, style: S
   for forecast in assessment.forecasts {
     report += "\n{meter_count(forecast)}"
     if style.share is not none {
-      report += ", {assessment.goal.needed(forecast.meters)} needed"
+      report += ", {assessment.goal.needed(forecast.meters).with_commas()} needed"
     }
 
     report += "\n{round_table(forecast, style)}{summary(forecast, style)}"

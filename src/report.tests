@@ -17,6 +17,13 @@ test "a failure that's one in a billion still shows" {
   expect report.contains("(meters that run out of retries): 0.001\n")
 }
 
+test "the meters that are needed are written like the size" {
+  assessment = assess([1], [1000], Fraction(0, 1))
+  target = Chance.read("99%") else panic("that's a chance")
+  style = Style { slot: 1s, shows_fractions: false, share: Share.read("100%") }
+  expect describe(:given, assessment, target, style).contains("\n1,000 meters, 1,000 needed\n")
+}
+
 type Few = Int where 1 <= it <= 12
 
 test "the printed heard and waiting meters add up" (meters: Few, first: Few, second: Few) {
