@@ -32,6 +32,10 @@ pub data Candidate { schedule: Schedule, least_risk: F64, deciding: List<Need> }
 // For each need, the odds of each shortfall, or the risk from it.
 type ByNeed = List<List<F64>>
 
+// For each transition, the risk from each shortfall if that one's window comes first. It's none if
+// no schedule with the budget in question begins so.
+type ByWindow = List<List<F64>?>
+
 pub type Shortlist {
   pub readonly goal: Goal,
   needs: List<Need>,
@@ -104,13 +108,11 @@ fn Shortlist.record(edit self, budget: Budget, take floors: ByNeed) {
   }
 }
 
-// For each transition, the floors of this budget if that one's window comes first. It's none if no
-// schedule with this budget begins so.
-fn Shortlist.floors_by_window(self, budget: Budget) -> List<ByNeed?> {
-  parallel.map(@transitions, transition => {
-    after = try @floors.get(budget.without(transition.window))
-    List.filled_by(@needs.size, at => transition.risks_before(after[at], @needs[at]))
-  })
+// For each need, the floors of this budget by its first window.
+fn Shortlist.floors_by_window(self, budget: Budget) -> List<ByWindow> {
+  List.filled_by(@needs.size, at => parallel.map(@transitions, transition => {
+    transition.risks_before((try @floors.get(budget.without(transition.window)))[at], @needs[at])
+  }))
 }
 
 // Returns each budget that some permitted schedule has, in order of slots and then of rounds.
@@ -118,11 +120,16 @@ pub fn Shortlist.next_budget(edit self) -> Budget? {
   claim if result is some(budget) { @allows(budget) }
 
   budget = (try @upcoming.pop_first()).key
-  var floors = @needs.map(need => List.filled(need.needed + 1, F64.infinity()))
-  for by_window in @floors_by_window(budget) {
-    for at, risks in by_window else continue {
-      for shortfall, risk in risks { floors[at][shortfall] = min(floors[at][shortfall], risk) }
+  var floors = List<List<F64>>()
+  for at, by_window in @floors_by_window(budget) {
+    var floor = List.filled(@needs[at].needed + 1, F64.infinity())
+    for after_window in by_window {
+      for shortfall, risk in after_window else continue {
+        floor[shortfall] = min(floor[shortfall], risk)
+      }
     }
+
+    floors.push(floor)
   }
 
   @record(budget, floors)
@@ -139,7 +146,7 @@ pub fn Shortlist.candidates(self, budgets: [Budget], max_risk: F64) -> List<Cand
   var found = List<Candidate>()
   var risk_to_beat = max_risk
   var held_by_one_meter: Opening? = none
-  var next_floors = Map<Budget, List<ByNeed?>>()  // Many openings leave the same budget.
+  var next_floors = Map<Budget, List<ByWindow>>()  // Many openings leave the same budget.
   var unfinished = most_hopeful_last(budgets.map(budget => @start(budget)))
   while unfinished.pop() is some(opening) {
     invariant every candidate in found { @permits(candidate.schedule) }
@@ -164,7 +171,7 @@ pub fn Shortlist.candidates(self, budgets: [Budget], max_risk: F64) -> List<Cand
     for at, transition in @transitions {
       invariant every each in longer { @can_finish(each) }
 
-      risk = worst_risk(opening.odds, floors[at] else continue)
+      risk = worst_floor(opening.odds, floors, at) else continue
       if surely_at_least(risk, @most_needed, rounds) > risk_to_beat { continue }
 
       longer.push(Opening {
@@ -188,8 +195,11 @@ pub fn Shortlist.candidates(self, budgets: [Budget], max_risk: F64) -> List<Cand
 
 fn Shortlist.start(self, budget: Budget) -> Opening {
   floors = @floors.get(budget) else panic("a budget is recorded before it's used")
+  var floor = 0.0
+  for at, need in @needs { floor = max(floor, floors[at][need.needed]) }
+
   odds = @needs.map(need => odds_at_start(need))
-  Opening { windows: [], odds, whole: budget, rest: budget, floor: worst_risk(odds, floors) }
+  Opening { windows: [], odds, whole: budget, rest: budget, floor }
 }
 
 // The needs whose risk may be the worst, for a finished schedule whose worst is `least_risk` or
@@ -214,9 +224,13 @@ fn most_hopeful_last(take openings: List<Opening>) -> List<Opening> {
   openings
 }
 
-fn worst_risk(odds: ByNeed, risks: ByNeed) -> F64 {
+// The highest floor from these odds, if the transition at this position comes next.
+fn worst_floor(odds: ByNeed, floors: [ByWindow], transition: Size) -> F64? {
   var worst = 0.0
-  for at in 0..odds.size { worst = max(worst, overall_risk(odds[at], risks[at])) }
+  for at, by_window in floors {
+    worst = max(worst, overall_risk(odds[at], try by_window[transition]))
+  }
+
   worst
 }
 
