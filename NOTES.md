@@ -26,6 +26,7 @@ None.
   collision, and the acknowledgment of a meter that was heard isn't lost.
 - Sizes are compared by their plain odds. The largest decides, except that with `--heard` any may.
 - A size needs the smallest whole number of meters that's at least the share: 95% of 19 is 19.
+  It's printed like the size, as in "1,200 meters, 1,140 needed".
 - Meters go on calling once enough are heard, and past the deadline. So neither option changes the
   other columns, the average time or the failures of a schedule.
 - A given schedule with no round that ends by the deadline has odds of 0.

@@ -3,7 +3,8 @@
 When power returns, every smart meter picks a random slot in a window to announce itself. Those that
 collide, or that noise drowns out, try again in the next window. This command counts exactly how
 that goes, round by round, and finds the best schedule of windows: the shortest one that hears every
-meter with the target odds, in each neighborhood size that you list.
+meter with the target odds, in each neighborhood size that you list. It can also plan for terms such
+as "95% of the meters within 30 seconds".
 
 Build it with `stet build`, which writes tmp/main.
 
@@ -32,15 +33,41 @@ totals when the round ends, and All heard is the odds that nobody is waiting by 
 | `--noise 2%` | the chance that noise spoils a slot, which can also be written 0.02 |
 | `--windows 8,16,32` | the permitted window sizes, in slots |
 | `--retries 7` | the most rounds after the first, which is 7 unless given |
-| `--target 99%` | the odds needed that all are heard, from 0.0001% to 99.9999%, and 99% unless given |
+| `--target 99%` | the odds needed that enough are heard in time, from 0.0001% to 99.9999%, and 99% unless given |
+| `--heard 95%` | the share of the meters that's enough, with its percent sign, and all of them unless given |
+| `--deadline 30s` | the time within which they have to be heard |
 | `--schedule 64,32,16` | report on this schedule, in place of `--windows` and `--retries` |
 | `--fractions` | also print the final odds as exact fractions |
 
 A comma always begins another number, so write twelve hundred as `1200`: `1,200` means 1 and 200.
 
 It exits with 0 if the target is reached, 1 if it's missed, 2 for a wrong command line and 3 if the
-report can't be written. If no permitted schedule reaches the target, it reports on the longest.
+report can't be written. If no permitted schedule reaches the target, it reports on the longest, or
+with a deadline on the safest.
 
+## A share of the meters, by a deadline
+The two options work alone or together, in a search or with `--schedule`.
+
+    $ tmp/main --meters 19,100 --slot 40ms --noise 10% --windows 8,16,32,64,128,256 --retries 3 \
+        --heard 95% --deadline 30s
+    Best schedule: 256,128,64,64 (4 rounds, 20.480 s)
+    Worst odds that at least 95% are heard within 30.000 s: 99.5941%, with 19 meters
+    Target: 99%, reached
+
+    19 meters, 19 needed
+    ...
+
+With `--heard`, each size needs the smallest whole number of meters that's at least that share, so
+a small size may be the worst. Each table gains Enough heard, the odds of that after each round.
+
+With `--deadline`, only the rounds that end by then count toward the target. A given schedule is
+still shown whole. A search permits only schedules that end by then, and if none reaches the target,
+it reports on the safest, which has the best worst odds. If none fits, or none has odds of 0.0001%,
+it says just that, and exits with 1.
+
+With either, `--fractions` also prints the exact odds that each size is judged by.
+
+## How long it takes
 There's no limit on the size of a problem, and a large one takes long. Doubling the meters takes
 about ten times as long, so tens of thousands are out of reach. If memory runs out, it exits with
 102. These times are for four cores.
@@ -55,12 +82,16 @@ about ten times as long, so tens of thousands are out of reach. If memory runs o
 | 100 | every size from 1 to 128 | 15 | 8 s |
 | 200 | every size from 1 to 255 | 7 | 6 s |
 | 150 | every size from 1 to 255 | 15 | 160 s |
+| three sizes up to 300, with a share or a deadline | powers of two up to 512 | 7 | up to 10 s |
+| 500 and 1000, with both | powers of two | 7 | 45 s |
 
 ## How it works
 Every printed figure comes from whole-number counts of any size (src/contest.stet,
 src/neighborhood.stet and src/forecast.stet). The search goes through schedules by length. It uses
 floating point, with a margin for rounding, only to rule out those that can't be best
-(src/estimate.stet and src/shortlist.stet), and exact odds decide among the rest (src/search.stet).
+(src/estimate.stet and src/shortlist.stet). Where that leaves close calls, it drops those that are
+bound to lose a tie, and compares the others to hundreds of binary places (src/runoff.stet and
+src/fine_estimate.stet). Exact odds decide among the rest (src/search.stet).
 
 ## What's proved
 The proofs measure the program against src/outcomes.stet, a short definition that lists every slot
@@ -72,43 +103,52 @@ for any number of meters, windows and noise.
   at most so many are waiting never fall.
 - Between none and all of the meters are waiting after each round, and the odds of those cases add
   up to exactly 100%. The average numbers of heard and waiting meters add up to the starting number.
-- Before they're rounded, the Heard, Waiting and All heard figures of each round are the true ones
-  for the schedule and noise in question. So are the final odds, and the failures, which are the
-  meters still waiting after the last round.
-- The odds that a schedule is judged by are the lowest across the sizes.
-- The figures that the report is made from are for the noise and just the sizes that were read from
-  the command line. Its schedule is the given one, in the given order, or else:
-  - a recommended one, which uses only permitted windows, keeps to the retries and has true odds
-    that reach the target for every size
-  - or the longest, with the widest permitted window in every round that the retries allow.
-- The search is given all the permitted windows and retries, and the target that was read. Whatever
-  it finds is recommended, and the longest is reported only if it finds nothing.
+- Before they're rounded, the Heard, Waiting, All heard and Enough heard figures of each round are
+  the true ones for the schedule and noise in question. So are the final odds, and the failures,
+  which are the meters still waiting after the last round.
+- A size needs the smallest whole number of meters that's at least the share.
+- A size is judged by its true odds that enough are heard in the rounds that end by the deadline.
+  No later round counts. A schedule is judged by the lowest of those odds across the sizes.
+- The figures that the report is made from are for the noise, the share, the deadline and just the
+  sizes that were read from the command line. Its schedule is the given one, in the given order, or
+  else one that uses only permitted windows, keeps to the retries and ends by any deadline. That's:
+  - a recommended one, whose true odds reach the target for every size
+  - or with a deadline, one that's called safest, whose true odds are at least 0.0001% for every size
+  - or with none, the longest, with the widest permitted window in every round that the retries allow.
+- The search is given all the permitted windows and retries, and the rest as it was read. Whatever
+  it finds is recommended. Only if it finds nothing is the longest or the safest reported, and only
+  if the search for the safest finds nothing either is there no schedule in the report.
 - Of the schedules that the search works out exactly, none that reaches the target is shorter than
   the recommended one, or as short with better worst odds, or as good in fewer rounds. If any of
   them reaches the target, one is recommended. But estimates usually leave just one to work out, so
-  that the recommended schedule is the best of all is only tested.
+  that the recommended schedule is the best of all is only tested. The same goes for the safest,
+  where better worst odds come before length.
 - A command line that's accepted gets a report. The exit code is 3 if that can't be written.
-  Otherwise it's 0 if the true odds reach the target for every size, and 1 if they don't.
+  Otherwise it's 0 if the true odds reach the target for every size, and 1 if they don't or if
+  there's no schedule.
 
 The proofs are about runs that finish, so they don't rule out a panic or running out of time or
 memory. They take the claims of Stet's libraries as given, such as those on big numbers.
 
 ## What's only tested
-- That the floating-point estimates never rule out the best schedule. So it's only tested that no
-  permitted schedule is better than the recommended one, and that none is found only when none
-  reaches the target. So is the last tie-break, by the narrower window.
-  - Up to 12 meters, the search is compared with working out every schedule exactly.
+- That the estimates, and the shortcuts for ties, never rule out the best or the safest schedule. So
+  it's only tested that no permitted schedule beats the one that's reported, and that none is found
+  only when none has the odds. So is the last tie-break, by the narrower window.
+  - Up to 12 meters, both searches are compared with working out every schedule exactly. So is the
+    one for the safest with 90 meters, where a float can't tell the candidates apart.
   - test/best.stet compares the built program with a floating-point reference that shares no code
     with it. The reference tries every schedule for the example above, for 500 meters with 19 million
-    schedules, and for 60 random problems of up to 120 meters. For 13 problems of up to 50 meters with
-    every window size in a range, it skips hopeless schedules by the same idea as the program.
-  - The estimates are for the largest size alone. That one more meter never improves the odds is
-    tried with up to 31 meters.
+    schedules, and for 160 random problems of up to 120 meters, 100 of them with a share and a
+    deadline. For 13 problems of up to 50 meters with every window size in a range, it skips hopeless
+    schedules by the same idea as the program.
+  - The estimates leave out a size if a larger one can spare no more meters. That one more meter
+    then never improves the odds is tried with up to 61 meters.
   - Targets too close to a schedule's odds for a float to tell are tried with up to 500 meters.
 - That src/outcomes.stet describes real outages. The counts are compared with the textbook formula,
   with simulated outages and with a second list of every outcome.
 - That a search of about 100 meters, with every window size in a range and up to 7 retries, takes
-  seconds.
+  seconds. So does one of three sizes up to 300 with a share or a deadline, even with thousands of
+  close calls (test/deadline.sh).
 - The Lone, Collided and Noise columns, and the times.
 - Reading the options, and turning the figures into text, including which way each is rounded. Whole
   reports are compared with figures that were worked out separately.
