@@ -15,8 +15,15 @@ None.
    search reports runs past it.
 9. "Reached" means that every listed size has at least the target odds of enough meters being heard
    in time.
+10. The printed times count each pause just once, and never one after the round that they count to.
+11. Without a pause, or with one of 0s, a schedule takes just its slots, and the search is no slower
+    for allowing one.
 
 ## Other rules
+- A schedule's length is its slots and the pauses between its rounds. That's what "shortest" and
+  "shorter" compare, so a pause can make a schedule with more slots and fewer rounds the best.
+- A deadline is compared with a round's "Ends at", which includes the pauses before it. So a pause
+  can make a round too late to count, but the pause after a round never does.
 - Between equally short schedules that reach the target, the better worst odds win, then fewer
   rounds, and then the narrower window where they first differ.
 - Between equally safe schedules that miss it, the shorter wins, then fewer rounds, and then the
@@ -31,15 +38,17 @@ None.
   other columns, the average time or the failures of a schedule.
 - A given schedule with no round that ends by the deadline has odds of 0.
 - Windows may come in any order in a schedule, and may repeat.
-- A round always lasts its whole window, and the next begins at once. The average time counts to
-  the end of the round that hears the last meter.
+- A round always lasts its whole window, and the next begins after the pause, in which no meter
+  calls. The average time counts to the end of the round that hears the last meter, or else of the
+  last round.
 - Odds, and lone and heard meters, are rounded down. Collided, waiting and failed meters are rounded
   up. So 100.0000% means certain, and 0.0000% means impossible. The Noise column and the average time
   go to the nearest digit, and a tie to the even one.
 - Sizes are reported in ascending order, each once. If several tie for worst, the largest is named.
 - A chance without a percent sign is a fraction of 1, so `--noise 1` is 100%. A share has to have
   the sign, and is printed as it was typed. `--heard 100%` gets the same wording as any other share.
-- A slot and a deadline are whole numbers of microseconds. A deadline is printed with three
-  decimals, or six if it isn't whole milliseconds.
+- A slot, a pause and a deadline are whole numbers of microseconds. A deadline is printed with three
+  decimals, or six if it isn't whole milliseconds. The other times have three if the slot and the
+  pause are both whole milliseconds, and otherwise six, even with just one round.
 - An option that's given twice is refused.
 - A number in a list can't begin with 0, so `1,024` is refused.
