@@ -1,4 +1,5 @@
 // Works out what one schedule does for each neighborhood size, and judges it by the worst.
+import big { Nat }
 import ./contest { Count, Window, choices }
 import ./fraction { Fraction, at_most, nat }
 import ./goal { Goal }
@@ -18,6 +19,8 @@ pub type Sizes = List<Count> where it.size > 0
 // The meters are counted as averages over all outages.
 pub data RoundFigures {
   window: Window,
+  // The microseconds until its last slot ends.
+  ends_at: Nat,
   // These three are about this round. Those that are lost to noise are among the lone ones.
   lone: Fraction,
   collided: Fraction,
@@ -35,8 +38,8 @@ pub data Forecast {
   odds: Fraction,
   // The average number of meters that aren't.
   failures: Fraction,
-  // The average number of slots until a round ends with every meter heard, or the last round ends.
-  average_slots: Fraction,
+  // The average microseconds until a round ends with every meter heard, or the last round ends.
+  average_time: Fraction,
   // The odds of meeting the goal, which are what's ranked and compared with the target.
   goal_odds: Fraction,
 }
@@ -85,12 +88,12 @@ pub fn forecast(
 
   var neighborhood = Neighborhood(meters)
   var rounds = List<RoundFigures>()
-  var slots_used = nat(0)  // This is a sum over all the neighborhood's histories.
-  var elapsed: i128 = 0, goal_odds = neighborhood.odds_enough_heard(goal)
+  var time_used = nat(0)  // This is a sum over all the neighborhood's histories.
+  var slots: i128 = 0, ends_at = nat(0), goal_odds = neighborhood.odds_enough_heard(goal)
   for done, window in schedule {
     invariant neighborhood.meters == meters and rounds.size == done
     invariant neighborhood.counts() == histories_after(schedule[..done], meters, noise)
-    invariant elapsed == schedule[..done].sum()
+    invariant slots == schedule[..done].sum()
     invariant is_odds_enough_heard(
       goal_odds,
       histories_after(rounds_in_time(schedule[..done], goal), meters, noise),
@@ -98,14 +101,18 @@ pub fn forecast(
     )
     invariant every at, round in rounds { round.is_right(schedule[..at + 1], meters, noise, goal) }
 
+    // Only the outages that need this round wait for it, and for the pause before it.
+    added = goal.timing.micros_added(window, done)
     unfinished = neighborhood.unfinished_histories()
-    slots_used = slots_used.add(unfinished.mul(nat(window))).mul(choices(window, noise).pow(meters))
+    time_used = time_used.add(unfinished.mul(added)).mul(choices(window, noise).pow(meters))
+    ends_at = ends_at.add(added)
 
     lone = neighborhood.average_lone(window)
     collided = neighborhood.headcount().waiting.minus(lone)
     neighborhood = neighborhood.after_round(window, noise)
     rounds.push(RoundFigures {
       window,
+      ends_at,
       lone,
       collided,
       lost_to_noise: lone.times(noise),
@@ -114,8 +121,8 @@ pub fn forecast(
       odds_enough_heard: neighborhood.odds_enough_heard(goal),
     })
 
-    elapsed += window
-    if goal.is_in_time(elapsed) { goal_odds = rounds[done].odds_enough_heard }
+    slots += window
+    if goal.is_in_time(slots, done + 1) { goal_odds = rounds[done].odds_enough_heard }
   }
 
   last = rounds[rounds.size - 1]
@@ -124,7 +131,7 @@ pub fn forecast(
     rounds,
     odds: last.odds_all_heard,
     failures: last.headcount.waiting,
-    average_slots: Fraction { numerator: slots_used, denominator: neighborhood.histories },
+    average_time: Fraction { numerator: time_used, denominator: neighborhood.histories },
     goal_odds,
   }
 }

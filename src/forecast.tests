@@ -1,5 +1,6 @@
 import random
-import ./models { Noise, odds_of_waiting }
+import ./models { Noise, end_of, odds_of_waiting }
+import ./timing { Timing }
 
 fn equals(fraction: Fraction, numerator: Int, denominator: Int) -> Bool {
   fraction.compare(Fraction(numerator, denominator)) == 0
@@ -10,14 +11,14 @@ test "two meters with windows of 2 and 4, worked out by hand" {
   expect equals(pair.rounds[0].lone, 1, 1) and equals(pair.rounds[0].collided, 1, 1)
   expect equals(pair.rounds[1].lone, 3, 4) and equals(pair.rounds[1].collided, 1, 4)
   expect equals(pair.odds, 7, 8) and equals(pair.failures, 1, 4)
-  expect equals(pair.average_slots, 4, 1)  // Half of the outages take 2 slots, and the rest take 6.
+  expect equals(pair.average_time, 4, 1)  // Half of the outages take 2 slots, and the rest take 6.
 }
 
 test "meters that never get a slot to themselves all fail" {
   crowd = forecast(5, [1, 1, 1], Fraction(0, 1))
   expect equals(crowd.odds, 0, 1)
     and equals(crowd.failures, 5, 1)
-    and equals(crowd.average_slots, 3, 1)
+    and equals(crowd.average_time, 3, 1)
 }
 
 test "failures and the average time match following every outcome" {
@@ -35,7 +36,31 @@ test "failures and the average time match following every outcome" {
 
   found = forecast(meters, schedule, noise.chance())
   expect found.failures.compare(failures) == 0
-  expect found.average_slots.compare(slots) == 0
+  expect found.average_time.compare(slots) == 0
+}
+
+test "an outage lasts until the round that hears its last meter ends, with the pauses before that" {
+  (meters, noise) = (each(1..=3), each(Noise.all))
+  schedule: Schedule = [each(1..=3), each(2..=3), 2]
+  timing = Timing { slot: 40ms, pause: each(1us, 200ms) }
+  found = forecast(meters, schedule, noise.chance(), Goal { timing })
+  var average = Fraction(0, 1), over_before = Fraction(0, 1)
+  for at, round in found.rounds {
+    played = schedule[..at + 1]
+    ends_at = end_of(played, timing).micros()
+    expect round.ends_at == nat(ends_at)
+
+    over = if played == schedule {
+      Fraction(1, 1)
+    } else {
+      odds_of_waiting(meters, played, noise)[0]
+    }
+
+    average = average.plus(over.minus(over_before).times(Fraction(ends_at, 1)))
+    over_before = over
+  }
+
+  expect found.average_time.compare(average) == 0
 }
 
 test "in each round, a waiting meter collides, is lost to noise or is heard" {
@@ -74,13 +99,21 @@ test "the odds that enough are heard match following every outcome" {
 
 test "only the rounds that end by the deadline count, and nothing else changes" {
   (max_slots, odds) = each((0, 0), (1, 0), (2, 4), (5, 4), (6, 7), (7, 7), (8, 7))
-  timed = forecast(2, [2, 4, 1], Fraction(0, 1), Goal { max_slots })
+  timed = forecast(2, [2, 4, 1], Fraction(0, 1), Goal { deadline: max_slots * 1us })
   expect equals(timed.goal_odds, odds, 8)
   expect timed == Forecast { ..forecast(2, [2, 4, 1], Fraction(0, 1)), goal_odds: timed.goal_odds }
 }
 
+// The rounds end at 20, 75 and 110 ms.
+test "the pauses before a round can make it too late, but the one after it can't" {
+  (deadline, odds) =
+    each((19_999us, 0), (20ms, 8), (74_999us, 8), (75ms, 14), (109_999us, 14), (110ms, 15))
+  goal = Goal { deadline, timing: Timing { slot: 10ms, pause: 15ms } }
+  expect equals(forecast(2, [2, 4, 2], Fraction(0, 1), goal).goal_odds, odds, 16)
+}
+
 test "a short round doesn't count after a long one that the deadline cuts short" {
-  expect equals(forecast(1, [5, 1], Fraction(0, 1), Goal { max_slots: 4 }).goal_odds, 0, 1)
+  expect equals(forecast(1, [5, 1], Fraction(0, 1), Goal { deadline: 4us }).goal_odds, 0, 1)
 }
 
 // Both need 19 heard, so the larger can spare one.

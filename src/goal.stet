@@ -2,6 +2,7 @@
 import ./contest { Count }
 import ./fraction { Fraction, nat }
 import ./outcomes { is_enough }
+import ./timing { Timing }
 
 pub type Portion = Fraction where not it.numerator.is_zero() and it.compare(Fraction(1, 1)) <= 0
 
@@ -9,13 +10,15 @@ pub const all_meters: Portion = Fraction(1, 1)
 
 pub data Goal {
   share: Portion = all_meters,
-  // The number of whole slots before the deadline, if there is one.
-  max_slots: Int? = none,
+  deadline: Duration? = none,
+  // By default, a time in microseconds is a number of slots.
+  timing: Timing = Timing { slot: 1us },
 }
 
-// Whether a round that ends after this many slots counts.
-pub fn Goal.is_in_time(self, slots: i128) -> Bool {
-  if @max_slots is some(limit) { slots <= limit } else { true }
+// Whether the last of so many rounds counts, if they have this many slots in all.
+pub fn Goal.is_in_time(self, slots: i128, rounds: Int) -> Bool {
+  limit = @deadline else return true
+  @timing.is_within(@timing.length(slots, rounds), limit)
 }
 
 // The smallest whole number that's at least the share of these meters.

@@ -9,11 +9,10 @@ import ./inputs { Chance, Counts, Share }
 import ./outcomes { reaches_target }
 import ./report
 import ./search
+import ./timing { Period, Timing }
 
 const default_retries = 7
 const default_target: Target = Chance.read("99%") else panic("that's a chance")
-
-type Period = Duration where it > 0s, "has to be longer than 0s"
 
 // This is the range in which printed odds, and the search's estimates, tell schedules apart.
 type Target = Chance
@@ -49,16 +48,10 @@ Options is cli.Cli {
 
 fn Options.goal(self) -> Goal {
   claim result.share == if @heard is some(share) { share.portion } else { Fraction(1, 1) }
+  claim result.deadline == @deadline and result.timing.slot == @slot
 
-  // The last slot that counts ends at or before the deadline, and the next one ends after it.
-  claim if @deadline is some(time) {
-    result.max_slots is some(slots)
-      and slots * @slot.micros() <= time.micros() < (slots + 1) * @slot.micros()
-  } else {
-    result.max_slots is none
-  }
-
-  Goal { share: @heard?.portion else all_meters, max_slots: @deadline.map(time => time / @slot) }
+  timing = Timing { slot: @slot }
+  Goal { share: @heard?.portion else all_meters, deadline: @deadline, timing }
 }
 
 // Whether this schedule's true odds are these or better, with the noise, the goal and every size
@@ -169,7 +162,7 @@ fn main() -> u8 {
     last cli.read<Options>(_, _, _, _, _) returned options
       and options.is_answered_by(choice, assessment)
       and target == options.target
-      and style.slot == options.slot
+      and style.timing == assessment.goal.timing
       and style.share == options.heard
       and style.deadline == options.deadline
   }
@@ -200,7 +193,7 @@ fn main() -> u8 {
   options = cli.read<Options>("reconnect", reject_repeats: true) catch e { return cli.report(e) }
   chosen = choose(options)
   style = report.Style {
-    slot: options.slot,
+    timing: options.goal().timing,
     shows_fractions: options.fractions,
     share: options.heard,
     deadline: options.deadline,

@@ -2,6 +2,7 @@
 import ./contest { Window }
 import ./forecast { Schedule }
 import ./fraction { Fraction }
+import ./timing { Timing }
 
 pub table Noise | spoiled: Int | tickets: Int {
   quiet         | 0            | 1
@@ -44,6 +45,17 @@ pub fn odds_of_waiting(meters: Int, windows: [Int], noise: Noise) -> List<Fracti
   }
 
   odds
+}
+
+// When the last of these rounds ends, by running a clock through them.
+pub fn end_of(windows: [Window], timing: Timing) -> Duration {
+  var start = 0s, end = 0s
+  for window in windows {
+    end = start + timing.slot * window
+    start = end + timing.pause
+  }
+
+  end
 }
 
 // Every schedule of these windows that has from one to `max_rounds` rounds.

@@ -3,6 +3,7 @@
 import big
 import ./fraction { Fraction }
 import ./goal { Goal }
+import ./timing { Timing }
 
 part proofs/outcomes
 
@@ -105,9 +106,15 @@ pub spec fn is_odds_enough_heard(odds: Fraction, histories: [Int], share: Fracti
     and odds.denominator.value() == histories.sum()
 }
 
+// When the last of these rounds ends. There's one pause between each two of them, and no other.
+pub spec fn micros_taken(windows: [Int], timing: Timing) -> Int {
+  windows.sum() * timing.slot.micros() + max(windows.size - 1, 0) * timing.pause.micros()
+}
+
 // Whether the last of these rounds ends at or before the deadline.
 pub spec fn ends_in_time(windows: [Int], goal: Goal) -> Bool {
-  if goal.max_slots is some(limit) { windows.sum() <= limit } else { true }
+  limit = goal.deadline else return true
+  micros_taken(windows, goal.timing) <= limit.micros()
 }
 
 // The rounds that count toward the target.

@@ -5,13 +5,14 @@ import unicode
 import ./forecast { Assessment, Forecast }
 import ./fraction { Fraction, nat }
 import ./inputs { Chance, Share }
+import ./timing { Timing }
 
 const meter_places = 3
 const percent_places = 4
 
 // The report only mentions a share or a deadline if one was typed.
 pub data Style {
-  slot: Duration,
+  timing: Timing,
   shows_fractions: Bool,
   share: Share? = none,
   deadline: Duration? = none,
@@ -36,17 +37,19 @@ fn exact(odds: Fraction) -> Text {
   "{lowest.numerator}/{lowest.denominator}"
 }
 
-// There are enough places for a whole number of slots to be exact.
-fn seconds(slots: Fraction, slot: Duration) -> Text {
-  places = if slot.micros() % 1000 == 0 { 3 } else { 6 }
-  "{slots.times(Fraction(slot.micros(), 1_000_000)).to_fixed(places, :half_even)} s"
+// There are enough places for any sum of the units to be exact.
+fn seconds(micros: Fraction, units: [Duration]) -> Text {
+  places = if units.all(unit => unit.micros() % 1000 == 0) { 3 } else { 6 }
+  "{micros.times(Fraction(1, 1_000_000)).to_fixed(places, :half_even)} s"
 }
 
-fn whole_seconds(slots: Nat, slot: Duration) -> Text {
-  seconds(Fraction { numerator: slots, denominator: nat(1) }, slot)
+fn end_of_round(micros: Nat, timing: Timing) -> Text {
+  seconds(Fraction { numerator: micros, denominator: nat(1) }, [timing.slot, timing.pause])
 }
 
-fn within(deadline: Duration) -> Text { "within {whole_seconds(nat(1), deadline)}" }
+fn within(deadline: Duration) -> Text {
+  "within {seconds(Fraction(deadline.micros(), 1), [deadline])}"
+}
 
 // The whole report, if a search has no schedule worth showing.
 pub fn no_schedule(deadline: Duration) -> Text {
@@ -55,13 +58,11 @@ pub fn no_schedule(deadline: Duration) -> Text {
 
 // The schedule, its worst result and a table for each size.
 pub fn describe(choice: Choice, assessment: Assessment, target: Chance, style: Style) -> Text {
-  var slots = nat(0)
-  for window in assessment.schedule { slots = slots.add(nat(window)) }
-
   windows = assessment.schedule.map(window => "{window}").join(",")
   rounds = assessment.schedule.size.with_noun("round", "rounds")
   worst = assessment.worst()
-  var report = "{choice.title}: {windows} ({rounds}, {whole_seconds(slots, style.slot)})\n"
+  last = worst.rounds.last() else panic("a schedule has a round")
+  var report = "{choice.title}: {windows} ({rounds}, {end_of_round(last.ends_at, style.timing)})\n"
   report += "Worst odds that {goal_wording(style)}: {percent(worst.goal_odds)}, "
   report += "with {meter_count(worst)}\n"
   verdict = if assessment.reaches(target.fraction) { "reached" } else { "missed" }
@@ -95,13 +96,11 @@ fn round_table(forecast: Forecast, style: Style) -> Text {
   ]
   if style.share is not none { rows[0].push("Enough heard") }
 
-  var elapsed = nat(0)
   for at, round in forecast.rounds {
-    elapsed = elapsed.add(nat(round.window))
     rows.push([
       "{at + 1}",
       "{round.window}",
-      whole_seconds(elapsed, style.slot),
+      end_of_round(round.ends_at, style.timing),
       round.lone.to_fixed(meter_places, :down),
       round.collided.to_fixed(meter_places, :up),
       round.lost_to_noise.to_fixed(meter_places, :half_even),
@@ -118,7 +117,7 @@ fn round_table(forecast: Forecast, style: Style) -> Text {
 fn summary(forecast: Forecast, style: Style) -> Text {
   failures = forecast.failures.to_fixed(meter_places, :up)
   var lines = "Average time until all are heard or retries run out: "
-  lines += "{seconds(forecast.average_slots, style.slot)}\n"
+  lines += "{seconds(forecast.average_time, [style.timing.slot, style.timing.pause])}\n"
   lines += "Average failures (meters that run out of retries): {failures}\n"
   if style.shows_fractions {
     lines += "Exact odds that all are heard: {exact(forecast.odds)}\n"

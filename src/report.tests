@@ -6,13 +6,18 @@ expect percent(Fraction(1, 1_000_000)) == "0.0001%"
 expect percent(Fraction(999_999_999, 1_000_000_000)) == "99.9999%"
 expect percent(Fraction(1, 1)) == "100.0000%"
 
-expect whole_seconds(nat(3), 40ms) == "0.120 s"
-expect whole_seconds(nat(3), 250us) == "0.000750 s"
+expect end_of_round(nat(120_000), Timing { slot: 40ms }) == "0.120 s"
+expect end_of_round(nat(750), Timing { slot: 250us }) == "0.000750 s"
+expect end_of_round(nat(120_000), Timing { slot: 40ms, pause: 200ms }) == "0.120 s"
+expect end_of_round(nat(120_000), Timing { slot: 40ms, pause: 250us }) == "0.120000 s"
+expect end_of_round(nat(1000), Timing { slot: 500us, pause: 500us }) == "0.001000 s"
+
+const plain = Style { timing: Timing { slot: 1us }, shows_fractions: false }
 
 test "a failure that's one in a billion still shows" {
   assessment = assess([1], [1], Fraction(1, 1_000_000_000))
   target = Chance.read("99%") else panic("that's a chance")
-  report = describe(:given, assessment, target, Style { slot: 1s, shows_fractions: false })
+  report = describe(:given, assessment, target, plain)
   expect report.contains("0.999    0.001   99.9999%")
   expect report.contains("(meters that run out of retries): 0.001\n")
 }
@@ -20,7 +25,7 @@ test "a failure that's one in a billion still shows" {
 test "the meters that are needed are written like the size" {
   assessment = assess([1], [1000], Fraction(0, 1))
   target = Chance.read("99%") else panic("that's a chance")
-  style = Style { slot: 1s, shows_fractions: false, share: Share.read("100%") }
+  style = Style { ..plain, share: Share.read("100%") }
   expect describe(:given, assessment, target, style).contains("\n1,000 meters, 1,000 needed\n")
 }
 
@@ -28,7 +33,7 @@ type Few = Int where 1 <= it <= 12
 
 test "the printed heard and waiting meters add up" (meters: Few, first: Few, second: Few) {
   assessment = assess([first, second], [meters], Fraction(1, 7))
-  rows = round_table(assessment.worst(), Style { slot: 1s, shows_fractions: false }).lines()
+  rows = round_table(assessment.worst(), plain).lines()
   expect rows.size == 3
   for row in rows[1..] {
     [.., heard, waiting, _] = row.words().list() else panic("a row has all its columns")

@@ -1,4 +1,5 @@
-import ./models { every_schedule }
+import ./models { end_of, every_schedule }
+import ./timing { Timing }
 
 fn best_windows(problem: Problem) -> Schedule? { best_schedule(problem)?.schedule }
 
@@ -32,12 +33,25 @@ test "the first attempt isn't a retry" {
 
 test "a schedule may end at the deadline, but not after it" {
   problem = quiet([2], [2], 7, Fraction(7, 8))
-  expect best_windows(Problem { ..problem, goal: Goal { max_slots: 6 } }) == [2, 2, 2]
-  expect best_windows(Problem { ..problem, goal: Goal { max_slots: 5 } }) is none
+  expect best_windows(Problem { ..problem, goal: Goal { deadline: 6us } }) == [2, 2, 2]
+  expect best_windows(Problem { ..problem, goal: Goal { deadline: 5us } }) is none
+}
+
+test "the pauses between its rounds count toward that, and no other" {
+  problem = quiet([2], [2], 7, Fraction(7, 8))
+  timing = Timing { slot: 1s, pause: 300ms }
+  expect best_windows(Problem { ..problem, goal: Goal { timing, deadline: 6.6s } }) == [2, 2, 2]
+
+  too_soon = Problem { ..problem, goal: Goal { timing, deadline: 6.6s - 1us } }
+  expect best_windows(too_soon) is none and safest_windows(too_soon) == [2, 2]
 }
 
 fn by_deadline(sizes: Sizes, windows: List<Window>, noise: Fraction, max_slots: Int) -> Problem {
-  Problem { ..quiet(sizes, windows, 3, Fraction(1, 1)), noise, goal: Goal { max_slots } }
+  Problem {
+    ..quiet(sizes, windows, 3, Fraction(1, 1)),
+    noise,
+    goal: Goal { deadline: max_slots * 1us },
+  }
 }
 
 test "the safest has the best odds, then is shorter, has fewer rounds and has a narrower start" {
@@ -62,7 +76,7 @@ test "if one meter is the worst size, the first schedule that does as well for t
     windows: [1, 4, 6, 16],
     retries: 3,
     target: Fraction(each(85, 90), 100),
-    goal: Goal { share: Fraction(1, 4), max_slots: each(15, 30, 64) },
+    goal: Goal { share: Fraction(1, 4), deadline: each(15us, 30us, 64us) },
   }
 
   expect best_windows(problem) == best_by_trying_all(problem)
@@ -85,7 +99,9 @@ test "a schedule may have more slots than an Int holds" {
 fn all_reaching(problem: Problem, target: Fraction) -> List<(Schedule, Fraction)> {
   var reaching = List<(Schedule, Fraction)>()
   for schedule in every_schedule(problem.windows, problem.retries + 1) {
-    if problem.goal.max_slots is some(limit) and schedule.sum() > limit { continue }
+    if problem.goal.deadline is some(limit) and end_of(schedule, problem.goal.timing) > limit {
+      continue
+    }
 
     var odds = problem.sizes.map(
       meters => forecast.forecast(meters, schedule, problem.noise, problem.goal).goal_odds
@@ -153,7 +169,7 @@ test "it does so for a share and a deadline, where any size may be the worst" (
     windows: [windows[0], windows[1], windows[2]],
     retries,
     target: Fraction(target, 100),
-    goal: Goal { share: Fraction(share, 100), max_slots },
+    goal: Goal { share: Fraction(share, 100), deadline: max_slots.map(slots => slots * 1us) },
   }
 
   expect best_windows(problem) == best_by_trying_all(problem)
@@ -190,7 +206,7 @@ test "the safest schedule makes the best use of the slots that are left over" {
   problem = Problem {
     ..quiet(each([90], [1, 90]), [1, 2, 3, 32], 3, Fraction(1, 1)),
     noise: Fraction(1, 2),
-    goal: Goal { share: Fraction(each(1, 3), 100), max_slots: each(33, 37) },
+    goal: Goal { share: Fraction(each(1, 3), 100), deadline: each(33us, 37us) },
   }
 
   safest = safest_windows(problem)

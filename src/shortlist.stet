@@ -49,11 +49,11 @@ pub type Shortlist {
 }
   claim @upcoming.is_valid()
   claim every entry in @upcoming.entries() {
-    entry.key.rounds <= @max_rounds and @goal.is_in_time(entry.key.slots)
+    entry.key.rounds <= @max_rounds and @goal.is_in_time(entry.key.slots, entry.key.rounds)
   }
 
 pub spec fn Shortlist.allows(self, budget: Budget) -> Bool {
-  budget.rounds <= @max_rounds and @goal.is_in_time(budget.slots)
+  budget.rounds <= @max_rounds and @goal.is_in_time(budget.slots, budget.rounds)
 }
 
 pub spec fn Shortlist.knows(self, windows: [Window]) -> Bool {
@@ -104,7 +104,7 @@ fn Shortlist.record(edit self, budget: Budget, take floors: ByNeed) {
 
   for transition in @transitions {
     longer = Budget { slots: budget.slots + transition.window, rounds: budget.rounds + 1 }
-    if @goal.is_in_time(longer.slots) { _ = @upcoming.put(longer, ()) }
+    if @goal.is_in_time(longer.slots, longer.rounds) { _ = @upcoming.put(longer, ()) }
   }
 }
 
