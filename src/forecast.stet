@@ -8,11 +8,14 @@ import ./outcomes {
   histories_after, is_average_waiting, is_odds_all_heard, is_odds_enough_heard, reaches_target,
   rounds_in_time,
 }
+import ./timing { Length, Timing }
 
 // The window of each round: the first attempt, and then the retries.
 pub type Schedule = List<Window> where it.size > 0
 
-pub fn length(schedule: Schedule) -> i128 { schedule.sum(window => i128(window)) }
+pub fn length(schedule: Schedule, timing: Timing) -> Length {
+  timing.length(schedule.sum(window => i128(window)), schedule.size)
+}
 
 pub type Sizes = List<Count> where it.size > 0
 
@@ -171,6 +174,8 @@ pub fn assess(
 
   Assessment { schedule, noise, goal, forecasts, worst_at }
 }
+
+pub fn Assessment.length(self) -> Length { length(@schedule, @goal.timing) }
 
 // The forecast with the lowest odds of meeting the goal, or the last of several.
 pub fn Assessment.worst(self) -> read Forecast {

@@ -10,14 +10,19 @@ import ./forecast { Schedule, length }
 import ./fraction { Fraction, nat }
 import ./goal { Need }
 import ./shortlist { Candidate }
+import ./timing { Timing }
 
 // Leaves out each candidate that's surely riskier than another, or as safe and loses the tie.
-pub fn finalists(take candidates: List<Candidate>, noise: Fraction) -> List<Candidate> {
+pub fn finalists(
+  take candidates: List<Candidate>,
+  noise: Fraction,
+  timing: Timing,
+) -> List<Candidate> {
   claim every finalist in result {
     any each in old candidates { each.schedule == finalist.schedule }
   }
 
-  candidates.sort_by(each => (length(each.schedule), each.schedule.size, each.schedule[..]))
+  candidates.sort_by(each => (length(each.schedule, timing), each.schedule.size, each.schedule[..]))
   var seen = Set<List<(Need, List<Window>)>>()
   candidates.retain(
     each => seen.add(each.deciding.map(need => (need, essence(each.schedule, need, noise))))

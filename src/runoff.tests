@@ -19,7 +19,7 @@ test "a schedule's essence has exactly its odds" {
 
 fn left_of(schedules: List<Schedule>, deciding: List<Need>) -> List<Schedule> {
   candidates = schedules.map(schedule => Candidate { schedule, least_risk: 0.0, deciding })
-  finalists(candidates, Fraction(1, 10)).map(candidate => candidate.schedule)
+  finalists(candidates, Fraction(1, 10), Timing { slot: 1s }).map(candidate => candidate.schedule)
 }
 
 test "of schedules that are exactly as safe, only the one that wins the tie is left" {

@@ -1,10 +1,10 @@
 // Finds the best permitted schedule, or the safest. Estimates propose, and exact odds decide.
 import ./contest { Window }
 import ./estimate { nearest_float }
-import ./forecast { Assessment, Schedule, Sizes, assess, length }
+import ./forecast { Assessment, Schedule, Sizes, assess }
 import ./fraction { Fraction, at_most }
 import ./goal { Goal }
-import ./outcomes { ends_in_time, reaches_target }
+import ./outcomes { ends_in_time, micros_taken, reaches_target }
 import ./runoff { finalists }
 import ./shortlist { Budget, Shortlist }
 
@@ -39,7 +39,9 @@ spec fn is_acceptable(assessment: Assessment, problem: Problem, odds: Fraction) 
 
 // Whether the first is shorter, or as short with better worst odds, or as good in fewer rounds.
 spec fn ranks_above(a: Assessment, b: Assessment) -> Bool {
-  if a.schedule.sum() != b.schedule.sum() { return a.schedule.sum() < b.schedule.sum() }
+  a_takes = micros_taken(a.schedule, a.goal.timing)
+  b_takes = micros_taken(b.schedule, b.goal.timing)
+  if a_takes != b_takes { return a_takes < b_takes }
 
   not at_most(a.worst().goal_odds, b.worst().goal_odds)
     or (at_most(b.worst().goal_odds, a.worst().goal_odds) and a.schedule.size < b.schedule.size)
@@ -70,13 +72,14 @@ pub fn best_schedule(problem: Problem) -> Assessment? {
   // - That the estimates only rule out schedules that can't be best is only tested.
   claim every assess(_, _, _, _) returned tried { is_no_better(tried, result, problem.target) }
 
+  timing = problem.goal.timing
   var shortlist = problem.shortlist()
   var max_risk = nearest_float(problem.target.complement())
   var best: Assessment? = none
   while shortlist.next_budget() is some(budget) {
-    if best is some(found) and budget.slots > length(found.schedule) { break }
+    if best is some(found) and budget.length(timing) > found.length() { break }
 
-    for candidate in finalists(shortlist.candidates([budget], max_risk), problem.noise) {
+    for candidate in finalists(shortlist.candidates([budget], max_risk), problem.noise, timing) {
       assessment = assess(candidate.schedule, problem.sizes, problem.noise, problem.goal)
       if not assessment.reaches(problem.target) { continue }
       if best is some(found) and not is_better(assessment, found) { continue }
@@ -104,7 +107,8 @@ pub fn safest_schedule(problem: Problem) -> Assessment? {
 
   var safest: Assessment? = none
   max_risk = nearest_float(least_odds.complement())
-  for candidate in finalists(shortlist.candidates(budgets, max_risk), problem.noise) {
+  candidates = shortlist.candidates(budgets, max_risk)
+  for candidate in finalists(candidates, problem.noise, problem.goal.timing) {
     assessment = assess(candidate.schedule, problem.sizes, problem.noise, problem.goal)
     if not assessment.reaches(least_odds) { continue }
     if safest is some(found) and not is_safer(assessment, found) { continue }
@@ -120,7 +124,7 @@ pub fn safest_schedule(problem: Problem) -> Assessment? {
 fn is_better(a: Assessment, b: Assessment) -> Bool {
   claim if result { not ranks_above(b, a) } else { not ranks_above(a, b) }
 
-  if length(a.schedule) != length(b.schedule) { return length(a.schedule) < length(b.schedule) }
+  if a.length() != b.length() { return a.length() < b.length() }
 
   by_odds = a.worst().goal_odds.compare(b.worst().goal_odds)
   if by_odds != 0 { return by_odds > 0 }

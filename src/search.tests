@@ -26,6 +26,29 @@ test "better odds win over fewer rounds, though the search meets the fewer round
   expect best_windows(quiet([2], [3, 6], 3, Fraction(5, 6))) == [3, 3]
 }
 
+fn paused(problem: Problem, pause: Duration) -> Problem {
+  Problem { ..problem, goal: Goal { ..problem.goal, timing: Timing { slot: 1s, pause } } }
+}
+
+// 2,2,2 and 8 are just as safe, and just as long if the pause is one slot.
+test "a pause makes fewer rounds the best, as soon as it makes them as short" {
+  problem = quiet([2], [2, 8], 3, Fraction(7, 8))
+  expect best_windows(paused(problem, 1s - 1us)) == [2, 2, 2]
+  expect best_windows(paused(problem, 1s)) == [8]
+}
+
+test "better odds win between schedules that a pause makes equally long" {
+  problem = quiet([2], [3, 8], 3, Fraction(7, 8))
+  expect best_windows(paused(problem, 2s)) == [3, 3]
+  expect best_windows(paused(problem, 2s + 1us)) == [8]
+}
+
+test "between equally safe schedules, the pauses count toward which is shorter" {
+  problem = Problem { ..quiet([2], [3, 9], 1, Fraction(1, 1)), goal: Goal { deadline: 11s } }
+  expect safest_windows(paused(problem, 3s - 1us)) == [3, 3]
+  expect safest_windows(paused(problem, 3s + 1us)) == [9]
+}
+
 test "the first attempt isn't a retry" {
   expect best_windows(quiet([2], [2], 2, Fraction(7, 8))) == [2, 2, 2]
   expect best_windows(quiet([2], [2], 1, Fraction(7, 8))) is none
@@ -76,7 +99,11 @@ test "if one meter is the worst size, the first schedule that does as well for t
     windows: [1, 4, 6, 16],
     retries: 3,
     target: Fraction(each(85, 90), 100),
-    goal: Goal { share: Fraction(1, 4), deadline: each(15us, 30us, 64us) },
+    goal: Goal {
+      share: Fraction(1, 4),
+      deadline: each(15s, 30s, 64s),
+      timing: Timing { slot: 1s, pause: each(0s, 2.5s) },
+    },
   }
 
   expect best_windows(problem) == best_by_trying_all(problem)
@@ -117,13 +144,13 @@ fn all_reaching(problem: Problem, target: Fraction) -> List<(Schedule, Fraction)
 fn best_by_trying_all(problem: Problem) -> Schedule? {
   var reaching = all_reaching(problem, problem.target)
   reaching.sort_with((a, b) => a.1.compare(b.1) > 0)
-  reaching.sort_by(entry => entry.0.sum())
+  reaching.sort_by(entry => end_of(entry.0, problem.goal.timing))
   (try reaching.first()).0
 }
 
 fn safest_by_trying_all(problem: Problem) -> Schedule? {
   var reaching = all_reaching(problem, Fraction(1, 1_000_000))
-  reaching.sort_by(entry => entry.0.sum())
+  reaching.sort_by(entry => end_of(entry.0, problem.goal.timing))
   reaching.sort_with((a, b) => a.1.compare(b.1) > 0)
   (try reaching.first()).0
 }
@@ -170,6 +197,36 @@ test "it does so for a share and a deadline, where any size may be the worst" (
     retries,
     target: Fraction(target, 100),
     goal: Goal { share: Fraction(share, 100), deadline: max_slots.map(slots => slots * 1us) },
+  }
+
+  expect best_windows(problem) == best_by_trying_all(problem)
+  expect safest_windows(problem) == safest_by_trying_all(problem)
+}
+
+type Quarters = Int where 0 <= it <= 40
+
+// The pause is in quarters of a slot, so that schedules with different rounds often tie.
+test "it does so with a pause" (
+  sizes: [Few; 3],
+  windows: [Slots; 3],
+  retries: Retries,
+  noise: Percent,
+  target: Percent,
+  share: Share,
+  deadline: Deadline?,
+  pause: Quarters,
+) {
+  problem = Problem {
+    sizes: [sizes[0], sizes[1], sizes[2]],
+    noise: Fraction(noise, 100),
+    windows: [windows[0], windows[1], windows[2]],
+    retries,
+    target: Fraction(target, 100),
+    goal: Goal {
+      share: Fraction(share, 100),
+      deadline: deadline.map(slots => slots * 40ms),
+      timing: Timing { slot: 40ms, pause: pause * 10ms },
+    },
   }
 
   expect best_windows(problem) == best_by_trying_all(problem)

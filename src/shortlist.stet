@@ -14,11 +14,17 @@ import ./forecast { Schedule, Sizes }
 import ./fraction { Fraction }
 import ./goal { Goal, Need }
 import ./outcomes { ends_in_time }
+import ./timing { Length, Timing }
 
 // The exact totals of a schedule, or of the part of it that's left.
 pub data Budget { slots: i128, rounds: Int }
 
-Budget is Ordered
+pub fn Budget.length(self, timing: Timing) -> Length { timing.length(@slots, @rounds) }
+
+// Shorter budgets come first, and then those with fewer rounds. No two have the same rank.
+type Rank = (Length, Int)
+
+fn Budget.rank(self, timing: Timing) -> Rank { (@length(timing), @rounds) }
 
 const nothing_left = Budget { slots: 0, rounds: 0 }
 
@@ -45,11 +51,11 @@ pub type Shortlist {
   // For each budget so far, its floors.
   floors: Map<Budget, ByNeed>,
   // The budgets that are one permitted window more than one of those.
-  upcoming: SortedMap<Budget, ()>,
+  upcoming: SortedMap<Rank, Budget>,
 }
   claim @upcoming.is_valid()
   claim every entry in @upcoming.entries() {
-    entry.key.rounds <= @max_rounds and @goal.is_in_time(entry.key.slots, entry.key.rounds)
+    entry.value.rounds <= @max_rounds and @goal.is_in_time(entry.value.slots, entry.value.rounds)
   }
 
 pub spec fn Shortlist.allows(self, budget: Budget) -> Bool {
@@ -104,7 +110,9 @@ fn Shortlist.record(edit self, budget: Budget, take floors: ByNeed) {
 
   for transition in @transitions {
     longer = Budget { slots: budget.slots + transition.window, rounds: budget.rounds + 1 }
-    if @goal.is_in_time(longer.slots, longer.rounds) { _ = @upcoming.put(longer, ()) }
+    if @goal.is_in_time(longer.slots, longer.rounds) {
+      _ = @upcoming.put(longer.rank(@goal.timing), longer)
+    }
   }
 }
 
@@ -115,11 +123,11 @@ fn Shortlist.floors_by_window(self, budget: Budget) -> List<ByWindow> {
   }))
 }
 
-// Returns each budget that some permitted schedule has, in order of slots and then of rounds.
+// Returns each budget that some permitted schedule has, in order of length and then of rounds.
 pub fn Shortlist.next_budget(edit self) -> Budget? {
   claim if result is some(budget) { @allows(budget) }
 
-  budget = (try @upcoming.pop_first()).key
+  budget = (try @upcoming.pop_first()).value
   var floors = List<List<F64>>()
   for at, by_window in @floors_by_window(budget) {
     var floor = List.filled(@needs[at].needed + 1, F64.infinity())
@@ -155,7 +163,7 @@ pub fn Shortlist.candidates(self, budgets: [Budget], max_risk: F64) -> List<Cand
     rounds = opening.whole.rounds
     least_risk = surely_at_least(opening.floor, @most_needed, rounds)
     if least_risk > risk_to_beat { continue }
-    if held_by_one_meter is some(held) and opening.loses_to(held) { continue }
+    if held_by_one_meter is some(held) and opening.loses_to(held, @goal.timing) { continue }
 
     if opening.rest == nothing_left {
       deciding = @deciding_needs(opening, least_risk)
@@ -242,6 +250,7 @@ data Opening { windows: List<Window>, odds: ByNeed, whole: Budget, rest: Budget,
 //
 // That meter never collides, so only more rounds can improve its odds. Millions of schedules may
 // then be exactly as safe, which no floor can rule out, but only the first of them can win.
-fn Opening.loses_to(self, held: Opening) -> Bool {
-  @whole.rounds <= held.whole.rounds and (@whole, @windows) > (held.whole, held.windows)
+fn Opening.loses_to(self, held: Opening, timing: Timing) -> Bool {
+  @whole.rounds <= held.whole.rounds
+    and (@whole.rank(timing), @windows) > (held.whole.rank(timing), held.windows)
 }
