@@ -4,7 +4,7 @@ import ./contest { Window }
 import ./fraction { nat }
 
 pub type Period = Duration where it > 0s, "has to be longer than 0s"
-pub type Pause = Duration where it >= 0s, "can't be shorter than 0s"
+pub type Pause = Duration where it >= 0s
 
 pub data Timing { slot: Period, pause: Pause = 0s }
 
