@@ -52,6 +52,8 @@ pub type Shortlist {
   floors: Map<Budget, ByNeed>,
   // The budgets that are one permitted window more than one of those.
   upcoming: SortedMap<Rank, Budget>,
+  // Most budgets can be reached by many windows, and this saves timing them again.
+  seen: Set<Budget>,
 }
   claim @upcoming.is_valid()
   claim every entry in @upcoming.entries() {
@@ -98,6 +100,7 @@ pub fn Shortlist.new(
     transitions: windows.map(window => Transition(window, noise, largest)),
     floors: Map(),
     upcoming: SortedMap.new(),
+    seen: Set(),
   }
 
   shortlist.record(nothing_left, needs.map(need => risks_at_end(need)))
@@ -110,7 +113,7 @@ fn Shortlist.record(edit self, budget: Budget, take floors: ByNeed) {
 
   for transition in @transitions {
     longer = Budget { slots: budget.slots + transition.window, rounds: budget.rounds + 1 }
-    if @goal.is_in_time(longer.slots, longer.rounds) {
+    if @seen.add(longer) and @goal.is_in_time(longer.slots, longer.rounds) {
       _ = @upcoming.put(longer.rank(@goal.timing), longer)
     }
   }
