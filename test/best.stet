@@ -26,12 +26,14 @@ fn report_on(problem: Problem, time_limit: Duration = 5m, terms: Terms? = none) 
     --noise={any_argument(noise)} --target={any_argument(target)}
     """
   if terms is some(given) {
-    (heard, deadline) = ("{given.heard_percent}%", "{given.max_slots * 40}ms")
+    (heard, deadline) = ("{given.heard_percent}%", "{given.deadline.micros()}us")
+    pause = "{given.pause.micros()}us"
     command = """
       {program} --slot=40ms --retries={any_argument("{problem.retries}")}
       --meters={any_argument(sizes)} --windows={any_argument(windows)}
       --noise={any_argument(noise)} --target={any_argument(target)}
       --heard={any_argument(heard)} --deadline={any_argument(deadline)}
+      --pause={any_argument(pause)}
       """
   }
 
@@ -61,9 +63,9 @@ fn expect_answer(problem: Problem, expected: Answer?) {
 fn expect_answer_on(problem: Problem, terms: Terms) -> Str {
   answers = all_in_time(problem, terms)
   reaching = answers.filter(answer => answer.risk <= F64(100 - problem.target_percent) / 100.0)
-  shortest = reaching.map(answer => answer.schedule.sum()).min()
+  shortest = reaching.map(answer => terms.length(answer.schedule)).min()
   (title, rivals) = match shortest {
-    some(slots) => ("Best", reaching.filter(answer => answer.schedule.sum() == slots))
+    some(time) => ("Best", reaching.filter(answer => terms.length(answer.schedule) == time))
     none => ("Safest", answers.filter(answer => answer.risk <= 0.999_999))
   }
 
@@ -107,6 +109,31 @@ fn close_problem(edit rng: random.Rng, meters: Int) -> Problem {
     windows: List.filled_by(meters + rng.below(meters / 2), at => narrowest + at),
     retries: 6 + rng.below(2),
     target_percent: 90 + rng.below(10),
+  }
+}
+
+// Random problems with a share, a deadline and a pause of up to `max_pause`.
+fn expect_answers_on_terms(edit rng: random.Rng, max_pause: Duration) {
+  var verdicts = Set<Text>()
+  for _ in 0..problems_with_terms {
+    drawn = random_problem(edit rng)
+    problem = Problem {
+      ..drawn,
+      sizes: drawn.sizes + [2 + rng.below(20)],
+      retries: 2 + rng.below(4),
+    }
+
+    terms = Terms {
+      heard_percent: 1 + rng.below(100),
+      deadline: 40ms * (1 + rng.below(4 * drawn.sizes[0])) + max_pause,
+      pause: if max_pause == 0s { 0s } else { 1ms * rng.below(max_pause.ms()) },
+    }
+
+    verdicts.add(expect_answer_on(problem, terms))
+  }
+
+  if verdicts.size != 3 {
+    fail error.other("the problems should have all three kinds of answer")
   }
 }
 
@@ -164,24 +191,6 @@ fn main() {
     expect_answer(problem, best_of_hopeful(problem, problem.windows.sum()))
   }
 
-  var verdicts = Set<Text>()
-  for _ in 0..problems_with_terms {
-    drawn = random_problem(edit rng)
-    problem = Problem {
-      ..drawn,
-      sizes: drawn.sizes + [2 + rng.below(20)],
-      retries: 2 + rng.below(4),
-    }
-
-    terms = Terms {
-      heard_percent: 1 + rng.below(100),
-      max_slots: 1 + rng.below(4 * drawn.sizes[0]),
-    }
-
-    verdicts.add(expect_answer_on(problem, terms))
-  }
-
-  if verdicts.size != 3 {
-    fail error.other("the problems should have all three kinds of answer")
-  }
+  expect_answers_on_terms(edit rng, 0s)
+  expect_answers_on_terms(edit rng, 2s)
 }

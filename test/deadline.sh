@@ -37,3 +37,11 @@ expect_line 'Safest schedule: 2,4,8,16,32,64,128 (7 rounds, 254.000 s)' \
 # The single meter is the worst size, and only the number of rounds matters to it.
 expect_line 'Safest schedule: 1,1,1,1,1,1,1,256 (8 rounds, 263.000 s)' \
   --meters 1,200,300 --noise 50% --heard 10% --deadline 4000s --target 99.9%
+
+# Pauses use up some of the slots that were left over, and can make fewer rounds the best.
+expect_line 'Safest schedule: 128,8,4 (3 rounds, 141.000 s)' \
+  --meters 100,200,300 --noise 2% --heard 10% --deadline 143s --pause 500ms
+expect_line 'Safest schedule: 1,1,1,1,1,1,1,256 (8 rounds, 273.500 s)' \
+  --meters 1,200,300 --noise 50% --heard 10% --deadline 4000s --target 99.9% --pause 1500ms
+expect_line 'Best schedule: 256,256,256,128,64,64 (6 rounds, 1324.000 s)' \
+  --meters 19,200,300 --noise 10% --heard 95% --pause 60s

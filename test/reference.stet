@@ -164,8 +164,13 @@ pub fn best_of_all(problem: Problem) -> Answer? {
   search.best
 }
 
-// The share of the meters that's enough, and the number of slots before the deadline.
-pub data Terms { heard_percent: Int, max_slots: Int }
+// The share of the meters that's enough, the deadline, and the pause between rounds.
+pub data Terms { heard_percent: Int, deadline: Duration, pause: Duration = 0s }
+
+// How long these windows take, with slots of 40ms.
+pub fn Terms.length(self, windows: [Int]) -> Duration {
+  40ms * windows.sum() + @pause * (windows.size - 1)
+}
 
 // Lists every permitted schedule that ends by the deadline, with its risk on these terms.
 pub fn all_in_time(problem: Problem, terms: Terms) -> List<Answer> {
@@ -175,7 +180,7 @@ pub fn all_in_time(problem: Problem, terms: Terms) -> List<Answer> {
   for _ in 0..=problem.retries {
     heads = heads.flat_map(head => {
       search.windows
-        .filter(window => head.slots + window.slots <= terms.max_slots)
+        .filter(window => terms.length(head.windows + [window.slots]) <= terms.deadline)
         .map(window => head.then(window))
     })
 

@@ -42,3 +42,8 @@ code=0
 "$PROGRAM" --meters 200 --slot 40ms --noise 2% --windows 8,16 > out || code=$?
 expect_line 'No permitted schedule reaches the target.'
 [ "$code" = 1 ] || { echo "expected exit code 1 for a missed target, but got $code"; exit 1; }
+
+# The widest windows and a slot of 34,000 years take more microseconds than an i128 holds.
+widest=$(yes 72057594037927936 | head -n 2500 | paste -sd, -)
+"$PROGRAM" --meters 1 --slot 300000000h --pause 1us --noise 0 --schedule "$widest" > out
+expect_line "Schedule: $widest (2,500 rounds, 194555503902405427200000000000000.002499 s)"
