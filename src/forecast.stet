@@ -5,8 +5,8 @@ import ./fraction { Fraction, at_most, nat }
 import ./goal { Goal }
 import ./neighborhood { Headcount, Neighborhood }
 import ./outcomes {
-  histories_after, is_average_waiting, is_odds_all_heard, is_odds_enough_heard, reaches_target,
-  rounds_in_time,
+  histories_after, micros_of_all, micros_taken, is_average_waiting, is_odds_all_heard,
+  is_odds_enough_heard, reaches_target, rounds_in_time,
 }
 import ./timing { Length, Timing }
 
@@ -14,6 +14,8 @@ import ./timing { Length, Timing }
 pub type Schedule = List<Window> where it.size > 0
 
 pub fn length(schedule: Schedule, timing: Timing) -> Length {
+  claim result.equals(micros_taken(schedule, timing), timing)
+
   timing.length(schedule.sum(window => i128(window)), schedule.size)
 }
 
@@ -57,19 +59,23 @@ spec fn RoundFigures.is_right(
 ) -> Bool {
   histories = histories_after(windows, meters, noise)
   windows.last() == @window
+    and @ends_at.value() == micros_taken(windows, goal.timing)
     and is_odds_all_heard(@odds_all_heard, histories)
     and is_odds_enough_heard(@odds_enough_heard, histories, goal.share)
     and is_average_waiting(@headcount.waiting, histories)
     and @headcount.adds_up_to(meters)
 }
 
-// Whether the odds, the failures and each round's totals are the true ones for this schedule.
+// Whether the odds, the failures, the times and each round's totals are the true ones for this
+// schedule.
 pub spec fn Forecast.is_right(self, schedule: [Window], noise: Fraction, goal: Goal) -> Bool {
   histories = histories_after(schedule, @meters, noise)
   in_time = histories_after(rounds_in_time(schedule, goal), @meters, noise)
   is_odds_all_heard(@odds, histories)
     and is_odds_enough_heard(@goal_odds, in_time, goal.share)
     and is_average_waiting(@failures, histories)
+    and @average_time.numerator.value() == micros_of_all(schedule, @meters, noise, goal.timing)
+    and @average_time.denominator.value() == histories.sum()
     and @rounds.size == schedule.size
     and every at, round in @rounds { round.is_right(schedule[..at + 1], @meters, noise, goal) }
 }
@@ -89,6 +95,11 @@ pub fn forecast(
   claim result.failures == result.rounds[schedule.size - 1].headcount.waiting
   claim result.odds == result.rounds[schedule.size - 1].odds_all_heard
 
+  // No time includes a pause before the first round, or after the last.
+  claim result.rounds[0].ends_at.value() == schedule[0] * goal.timing.slot.micros()
+  claim result.average_time.numerator.value()
+    <= result.average_time.denominator.value() * result.rounds[schedule.size - 1].ends_at.value()
+
   var neighborhood = Neighborhood(meters)
   var rounds = List<RoundFigures>()
   var time_used = nat(0)  // This is a sum over all the neighborhood's histories.
@@ -97,6 +108,10 @@ pub fn forecast(
     invariant neighborhood.meters == meters and rounds.size == done
     invariant neighborhood.counts() == histories_after(schedule[..done], meters, noise)
     invariant slots == schedule[..done].sum()
+    invariant ends_at.value() == micros_taken(schedule[..done], goal.timing)
+    invariant time_used.value() == micros_of_all(schedule[..done], meters, noise, goal.timing)
+    invariant time_used.value() <= neighborhood.histories.value() * ends_at.value()
+
     invariant is_odds_enough_heard(
       goal_odds,
       histories_after(rounds_in_time(schedule[..done], goal), meters, noise),
@@ -107,12 +122,36 @@ pub fn forecast(
     // Only the outages that need this round wait for it, and for the pause before it.
     added = goal.timing.micros_added(window, done)
     unfinished = neighborhood.unfinished_histories()
+    spec earlier = time_used.value()
+    spec ways = big.power(window * noise.denominator.value(), meters)
     time_used = time_used.add(unfinished.mul(added)).mul(choices(window, noise).pow(meters))
+    prove time_used.value() == (earlier + unfinished.value() * added.value()) * ways
+    proof none_waits_longer(
+      earlier,
+      neighborhood.histories.value(),
+      ends_at.value(),
+      unfinished.value(),
+      added.value(),
+      ways,
+    )
     ends_at = ends_at.add(added)
+    proof outcomes.one_more_round_takes(schedule[..done + 1], goal.timing)
 
     lone = neighborhood.average_lone(window)
     collided = neighborhood.headcount().waiting.minus(lone)
     neighborhood = neighborhood.after_round(window, noise)
+    prove schedule[..done + 1][..done] == schedule[..done]
+    proof outcomes.unfinished_wait_longer(
+      schedule[..done + 1],
+      meters,
+      noise,
+      goal.timing,
+      earlier,
+      unfinished.value(),
+      added.value(),
+      ways,
+    )
+    prove time_used.value() == micros_of_all(schedule[..done + 1], meters, noise, goal.timing)
     rounds.push(RoundFigures {
       window,
       ends_at,
@@ -128,6 +167,7 @@ pub fn forecast(
     if goal.is_in_time(slots, done + 1) { goal_odds = rounds[done].odds_enough_heard }
   }
 
+  proof outcomes.one_more_round_takes(schedule[..1], goal.timing)
   last = rounds[rounds.size - 1]
   Forecast {
     meters,
@@ -137,6 +177,19 @@ pub fn forecast(
     average_time: Fraction { numerator: time_used, denominator: neighborhood.histories },
     goal_odds,
   }
+}
+
+// The average time stays within the schedule's, since at most all the histories wait for a round.
+proof fn none_waits_longer(
+  so_far: Int,
+  histories: Int,
+  ends_at: Int,
+  unfinished: Int,
+  added: Int,
+  ways: Int,
+) {
+  require so_far <= histories * ends_at, unfinished <= histories, added >= 0, ways >= 0
+  claim (so_far + unfinished * added) * ways <= (ways * histories) * (ends_at + added)
 }
 
 pub type Assessment {

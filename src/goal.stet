@@ -1,8 +1,8 @@
 // What a schedule is judged by: the odds that enough of the meters are heard in time.
 import ./contest { Count }
 import ./fraction { Fraction, nat }
-import ./outcomes { is_enough }
-import ./timing { Timing }
+import ./outcomes { is_enough, micros_of }
+import ./timing { Span, Timing }
 
 pub type Portion = Fraction where not it.numerator.is_zero() and it.compare(Fraction(1, 1)) <= 0
 
@@ -10,15 +10,22 @@ pub const all_meters: Portion = Fraction(1, 1)
 
 pub data Goal {
   share: Portion = all_meters,
-  deadline: Duration? = none,
+  deadline: Span? = none,
   // By default, a time in microseconds is a number of slots.
   timing: Timing = Timing { slot: 1us },
 }
 
 // Whether the last of so many rounds counts, if they have this many slots in all.
 pub fn Goal.is_in_time(self, slots: i128, rounds: Int) -> Bool {
+  claim result == @has_time_for(slots, rounds)
+
   limit = @deadline else return true
-  @timing.is_within(@timing.length(slots, rounds), limit)
+  @timing.is_within(slots, rounds, limit)
+}
+
+pub spec fn Goal.has_time_for(self, slots: Int, rounds: Int) -> Bool {
+  limit = @deadline else return true
+  micros_of(slots, rounds, @timing) <= limit.micros()
 }
 
 // The smallest whole number that's at least the share of these meters.

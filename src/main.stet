@@ -6,10 +6,10 @@ import ./forecast { Assessment, assess }
 import ./fraction { Fraction }
 import ./goal { Goal, all_meters }
 import ./inputs { Chance, Counts, Share }
-import ./outcomes { reaches_target }
+import ./outcomes { micros_taken, reaches_target }
 import ./report
 import ./search
-import ./timing { Pause, Period, Timing }
+import ./timing { Period, Span, Timing }
 
 const default_retries = 7
 const default_target: Target = Chance.read("99%") else panic("that's a chance")
@@ -24,7 +24,7 @@ type Target = Chance
 data Options {
   meters: Counts,                   // the possible numbers of meters, such as 20,50,100
   slot: Period,                     // the length of one slot, such as 40ms
-  pause: Pause = 0s,                // the time between one round and the next, such as 200ms
+  pause: Span = 0s,                 // the time between one round and the next, such as 200ms
   noise: Chance,                    // the chance that noise spoils a slot, such as 2%
   windows: Counts?,                 // the permitted window sizes, in slots, such as 16,32,64,128
   retries: Size?,                   // the most rounds after the first (default: 7)
@@ -73,7 +73,7 @@ spec fn Options.permits(self, schedule: [Window]) -> Bool {
     and (every window in schedule { permitted.numbers.has(window) })
     and schedule.size <= @max_rounds()
     and if @deadline is some(time) {
-      schedule.sum() * @slot.micros() + (schedule.size - 1) * @pause.micros() <= time.micros()
+      micros_taken(schedule, Timing { slot: @slot, pause: @pause }) <= time.micros()
     } else {
       true
     }

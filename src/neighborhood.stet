@@ -39,6 +39,8 @@ pub fn Neighborhood.new(meters: Size) -> Neighborhood {
 // Lets the waiting meters, and only those, compete for the slots of one window.
 pub fn Neighborhood.after_round(self, window: Window, noise: Fraction) -> Neighborhood {
   claim result.meters == @meters
+  claim result.histories.value()
+    == big.power(window * noise.denominator.value(), @meters) * @histories.value()
 
   // The counts are those of every outcome for the waiting meters, and the heard ones stay heard.
   claim result.counts() == outcomes.after_round(@counts(), window, noise)
@@ -152,6 +154,8 @@ pub fn Neighborhood.odds_enough_heard(self, goal: Goal) -> Fraction {
 
 // Counts the histories in which some meter is still waiting.
 pub fn Neighborhood.unfinished_histories(self) -> Nat {
+  claim result.value() == @counts().sum() - @counts()[0]
+
   @histories.checked_sub(@ways[0]) else panic("the ways add up to the histories")
 }
 

@@ -106,9 +106,46 @@ pub spec fn is_odds_enough_heard(odds: Fraction, histories: [Int], share: Fracti
     and odds.denominator.value() == histories.sum()
 }
 
-// When the last of these rounds ends. There's one pause between each two of them, and no other.
+// How long so many rounds take, with this many slots in all. There's one pause between each two of
+// them, and no other.
+pub spec fn micros_of(slots: Int, rounds: Int, timing: Timing) -> Int {
+  opaque
+  slots * timing.slot.micros() + max(rounds - 1, 0) * timing.pause.micros()
+}
+
+// When the last of these rounds ends.
 pub spec fn micros_taken(windows: [Int], timing: Timing) -> Int {
-  windows.sum() * timing.slot.micros() + max(windows.size - 1, 0) * timing.pause.micros()
+  micros_of(windows.sum(), windows.size, timing)
+}
+
+// Over the histories in which these windows hear every meter, the sum of the times at which the
+// round that heard the last one ended.
+pub spec fn micros_of_finished(
+  windows: [Int],
+  meters: Size,
+  noise: Fraction,
+  timing: Timing,
+) -> Int {
+  opaque
+
+  last = windows.last() else return 0
+  earlier = windows[..windows.size - 1]
+
+  // Each history of the earlier rounds goes on in this many ways, even if it has finished.
+  ways = big.power(last * noise.denominator.value(), meters)
+  just_finished =
+    histories_after(windows, meters, noise)[0] - ways * histories_after(earlier, meters, noise)[0]
+  ways * micros_of_finished(earlier, meters, noise, timing)
+    + just_finished * micros_taken(windows, timing)
+}
+
+// The same sum over all the histories. Those that don't finish count to the end of the last round.
+pub spec fn micros_of_all(windows: [Int], meters: Size, noise: Fraction, timing: Timing) -> Int {
+  opaque
+
+  histories = histories_after(windows, meters, noise)
+  micros_of_finished(windows, meters, noise, timing)
+    + (histories.sum() - histories[0]) * micros_taken(windows, timing)
 }
 
 // Whether the last of these rounds ends at or before the deadline.

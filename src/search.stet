@@ -7,6 +7,7 @@ import ./goal { Goal }
 import ./outcomes { ends_in_time, micros_taken, reaches_target }
 import ./runoff { finalists }
 import ./shortlist { Budget, Shortlist }
+import ./timing { lengths_compare_as_times }
 
 // With lower odds than these, estimates of the risk can't tell schedules apart.
 pub const least_odds = Fraction(1, 1_000_000)
@@ -72,14 +73,18 @@ pub fn best_schedule(problem: Problem) -> Assessment? {
   // - That the estimates only rule out schedules that can't be best is only tested.
   claim every assess(_, _, _, _) returned tried { is_no_better(tried, result, problem.target) }
 
-  timing = problem.goal.timing
   var shortlist = problem.shortlist()
   var max_risk = nearest_float(problem.target.complement())
   var best: Assessment? = none
   while shortlist.next_budget() is some(budget) {
-    if best is some(found) and budget.length(timing) > found.length() { break }
+    invariant if best is some(found) { found.goal == problem.goal }
 
-    for candidate in finalists(shortlist.candidates([budget], max_risk), problem.noise, timing) {
+    if best is some(found) and budget.length(problem.goal.timing) > found.length() { break }
+
+    candidates = shortlist.candidates([budget], max_risk)
+    for candidate in finalists(candidates, problem.noise, problem.goal.timing) {
+      invariant if best is some(found) { found.goal == problem.goal }
+
       assessment = assess(candidate.schedule, problem.sizes, problem.noise, problem.goal)
       if not assessment.reaches(problem.target) { continue }
       if best is some(found) and not is_better(assessment, found) { continue }
@@ -109,6 +114,8 @@ pub fn safest_schedule(problem: Problem) -> Assessment? {
   max_risk = nearest_float(least_odds.complement())
   candidates = shortlist.candidates(budgets, max_risk)
   for candidate in finalists(candidates, problem.noise, problem.goal.timing) {
+    invariant if safest is some(found) { found.goal == problem.goal }
+
     assessment = assess(candidate.schedule, problem.sizes, problem.noise, problem.goal)
     if not assessment.reaches(least_odds) { continue }
     if safest is some(found) and not is_safer(assessment, found) { continue }
@@ -122,8 +129,17 @@ pub fn safest_schedule(problem: Problem) -> Assessment? {
 // Ranks two schedules that both reach the target: by length, then by worst odds, then by the
 // number of rounds, and last by which has the narrower window where they first differ.
 fn is_better(a: Assessment, b: Assessment) -> Bool {
+  proved require a.goal == b.goal
   claim if result { not ranks_above(b, a) } else { not ranks_above(a, b) }
 
+  spec timing = a.goal.timing
+  proof lengths_compare_as_times(
+    a.length(),
+    micros_taken(a.schedule, timing),
+    b.length(),
+    micros_taken(b.schedule, timing),
+    timing,
+  )
   if a.length() != b.length() { return a.length() < b.length() }
 
   by_odds = a.worst().goal_odds.compare(b.worst().goal_odds)
@@ -135,6 +151,7 @@ fn is_better(a: Assessment, b: Assessment) -> Bool {
 
 // Ranks two schedules by worst odds, and then as `is_better` does.
 fn is_safer(a: Assessment, b: Assessment) -> Bool {
+  proved require a.goal == b.goal
   claim if result { not is_safer_than(b, a) } else { not is_safer_than(a, b) }
 
   by_odds = a.worst().goal_odds.compare(b.worst().goal_odds)

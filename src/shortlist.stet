@@ -57,11 +57,11 @@ pub type Shortlist {
 }
   claim @upcoming.is_valid()
   claim every entry in @upcoming.entries() {
-    entry.value.rounds <= @max_rounds and @goal.is_in_time(entry.value.slots, entry.value.rounds)
+    entry.value.rounds <= @max_rounds and @goal.has_time_for(entry.value.slots, entry.value.rounds)
   }
 
 pub spec fn Shortlist.allows(self, budget: Budget) -> Bool {
-  budget.rounds <= @max_rounds and @goal.is_in_time(budget.slots, budget.rounds)
+  budget.rounds <= @max_rounds and @goal.has_time_for(budget.slots, budget.rounds)
 }
 
 pub spec fn Shortlist.knows(self, windows: [Window]) -> Bool {

@@ -2,14 +2,18 @@
 import big { Nat }
 import ./contest { Window }
 import ./fraction { nat }
+import ./outcomes { micros_of }
 
 pub type Period = Duration where it > 0s, "has to be longer than 0s"
-pub type Pause = Duration where it >= 0s
+pub type Span = Duration where it >= 0s
 
-pub data Timing { slot: Period, pause: Pause = 0s }
+pub data Timing { slot: Period, pause: Span = 0s }
 
 // The microseconds that this window adds to a schedule that has so many rounds before it.
 pub fn Timing.micros_added(self, window: Window, earlier_rounds: Size) -> Nat {
+  claim result.value()
+    == window * @slot.micros() + if earlier_rounds == 0 { 0 } else { @pause.micros() }
+
   pause = if earlier_rounds == 0 { 0 } else { @pause.micros() }
   nat(pause).add(nat(window).mul(nat(@slot.micros())))
 }
@@ -20,16 +24,47 @@ pub data Length { slots: i128, micros: Int }
 
 pub Length is Ordered
 
+pub spec fn Length.equals(self, micros: Int, timing: Timing) -> Bool {
+  opaque
+  @slots * timing.slot.micros() + @micros == micros and 0 <= @micros < timing.slot.micros()
+}
+
+pub proof fn lengths_compare_as_times(
+  a: Length,
+  a_micros: Int,
+  b: Length,
+  b_micros: Int,
+  timing: Timing,
+) {
+  require a.equals(a_micros, timing), b.equals(b_micros, timing)
+  claim (a < b) == (a_micros < b_micros) and (a == b) == (a_micros == b_micros)
+}
+
 fn Timing.in_slots(self, micros: i128) -> Length {
+  require micros >= 0
+  claim result.equals(micros, self)
+
   Length { slots: micros / @slot.micros(), micros: Int(micros % @slot.micros()) }
 }
 
 // How long so many rounds take, if they have this many slots in all.
 pub fn Timing.length(self, slots: i128, rounds: Int) -> Length {
+  claim result.equals(micros_of(slots, rounds, self), self)
+
   pauses = @in_slots(i128(max(rounds - 1, 0)) * @pause.micros())
   Length { ..pauses, slots: slots + pauses.slots }
 }
 
-pub fn Timing.is_within(self, length: Length, limit: Duration) -> Bool {
-  length <= @in_slots(limit.micros())
+pub fn Timing.is_within(self, slots: i128, rounds: Int, limit: Span) -> Bool {
+  claim result == (micros_of(slots, rounds, self) <= limit.micros())
+
+  (length, longest) = (@length(slots, rounds), @in_slots(limit.micros()))
+  proof lengths_compare_as_times(
+    length,
+    micros_of(slots, rounds, self),
+    longest,
+    limit.micros(),
+    self,
+  )
+  length <= longest
 }

@@ -3,5 +3,5 @@ test "lengths are told apart to the microsecond, even past what an i128 of those
   slots: i128 = 1 << 100
   expect timing.length(slots, 3000) < timing.length(slots, 3001)
   expect timing.length(slots, 3001) < timing.length(slots + 1, 1)
-  expect not timing.is_within(timing.length(slots, 3000), 300_000_000h)
+  expect not timing.is_within(slots, 3000, 300_000_000h)
 }

@@ -180,7 +180,7 @@ pub fn all_in_time(problem: Problem, terms: Terms) -> List<Answer> {
   for _ in 0..=problem.retries {
     heads = heads.flat_map(head => {
       search.windows
-        .filter(window => terms.length(head.windows + [window.slots]) <= terms.deadline)
+        .filter(window => terms.length(copy head.windows + [window.slots]) <= terms.deadline)
         .map(window => head.then(window))
     })
 

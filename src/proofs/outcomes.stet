@@ -364,3 +364,39 @@ pub proof fn recounted(
 
   newcomer_facts(heard, meters, window, noise)
 }
+
+// The last round adds its slots, and a pause unless it's the first.
+pub proof fn one_more_round_takes(windows: [Int], timing: Timing) {
+  require windows.size > 0
+
+  spec done = windows.size - 1
+  claim micros_taken(windows, timing)
+    == micros_taken(windows[..done], timing)
+      + windows[done] * timing.slot.micros()
+      + if done == 0 { 0 } else { timing.pause.micros() }
+}
+
+// What the last round adds to a schedule's time, it adds to just the histories that still need it.
+pub proof fn unfinished_wait_longer(
+  windows: [Int],
+  meters: Size,
+  noise: Fraction,
+  timing: Timing,
+  so_far: Int,
+  unfinished: Int,
+  added: Int,
+  ways: Int,
+) {
+  require windows.size > 0
+
+  spec earlier = windows[..windows.size - 1]
+  spec before = histories_after(earlier, meters, noise)
+
+  require so_far == micros_of_all(earlier, meters, noise, timing)
+  require unfinished == before.sum() - before[0]
+  require added == micros_taken(windows, timing) - micros_taken(earlier, timing)
+  require ways == big.power(windows[windows.size - 1] * noise.denominator.value(), meters)
+  require histories_after(windows, meters, noise).sum() == ways * before.sum()
+
+  claim micros_of_all(windows, meters, noise, timing) == (so_far + unfinished * added) * ways
+}
