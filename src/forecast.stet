@@ -5,8 +5,8 @@ import ./fraction { Fraction, at_most, nat }
 import ./goal { Goal }
 import ./neighborhood { Headcount, Neighborhood }
 import ./outcomes {
-  histories_after, micros_of_all, micros_taken, is_average_waiting, is_odds_all_heard,
-  is_odds_enough_heard, reaches_target, rounds_in_time,
+  histories_after, is_average_waiting, is_odds_all_heard, is_odds_enough_heard, micros_of_all,
+  micros_taken, reaches_target, rounds_in_time,
 }
 import ./timing { Length, Timing }
 
@@ -111,7 +111,6 @@ pub fn forecast(
     invariant ends_at.value() == micros_taken(schedule[..done], goal.timing)
     invariant time_used.value() == micros_of_all(schedule[..done], meters, noise, goal.timing)
     invariant time_used.value() <= neighborhood.histories.value() * ends_at.value()
-
     invariant is_odds_enough_heard(
       goal_odds,
       histories_after(rounds_in_time(schedule[..done], goal), meters, noise),

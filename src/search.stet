@@ -7,7 +7,6 @@ import ./goal { Goal }
 import ./outcomes { ends_in_time, micros_taken, reaches_target }
 import ./runoff { finalists }
 import ./shortlist { Budget, Shortlist }
-import ./timing { lengths_compare_as_times }
 
 // With lower odds than these, estimates of the risk can't tell schedules apart.
 pub const least_odds = Fraction(1, 1_000_000)
@@ -83,8 +82,6 @@ pub fn best_schedule(problem: Problem) -> Assessment? {
 
     candidates = shortlist.candidates([budget], max_risk)
     for candidate in finalists(candidates, problem.noise, problem.goal.timing) {
-      invariant if best is some(found) { found.goal == problem.goal }
-
       assessment = assess(candidate.schedule, problem.sizes, problem.noise, problem.goal)
       if not assessment.reaches(problem.target) { continue }
       if best is some(found) and not is_better(assessment, found) { continue }
@@ -132,14 +129,6 @@ fn is_better(a: Assessment, b: Assessment) -> Bool {
   proved require a.goal == b.goal
   claim if result { not ranks_above(b, a) } else { not ranks_above(a, b) }
 
-  spec timing = a.goal.timing
-  proof lengths_compare_as_times(
-    a.length(),
-    micros_taken(a.schedule, timing),
-    b.length(),
-    micros_taken(b.schedule, timing),
-    timing,
-  )
   if a.length() != b.length() { return a.length() < b.length() }
 
   by_odds = a.worst().goal_odds.compare(b.worst().goal_odds)

@@ -29,17 +29,6 @@ pub spec fn Length.equals(self, micros: Int, timing: Timing) -> Bool {
   @slots * timing.slot.micros() + @micros == micros and 0 <= @micros < timing.slot.micros()
 }
 
-pub proof fn lengths_compare_as_times(
-  a: Length,
-  a_micros: Int,
-  b: Length,
-  b_micros: Int,
-  timing: Timing,
-) {
-  require a.equals(a_micros, timing), b.equals(b_micros, timing)
-  claim (a < b) == (a_micros < b_micros) and (a == b) == (a_micros == b_micros)
-}
-
 fn Timing.in_slots(self, micros: i128) -> Length {
   require micros >= 0
   claim result.equals(micros, self)
@@ -58,13 +47,5 @@ pub fn Timing.length(self, slots: i128, rounds: Int) -> Length {
 pub fn Timing.is_within(self, slots: i128, rounds: Int, limit: Span) -> Bool {
   claim result == (micros_of(slots, rounds, self) <= limit.micros())
 
-  (length, longest) = (@length(slots, rounds), @in_slots(limit.micros()))
-  proof lengths_compare_as_times(
-    length,
-    micros_of(slots, rounds, self),
-    longest,
-    limit.micros(),
-    self,
-  )
-  length <= longest
+  @length(slots, rounds) <= @in_slots(limit.micros())
 }
