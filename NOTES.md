@@ -16,8 +16,8 @@ None.
 9. "Reached" means that every listed size has at least the target odds of enough meters being heard
    in time.
 10. The printed times count each pause just once, and never one after the round that they count to.
-11. Without a pause, or with one of 0s, a schedule takes just its slots, and the search is no slower
-    for allowing one.
+11. Without a pause, or with one of 0s, a schedule takes just its slots, and the search is as quick
+    as if there were no such option.
 
 ## Other rules
 - A schedule's length is its slots and the pauses between its rounds. That's what "shortest" and

@@ -30,6 +30,7 @@ totals when the round ends, and All heard is the odds that nobody is waiting by 
 |-|-|
 | `--meters 20,100` | the possible numbers of meters |
 | `--slot 40ms` | the length of one slot |
+| `--pause 200ms` | the time from the end of one round to the start of the next, which is 0s unless given |
 | `--noise 2%` | the chance that noise spoils a slot, which can also be written 0.02 |
 | `--windows 8,16,32` | the permitted window sizes, in slots |
 | `--retries 7` | the most rounds after the first, which is 7 unless given |
@@ -66,6 +67,30 @@ it reports on the safest, which has the best worst odds. If none fits, or none h
 it says just that, and exits with 1.
 
 With either, `--fractions` also prints the exact odds that each size is judged by.
+
+## The pause between rounds
+After each window, a concentrator needs a moment to acknowledge the meters that it heard and to
+announce the next window. `--pause` allows for that, in a search or with `--schedule`. It needn't be
+a whole number of slots.
+
+    $ tmp/main --meters 20 --slot 40ms --noise 2% --schedule 64,32,16 --pause 200ms
+    Schedule: 64,32,16 (3 rounds, 4.880 s)
+    ...
+    Round  Slots  Ends at    Lone  Collided  Noise   Heard  Waiting  All heard
+        1     64  2.560 s  14.827     5.173  0.297  14.531    5.469    2.3973%
+        2     32  4.040 s   4.589     0.880  0.092  19.028    0.972   59.4950%
+        3     16  4.880 s   0.860     0.111  0.017  19.872    0.128   93.3417%
+    Average time until all are heard or retries run out: 4.345 s
+    ...
+
+There's one pause between each two rounds, and none before the first or after the last. Ends at and
+the schedule's length include them. The average time includes a pause only for the outages that go
+on to the next round. These times have six decimals unless the slot and the pause are both whole
+milliseconds.
+
+A search goes by that length, so a pause can make a schedule with fewer and wider windows the best.
+With `--pause 1s`, the first example's becomes 128,64,64,32,32,32,16. The pauses before a round also
+count toward a deadline.
 
 ## How long it takes
 There's no limit on the size of a problem, and a large one takes long. Doubling the meters takes
@@ -106,12 +131,17 @@ for any number of meters, windows and noise.
 - Before they're rounded, the Heard, Waiting, All heard and Enough heard figures of each round are
   the true ones for the schedule and noise in question. So are the final odds, and the failures,
   which are the meters still waiting after the last round.
+- Before it's printed, each round's Ends at is the slots so far, and one pause between each two of
+  those rounds. The average time is the true average of the end of the round that hears the last
+  meter, or else of the last round. It's never more than the last round's end.
 - A size needs the smallest whole number of meters that's at least the share.
 - A size is judged by its true odds that enough are heard in the rounds that end by the deadline.
-  No later round counts. A schedule is judged by the lowest of those odds across the sizes.
-- The figures that the report is made from are for the noise, the share, the deadline and just the
-  sizes that were read from the command line. Its schedule is the given one, in the given order, or
-  else one that uses only permitted windows, keeps to the retries and ends by any deadline. That's:
+  That goes by their Ends at, and no later round counts. A schedule is judged by the lowest of those
+  odds across the sizes.
+- The figures that the report is made from are for the slot, the pause, the noise, the share, the
+  deadline and just the sizes that were read from the command line. Its schedule is the given one,
+  in the given order, or else one that uses only permitted windows, keeps to the retries and ends by
+  any deadline, pauses included. That's:
   - a recommended one, whose true odds reach the target for every size
   - or with a deadline, one that's called safest, whose true odds are at least 0.0001% for every size
   - or with none, the longest, with the widest permitted window in every round that the retries allow.
@@ -122,7 +152,7 @@ for any number of meters, windows and noise.
   the recommended one, or as short with better worst odds, or as good in fewer rounds. If any of
   them reaches the target, one is recommended. But estimates usually leave just one to work out, so
   that the recommended schedule is the best of all is only tested. The same goes for the safest,
-  where better worst odds come before length.
+  where better worst odds come before length. Lengths include the pauses.
 - A command line that's accepted gets a report. The exit code is 3 if that can't be written.
   Otherwise it's 0 if the true odds reach the target for every size, and 1 if they don't or if
   there's no schedule.
@@ -134,13 +164,14 @@ memory. They take the claims of Stet's libraries as given, such as those on big 
 - That the estimates, and the shortcuts for ties, never rule out the best or the safest schedule. So
   it's only tested that no permitted schedule beats the one that's reported, and that none is found
   only when none has the odds. So is the last tie-break, by the narrower window.
-  - Up to 12 meters, both searches are compared with working out every schedule exactly. So is the
-    one for the safest with 90 meters, where a float can't tell the candidates apart.
+  - Up to 12 meters, both searches are compared with working out every schedule exactly, with and
+    without a pause. So is the one for the safest with 90 meters and no pause, where a float can't
+    tell the candidates apart.
   - test/best.stet compares the built program with a floating-point reference that shares no code
     with it. The reference tries every schedule for the example above, for 500 meters with 19 million
-    schedules, and for 160 random problems of up to 120 meters, 100 of them with a share and a
-    deadline. For 13 problems of up to 50 meters with every window size in a range, it skips hopeless
-    schedules by the same idea as the program.
+    schedules, and for 260 random problems of up to 120 meters. Of those, 200 have a share and a
+    deadline, and half of these have a pause too. For 13 problems of up to 50 meters with every
+    window size in a range, it skips hopeless schedules by the same idea as the program.
   - The estimates leave out a size if a larger one can spare no more meters. That one more meter
     then never improves the odds is tried with up to 61 meters.
   - Targets too close to a schedule's odds for a float to tell are tried with up to 500 meters.
@@ -149,7 +180,8 @@ memory. They take the claims of Stet's libraries as given, such as those on big 
 - That a search of about 100 meters, with every window size in a range and up to 7 retries, takes
   seconds. So does one of three sizes up to 300 with a share or a deadline, even with thousands of
   close calls (test/deadline.sh).
-- The Lone, Collided and Noise columns, and the times.
+- The Lone, Collided and Noise columns, and that the length that's printed for a schedule is its
+  last round's Ends at.
 - Reading the options, and turning the figures into text, including which way each is rounded. Whole
   reports are compared with figures that were worked out separately.
 
