@@ -123,36 +123,40 @@ The proofs measure the program against src/outcomes.stet, a short definition tha
 and every draw of noise for each waiting meter. *True* below means what that list gives. They hold
 for any number of meters, windows and noise.
 
-- A round's counts of heard meters are the true ones: each way that it can go is counted, just once.
-- Only the waiting meters compete in a round, so one that has been heard stays heard. The odds that
-  at most so many are waiting never fall.
-- Between none and all of the meters are waiting after each round, and the odds of those cases add
-  up to exactly 100%. The average numbers of heard and waiting meters add up to the starting number.
-- Before they're rounded, the Heard, Waiting, All heard and Enough heard figures of each round are
-  the true ones for the schedule and noise in question. So are the final odds, and the failures,
-  which are the meters still waiting after the last round.
-- Before it's printed, each round's Ends at is the slots so far, and one pause between each two of
-  those rounds. The average time is the true average of the end of the round that hears the last
-  meter, or else of the last round. It's never more than the last round's end.
+They're about the exact figures that a report is made from. Reading the options, and rounding and
+printing those figures, are only tested. That includes the words "reached" and "missed", though the
+exit code is proved.
+
+**The figures**
+- Each way that a round can go is counted, just once.
+- Only the waiting meters compete in a round, so one that has been heard stays heard.
+- After each round, the average numbers of heard and waiting meters add up to the starting number,
+  and the odds of each possible number waiting add up to exactly 100%.
+- Each round's Heard, Waiting, All heard and Enough heard are the true ones. So are the final odds,
+  and the failures, which are the meters still waiting after the last round.
+- Each round's Ends at is the slots so far, and one pause between each two of those rounds.
+- The average time is the true one, counting to the end of the round that hears the last meter, or
+  else of the last round. It's never more than the last round's end.
 - A size needs the smallest whole number of meters that's at least the share.
-- A size is judged by its true odds that enough are heard in the rounds that end by the deadline.
-  That goes by their Ends at, and no later round counts. A schedule is judged by the lowest of those
-  odds across the sizes.
-- The figures that the report is made from are for the slot, the pause, the noise, the share, the
-  deadline and just the sizes that were read from the command line. Its schedule is the given one,
-  in the given order, or else one that uses only permitted windows, keeps to the retries and ends by
-  any deadline, pauses included. That's:
-  - a recommended one, whose true odds reach the target for every size
-  - or with a deadline, one that's called safest, whose true odds are at least 0.0001% for every size
-  - or with none, the longest, with the widest permitted window in every round that the retries allow.
-- The search is given all the permitted windows and retries, and the rest as it was read. Whatever
-  it finds is recommended. Only if it finds nothing is the longest or the safest reported, and only
-  if the search for the safest finds nothing either is there no schedule in the report.
-- Of the schedules that the search works out exactly, none that reaches the target is shorter than
-  the recommended one, or as short with better worst odds, or as good in fewer rounds. If any of
-  them reaches the target, one is recommended. But estimates usually leave just one to work out, so
-  that the recommended schedule is the best of all is only tested. The same goes for the safest,
-  where better worst odds come before length. Lengths include the pauses.
+- A size is judged by its true odds that enough are heard in the rounds whose Ends at is within the
+  deadline. A schedule is judged by the lowest of those odds across the sizes.
+- The figures are for the sizes, slot, pause, noise, share and deadline that were read from the
+  command line. With `--schedule`, they're for those windows, in that order.
+
+**The schedule that a search reports**
+- It uses only permitted windows, keeps to the retries and ends by any deadline, pauses included.
+- If it's called best, its true odds reach the target for every size.
+- If it's called safest, there's a deadline, and its true odds are at least 0.0001% for every size.
+- If it's called longest, there's no deadline, and it has the widest permitted window in every round
+  that the retries allow.
+- No permitted schedule should beat the best or the safest, but that's proved only among the
+  schedules that the search works out exactly, which is usually just one. The best goes by length,
+  then worst odds, then fewer rounds, and the safest puts worst odds first. Lengths include the
+  pauses. That the estimates are right to rule out all the others is only tested.
+- The search is given all the permitted windows and retries. The report says "No permitted schedule"
+  only if the search finds none. That there really is none is only tested.
+
+**The exit code**
 - A command line that's accepted gets a report. The exit code is 3 if that can't be written.
   Otherwise it's 0 if the true odds reach the target for every size, and 1 if they don't or if
   there's no schedule.
@@ -179,7 +183,8 @@ memory. They take the claims of Stet's libraries as given, such as those on big 
   with simulated outages and with a second list of every outcome.
 - That a search of about 100 meters, with every window size in a range and up to 7 retries, takes
   seconds. So does one of three sizes up to 300 with a share or a deadline, even with thousands of
-  close calls (test/deadline.sh).
+  close calls (test/deadline.sh). The first isn't tested with a share, and REVIEWS.md has searches
+  with one that take minutes.
 - The Lone, Collided and Noise columns, and that the length that's printed for a schedule is its
   last round's Ends at.
 - Reading the options, and turning the figures into text, including which way each is rounded. Whole
