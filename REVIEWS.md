@@ -48,3 +48,49 @@ These are documented, so they aren't bugs, but each could hurt a user.
   `1200` needs 161.280 s. The report does name the sizes that it used. Should it warn as well?
 - **A problem that's too large gets no warning and no sign of progress.** With 2% noise,
   `--meters 5000 --schedule 4096,2048,1024` had printed nothing when I stopped it at 2 minutes.
+
+## 2027-01-09, a second review of the same code
+One new bug: searches with many retries and closely spaced windows can take minutes, with one size
+and no `--heard`. I found no wrong figure or schedule.
+
+### What I tried
+The review above checked answers up to 70 meters and 5 rounds, so I went past both.
+- About 35,000 random searches with 6 to 16 rounds and up to 30 meters, and 2,300 with 71 to 300
+  meters, against a separate floating-point program that tries every schedule. They had up to nine
+  sizes, unsorted lists, shares, pauses and deadlines. The schedule, its length, its worst odds and
+  the exit code all matched. Exact fractions settled 2,265 ties. In 323 others I checked only that
+  the answer was among the tied ones, and I left out 824 more problems with odds right at the target.
+- About 7,400 random searches with 10 to 255 retries and up to 100 meters, for time and panics. None
+  panicked. I stopped 29 at 20 s, and those led to the bug.
+- A hundred sizes at once, every window up to 1024, noise with 18 decimals, `--fractions` with 300
+  meters, decimal commas, times finer than a microsecond, and README.md's examples.
+
+### Bug: with ordinary noise, 15 retries can take over 11 minutes where README.md gives 8 s
+    tmp/main --slot 40ms --meters 100 --noise 20% --windows "$(seq -s, 128)" --retries 15
+
+**The right answer** is a report within seconds. README.md's table gives 8 s for just these meters,
+windows and retries, and doesn't say that the noise matters. With `--noise 2%` it does take 8 s. With
+20%, it takes 1 s with 11 retries, and 15 s with 13, which finds a schedule that's just as short.
+
+**The program** printed nothing for 696 s, and then
+`Best schedule: 100,76,57,43,33,25,19,14,11,8,6,5,3,3,2 (15 rounds, 16.200 s)`.
+
+These do the same, each with `--slot 40ms` and every window size from 1 to the widest. Other searches
+were running during most of them, but each had over 90% of a core.
+
+| `--meters` | `--noise` | Widest | `--retries` | `--target` | Time |
+|-|-|-|-|-|-|
+| 20 | 50% | 32 | 31 | 99.99% | stopped at 20 minutes, but under 0.1 s with 20 retries |
+| 20 | 70% | 16 | 40 | 99% | stopped at 150 s, but 0.1 s with 31 retries |
+| 50 | 40% | 64 | 31 | 99% | stopped at 2 minutes |
+| 100 | 30% | 128 | 15 | 99% | 125 s |
+| 100 | 10% | 128 | 15 | 99.99% | stopped at 2 minutes |
+
+Unlike the bug above, it needs no share, no second size and no unusual target. Even 20 meters are
+enough, and allowing a few more retries can turn an instant answer into none. With only powers of
+two, 100 meters, 63 retries and noise of 50% to 80%, searches took under 6 s.
+
+### For the owner to decide
+- **A time that's finer than a microsecond is refused without saying why.** `--slot 833.333us` gets
+  "--slot has to be a length of time, such as 250ms, 30s or 1h30m". Only NOTES.md gives the rule.
+  Should the message or the help give it?
