@@ -1,0 +1,31 @@
+#!/bin/sh
+# Runs the built program, $PROGRAM, on searches where a great many schedules are almost as good as
+# the best.
+set -eu
+
+# Each takes a few seconds at most, and the limit allows for a slow or busy machine.
+expect_best() {
+  line="Best schedule: $1"
+  shift
+  timeout 30 "$PROGRAM" --slot 40ms "$@" > out ||
+    { echo "expected a schedule within 30 s for $*, but got exit code $?"; exit 1; }
+  grep -qxF -- "$line" out || { echo "expected the line '$line' for $*, but got:"; cat out; exit 1; }
+}
+
+expect_odds() {
+  grep -q -- "^Worst odds .*: $1\$" out || { echo "expected odds of $1, but got:"; cat out; exit 1; }
+}
+
+up_to() { seq "$1" | paste -sd, -; }
+
+# Noisy lines, with many retries.
+expect_best '100,76,57,43,33,25,19,14,11,8,6,5,3,3,2 (15 rounds, 16.200 s)' \
+  --meters 100 --noise 20% --windows "$(up_to 128)" --retries 15
+expect_best '20,18,16,15,14,13,11,10,9,9,8,7,6,6,5,5,4,4,3,3,3,2,2,2,2,2,1,1 (28 rounds, 8.040 s)' \
+  --meters 20 --noise 50% --target 99.99% --windows "$(up_to 32)" --retries 31
+expect_best '10,10,9,9,8,8,7,7,6,6,6,5,5,5,5,4,4,4,3,3,3,3,3,2,2,2,2,2,2,2,1,1,1 (33 rounds, 6.000 s)' \
+  --meters 10 --noise 70% --windows "$(up_to 16)" --retries 40
+expect_odds '99.0609%, with 10 meters'
+expect_best '16,16,16,16,16,16,15,13,13,12,11,10,9,9,8,7,7,6,6,5,5,5,4,4,4,3,3,3,2,2,2,2,2,1,1 (35 rounds, 10.800 s)' \
+  --meters 20 --noise 70% --windows "$(up_to 16)" --retries 34
+expect_odds '99.0035%, with 20 meters'
