@@ -194,6 +194,26 @@ pub fn all_in_time(problem: Problem, terms: Terms) -> List<Answer> {
   answers
 }
 
+// Works out the risk of any one schedule of the windows that it's given.
+pub type Judge { search: Search, heard_percent: Int }
+
+pub fn Judge.new(sizes: [Int], noise_percent: Int, heard_percent: Int, windows: [Int]) -> Judge {
+  problem = Problem { sizes, noise_percent, windows, retries: 0, target_percent: 0 }
+  Judge { search: Search(problem), heard_percent }
+}
+
+pub fn Judge.worst_risk(self, schedule: [Int]) -> F64 {
+  var by_size = copy @search.start.odds
+  for slots in schedule {
+    window = @search.windows.first_where(each => each.slots == slots) else panic("it was given")
+    for edit odds in by_size { odds = window.odds_after(odds) }
+  }
+
+  var risk = 0.0
+  for odds in by_size { risk = max(risk, odds_of_too_few(odds, @heard_percent)) }
+  risk
+}
+
 fn odds_of_too_few(odds_of_waiting: [F64], heard_percent: Int) -> F64 {
   meters = odds_of_waiting.size - 1
   var sum = 0.0

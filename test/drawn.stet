@@ -1,0 +1,104 @@
+// Draws searches that have far too many schedules for the reference to try. The built program,
+// $PROGRAM, has to answer each in seconds, with a schedule that none of its neighbors beats.
+import error
+import exec { any_argument }
+import random
+import system
+import ./reference { Judge }
+
+// This is over ten times what any of them needs, so that a slow or busy machine passes too.
+const time_limit = 30s
+
+// Any schedule that's as safe as the answer to this many places may have lost by its exact odds.
+const closeness = 1e-9
+
+data Search {
+  sizes: List<Int>,
+  noise_percent: Int,
+  windows: List<Int>,
+  retries: Int,
+  // The target is 99%, 99.9% and so on.
+  nines: Int,
+  heard_percent: Int = 100,
+}
+
+fn listed(numbers: [Int]) -> Text { numbers.map(number => "{number}").join(",") }
+
+fn up_to(widest: Int) -> List<Int> { List.filled_by(widest, at => at + 1) }
+
+fn Search.answer(self) -> List<Int> {
+  setting = Env.get("PROGRAM") else fail error.other("PROGRAM isn't set")
+  program: Path = "{setting}"
+  (sizes, windows) = (listed(@sizes), listed(@windows))
+  (noise, heard, target) = ("{@noise_percent}%", "{@heard_percent}%", "0.{"9".repeat(@nines)}")
+  command: Command = """
+    {program} --slot=40ms --retries={any_argument("{@retries}")}
+    --meters={any_argument(sizes)} --windows={any_argument(windows)}
+    --noise={any_argument(noise)} --target={any_argument(target)} --heard={any_argument(heard)}
+    """
+  report = exec.run(command, timeout: time_limit).unchecked_output.utf8_lossy()
+  headline = report.strip_prefix("Best schedule: ") else fail error.other("no schedule was found")
+  headline.cut(' ').0.split(',').filter_map(window => window.to_int())
+}
+
+// The schedules that have one window narrower, perhaps with another wider, or two windows swapped.
+// A window may go down to nothing, and one may be added at the end.
+fn neighbors(schedule: [Int]) -> List<List<Int>> {
+  var found = List<List<Int>>()
+  for narrowed in 0..schedule.size {
+    var shorter = copy schedule + [0]
+    shorter[narrowed] -= 1
+    found.push(shorter)
+    for other in 0..=schedule.size {
+      var moved = copy shorter
+      moved[other] += 1
+      found.push(moved)
+    }
+
+    for other in 0..narrowed {
+      var swapped = copy schedule
+      swapped.swap(narrowed, other)
+      found.push(swapped)
+    }
+  }
+
+  found.map(windows => windows.filter(window => window > 0))
+}
+
+fn Search.permits(self, schedule: [Int]) -> Bool {
+  schedule.size <= @retries + 1 and schedule.all(window => @windows.has(window))
+}
+
+fn expect_quick_answer(search: Search) {
+  Console.print("Trying {search}")
+  answer = search.answer()
+  judge = Judge(search.sizes, search.noise_percent, search.heard_percent, search.windows)
+  (risk, max_risk) = (judge.worst_risk(answer), 0.1.powi(search.nines))
+  if not search.permits(answer) or risk > max_risk * (1.0 + closeness) {
+    fail error.other("{listed(answer)} won't do")
+  }
+
+  for rival in neighbors(answer).filter(rival => search.permits(rival)) {
+    to_beat = if rival.sum() < answer.sum() { max_risk } else { risk }
+    if judge.worst_risk(rival) < to_beat * (1.0 - closeness) {
+      fail error.other("{listed(rival)} beats {listed(answer)}")
+    }
+  }
+}
+
+// Every window size in a range, and more retries than the noise calls for.
+fn noisy_line(edit rng: random.Rng) -> Search {
+  meters = 10 + rng.below(41)
+  Search {
+    sizes: [meters],
+    noise_percent: 20 + rng.below(36),
+    windows: up_to(meters + rng.below(meters)),
+    retries: 28 + rng.below(13),
+    nines: 2 + rng.below(3),
+  }
+}
+
+fn main() {
+  var rng = random.new(2027)
+  for _ in 0..12 { expect_quick_answer(noisy_line(edit rng)) }
+}
