@@ -29,3 +29,13 @@ expect_odds '99.0609%, with 10 meters'
 expect_best '16,16,16,16,16,16,15,13,13,12,11,10,9,9,8,7,7,6,6,5,5,5,4,4,4,3,3,3,2,2,2,2,2,1,1 (35 rounds, 10.800 s)' \
   --meters 20 --noise 70% --windows "$(up_to 16)" --retries 34
 expect_odds '99.0035%, with 20 meters'
+
+# A very small size beside a large one.
+expect_best '87,74,62,52,44,3,2 (7 rounds, 12.960 s)' \
+  --meters 3,100 --noise 30% --heard 50% --target 99.999% --windows "$(up_to 128)"
+expect_best '37,35,34,32,30,30,10 (7 rounds, 9.520 s)' \
+  --meters 5,50 --noise 50% --heard 25% --target 99.9999% --windows "$(up_to 64)" --pause 200ms
+expect_odds '99.9999%, with 5 meters'
+expect_best '44,41,38,8,8,8,8,7 (8 rounds, 6.480 s)' \
+  --meters 2,4,69 --noise 50% --heard 10% --target 99.99% --windows "$(up_to 64)" --deadline 20354ms
+expect_odds '99.9903%, with 69 meters'
