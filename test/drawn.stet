@@ -98,7 +98,34 @@ fn noisy_line(edit rng: random.Rng) -> Search {
   }
 }
 
+// The small size wants many rounds, and the large one wants wide windows.
+fn small_beside_large(edit rng: random.Rng) -> Search {
+  meters = 60 + rng.below(41)
+  Search {
+    sizes: [2 + rng.below(4), meters],
+    noise_percent: 25 + rng.below(11),
+    windows: up_to(meters + rng.below(meters / 2)),
+    retries: 9,
+    nines: 5 + rng.below(2),
+    heard_percent: 25 + rng.below(26),
+  }
+}
+
+// The same with few windows and many retries, where millions of orders may be as safe, or nearly.
+fn many_orders(edit rng: random.Rng) -> Search {
+  Search {
+    sizes: [1 + rng.below(3), 30 + rng.below(200)],
+    noise_percent: 45 + rng.below(16),
+    windows: List.filled_by(9, power => 1 << power),
+    retries: 31,
+    nines: 6,
+    heard_percent: 10 + rng.below(41),
+  }
+}
+
 fn main() {
   var rng = random.new(2027)
   for _ in 0..12 { expect_quick_answer(noisy_line(edit rng)) }
+  for _ in 0..12 { expect_quick_answer(small_beside_large(edit rng)) }
+  for _ in 0..12 { expect_quick_answer(many_orders(edit rng)) }
 }
