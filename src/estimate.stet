@@ -6,6 +6,7 @@
 //
 // Lists of odds and of risks are indexed by the *shortfall*, which is how many more meters have to
 // be heard. With none there's no risk, so the odds of that case aren't kept up.
+import math
 import parallel
 import ./contest { Contest, Window, choices }
 import ./fraction { Fraction, nat }
@@ -45,27 +46,40 @@ pub fn Transition.new(window: Window, noise: Fraction, meters: Size) -> Transiti
   Transition { window, odds }
 }
 
+// The least shortfall that this round can leave, and the odds of each from that one up.
+fn Transition.outcomes(self, shortfall: Size, need: Need) -> (Size, [F64]) {
+  least = max(shortfall - @window, 0)
+  (least, @odds[need.spare + shortfall][need.spare + least..])
+}
+
 // Given the odds of each shortfall before this round, returns those after it.
-pub fn Transition.odds_after(self, before: [F64], need: Need) -> List<F64> {
+pub simd fn Transition.odds_after(self, before: [F64], need: Need) -> List<F64> {
   var after = List.filled(before.size, 0.0)
   for shortfall, chance in before {
     if chance == 0.0 { continue }
-    for left, share in @odds[need.spare + shortfall][need.spare..] { after[left] += chance * share }
+
+    (least, shares) = @outcomes(shortfall, need)
+    for at, edit sum in after[least..least + shares.size] { sum += chance * shares[at] }
   }
 
-  after.map(chance => unless_negligible(chance))
+  for edit chance in after { chance = unless_negligible(chance) }
+  after
 }
 
 // Given the risk from each shortfall after this round, returns those before it.
-pub fn Transition.risks_before(self, after: [F64], need: Need) -> List<F64> {
-  @odds[need.spare..need.meters() + 1].map(outcomes => overall_risk(outcomes[need.spare..], after))
+pub simd fn Transition.risks_before(self, after: [F64], need: Need) -> List<F64> {
+  var before = List.filled(after.size, 0.0)
+  for shortfall, edit risk in before {
+    (least, shares) = @outcomes(shortfall, need)
+    risk = unless_negligible(math.dot(shares, after[least..least + shares.size]))
+  }
+
+  before
 }
 
 // Weighs the risk from each shortfall by its odds.
-pub fn overall_risk(odds: [F64], risks: [F64]) -> F64 {
-  var risk = 0.0
-  for shortfall, chance in odds { risk += chance * risks[shortfall] }
-  unless_negligible(risk)
+pub simd fn overall_risk(odds: [F64], risks: [F64]) -> F64 {
+  unless_negligible(math.dot(odds, risks))
 }
 
 // The odds of each shortfall before the first round.
