@@ -82,6 +82,21 @@ pub simd fn overall_risk(odds: [F64], risks: [F64]) -> F64 {
   unless_negligible(math.dot(odds, risks))
 }
 
+// Given the odds of each shortfall, returns the odds of that much or more.
+pub fn odds_of_at_least(odds: [F64]) -> List<F64> {
+  var sums = copy odds
+  for shortfall in reverse 1..sums.size { sums[shortfall - 1] += sums[shortfall] }
+  sums
+}
+
+// Undoes `odds_of_at_least`. It's safe to subtract here, though one of the results may be far off,
+// since their sums are still right. Those are all that count, if the risks rise with the shortfall.
+pub fn from_odds_of_at_least(sums: [F64]) -> List<F64> {
+  List.filled_by(sums.size, at => {
+    unless_negligible(if at + 1 < sums.size { sums[at] - sums[at + 1] } else { sums[at] })
+  })
+}
+
 // The odds of each shortfall before the first round.
 pub fn odds_at_start(need: Need) -> List<F64> {
   List.filled_by(need.needed + 1, shortfall => if shortfall == need.needed { 1.0 } else { 0.0 })
@@ -95,8 +110,9 @@ pub fn risks_at_end(need: Need) -> List<F64> {
 // More than the share by which rounding can have changed an estimate.
 //
 // In each round, and in the last `overall_risk`, a term is rounded at most `needed + 2` times, each
-// by half an epsilon. We allow four times that, which also covers rounding in the bounds below and
-// in the risk that one is compared with.
+// by half an epsilon, and as often again if it goes through `odds_of_at_least` and back. We allow
+// twice that, which also covers rounding in the bounds below and in the risk that one is compared
+// with.
 fn margin(needed: Size, rounds: Size) -> F64 {
   2.0 * F64(needed + 2) * F64(rounds + 1) * F64.epsilon()
 }

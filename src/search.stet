@@ -6,7 +6,7 @@ import ./fraction { Fraction, at_most }
 import ./goal { Goal }
 import ./outcomes { ends_in_time, micros_taken, reaches_target }
 import ./runoff { finalists }
-import ./shortlist { Budget, Shortlist }
+import ./shortlist { Budget, Shortlist, usual_patience }
 
 // With lower odds than these, estimates of the risk can't tell schedules apart.
 pub const least_odds = Fraction(1, 1_000_000)
@@ -19,6 +19,8 @@ pub data Problem {
   // The odds of meeting the goal have to be this or better, for every size.
   target: Fraction,
   goal: Goal = Goal {},
+  // This only affects the speed. With less of it, small problems are searched as large ones are.
+  patience: Size = usual_patience,
 }
 
 fn Problem.shortlist(self) -> Shortlist { Shortlist(@sizes, @goal, @windows, @noise, @retries + 1) }
@@ -80,7 +82,7 @@ pub fn best_schedule(problem: Problem) -> Assessment? {
 
     if best is some(found) and budget.length(problem.goal.timing) > found.length() { break }
 
-    candidates = shortlist.candidates([budget], max_risk)
+    candidates = shortlist.candidates([budget], max_risk, problem.patience)
     for candidate in finalists(candidates, problem.noise, problem.goal.timing) {
       assessment = assess(candidate.schedule, problem.sizes, problem.noise, problem.goal)
       if not assessment.reaches(problem.target) { continue }
@@ -109,7 +111,7 @@ pub fn safest_schedule(problem: Problem) -> Assessment? {
 
   var safest: Assessment? = none
   max_risk = nearest_float(least_odds.complement())
-  candidates = shortlist.candidates(budgets, max_risk)
+  candidates = shortlist.candidates(budgets, max_risk, problem.patience)
   for candidate in finalists(candidates, problem.noise, problem.goal.timing) {
     invariant if safest is some(found) { found.goal == problem.goal }
 

@@ -1,9 +1,21 @@
 import ./models { end_of, every_schedule }
 import ./timing { Timing }
 
-fn best_windows(problem: Problem) -> Schedule? { best_schedule(problem)?.schedule }
+// The answer has to be the same if the search narrows its routes at once, or after one schedule.
+fn answer_with_any_patience(problem: Problem, search: fn(Problem) -> Assessment?) -> Schedule? {
+  answer = search(problem)?.schedule
+  for patience in 0..=1 {
+    expect search(Problem { ..problem, patience })?.schedule == answer
+  }
 
-fn safest_windows(problem: Problem) -> Schedule? { safest_schedule(problem)?.schedule }
+  answer
+}
+
+fn best_windows(problem: Problem) -> Schedule? { answer_with_any_patience(problem, best_schedule) }
+
+fn safest_windows(problem: Problem) -> Schedule? {
+  answer_with_any_patience(problem, safest_schedule)
+}
 
 fn quiet(sizes: Sizes, windows: List<Window>, retries: Size, target: Fraction) -> Problem {
   Problem { sizes, noise: Fraction(0, 1), windows, retries, target }

@@ -14,7 +14,15 @@ import ./forecast { Schedule, Sizes }
 import ./fraction { Fraction }
 import ./goal { Goal, Need }
 import ./outcomes { ends_in_time }
+import ./routes { ByNeed, Pass, Routes, Step, lower, lowest_floor }
 import ./timing { Length, Timing }
+
+// How many openings to try for each round of a budget, before narrowing its routes.
+pub const usual_patience = 30
+
+// These are shares of the risk to beat, or of the odds if they're lower.
+const first_tolerance = 0.03
+const last_tolerance = 1e-9
 
 // The exact totals of a schedule, or of the part of it that's left.
 pub data Budget { slots: i128, rounds: Int }
@@ -26,21 +34,14 @@ type Rank = (Length, Int)
 
 fn Budget.rank(self, timing: Timing) -> Rank { (@length(timing), @rounds) }
 
-const nothing_left = Budget { slots: 0, rounds: 0 }
+pub const nothing_left = Budget { slots: 0, rounds: 0 }
 
-fn Budget.without(self, window: Window) -> Budget {
+pub fn Budget.without(self, window: Window) -> Budget {
   Budget { slots: @slots - window, rounds: @rounds - 1 }
 }
 
 // The schedule's exact worst risk is no lower than `least_risk`, and is that of a `deciding` need.
 pub data Candidate { schedule: Schedule, least_risk: F64, deciding: List<Need> }
-
-// For each need, the odds of each shortfall, or the risk from it.
-type ByNeed = List<List<F64>>
-
-// For each transition, the risk from each shortfall if that one's window comes first. It's none if
-// no schedule with the budget in question begins so.
-type ByWindow = List<List<F64>?>
 
 pub type Shortlist {
   pub readonly goal: Goal,
@@ -103,7 +104,7 @@ pub fn Shortlist.new(
     seen: Set(),
   }
 
-  shortlist.record(nothing_left, needs.map(need => risks_at_end(need)))
+  shortlist.record(nothing_left, shortlist.risks_at_end())
   shortlist
 }
 
@@ -119,11 +120,35 @@ fn Shortlist.record(edit self, budget: Budget, take floors: ByNeed) {
   }
 }
 
-// For each need, the floors of this budget by its first window.
-fn Shortlist.floors_by_window(self, budget: Budget) -> List<ByWindow> {
-  List.filled_by(@needs.size, at => parallel.map(@transitions, transition => {
-    transition.risks_before((try @floors.get(budget.without(transition.window)))[at], @needs[at])
-  }))
+pub fn Shortlist.odds_at_start(self) -> ByNeed { @needs.map(need => odds_at_start(need)) }
+
+pub fn Shortlist.risks_at_end(self) -> ByNeed { @needs.map(need => risks_at_end(need)) }
+
+pub fn Shortlist.odds_after(self, transition: Size, before: ByNeed) -> ByNeed {
+  List.filled_by(@needs.size, at => @transitions[transition].odds_after(before[at], @needs[at]))
+}
+
+pub fn Shortlist.risks_before(self, transition: Size, after: ByNeed) -> ByNeed {
+  List.filled_by(@needs.size, at => @transitions[transition].risks_before(after[at], @needs[at]))
+}
+
+pub fn Shortlist.plain_floor(self, budget: Budget) -> read ByNeed {
+  @floors.get(budget) else panic("a budget is recorded before it's used")
+}
+
+// Each window that a schedule with this budget can begin with, and its one floor.
+pub fn Shortlist.plain_steps(self, budget: Budget) -> List<Step> {
+  var steps = List<Step>()
+  for step in take parallel.filled_by(@transitions.size, at => @plain_step(budget, at)) {
+    steps.push(take step else continue)
+  }
+
+  steps
+}
+
+fn Shortlist.plain_step(self, budget: Budget, transition: Size) -> Step? {
+  later = try @floors.get(budget.without(@transitions[transition].window))
+  Step { transition, floors: [@risks_before(transition, later)] }
 }
 
 // Returns each budget that some permitted schedule has, in order of length and then of rounds.
@@ -131,86 +156,130 @@ pub fn Shortlist.next_budget(edit self) -> Budget? {
   claim if result is some(budget) { @allows(budget) }
 
   budget = (try @upcoming.pop_first()).value
-  var floors = List<List<F64>>()
-  for at, by_window in @floors_by_window(budget) {
-    var floor = List.filled(@needs[at].needed + 1, F64.infinity())
-    for after_window in by_window {
-      for shortfall, risk in after_window else continue {
-        floor[shortfall] = min(floor[shortfall], risk)
-      }
-    }
-
-    floors.push(floor)
-  }
+  var floors = @needs.map(need => List.filled(need.needed + 1, F64.infinity()))
+  for step in @plain_steps(budget) { lower(edit floors, step.floors[0]) }
 
   @record(budget, floors)
   budget
 }
 
+// What the search of some budgets has come up with so far.
+data Findings { found: List<Candidate> = [], risk_to_beat: F64, held_by_one_meter: Opening? = none }
+
 // Lists the schedules that may be the safest of all that have one of these budgets, if their risk
 // may be `max_risk` or less. Of several that are just as safe, it may leave out those that lose the
 // tie. The budgets have to be ones that `next_budget` has returned, in that order.
-pub fn Shortlist.candidates(self, budgets: [Budget], max_risk: F64) -> List<Candidate> {
+pub fn Shortlist.candidates(
+  self,
+  budgets: [Budget],
+  max_risk: F64,
+  patience: Size = usual_patience,
+) -> List<Candidate> {
   proved require every budget in budgets { @allows(budget) }
   claim every candidate in result { @permits(candidate.schedule) }
 
+  var findings = Findings { risk_to_beat: max_risk }
+  var plain = Routes()  // Many openings leave the same budget, so their steps are kept.
+  for start in reverse most_hopeful_last(budgets.map(budget => @start(budget))) {
+    if not @try_all(start, edit plain, patience, edit findings) {
+      @try_narrower(start, plain, patience, edit findings)
+    }
+  }
+
+  var found = take findings.found
+  found.retain(candidate => candidate.least_risk <= findings.risk_to_beat)
+  found
+}
+
+// Narrows the routes of one budget, until there are few enough schedules to try them all.
+fn Shortlist.try_narrower(
+  self,
+  start: Opening,
+  plain: Routes,
+  patience: Size,
+  edit findings: Findings,
+) {
+  var routes = @pass(start.whole, findings.risk_to_beat, first_tolerance).narrow(plain, start.whole)
+  var tolerance = first_tolerance
+  while tolerance > last_tolerance {
+    if @try_all(start, edit routes, patience, edit findings) { return }
+
+    tolerance /= 3.0
+    routes = @pass(start.whole, findings.risk_to_beat, tolerance).narrow(routes, start.whole)
+  }
+
+  _ = @try_all(start, edit routes, none, edit findings)
+}
+
+fn Shortlist.pass(self, whole: Budget, risk: F64, tolerance: F64) -> Pass {
+  limit = surely_at_most(risk, @most_needed, whole.rounds)
+  Pass { shortlist: self, limit, tolerance: tolerance * risk * (1.0 - risk) }
+}
+
+// Adds the candidates that have the start's budget. If that takes more than `patience` openings
+// for each round, it adds none and returns false, but may still have lowered the risk to beat.
+fn Shortlist.try_all(
+  self,
+  start: Opening,
+  edit routes: Routes,
+  patience: Size?,
+  edit findings: Findings,
+) -> Bool {
+  rounds = start.whole.rounds
   var found = List<Candidate>()
-  var risk_to_beat = max_risk
-  var held_by_one_meter: Opening? = none
-  var next_floors = Map<Budget, List<ByWindow>>()  // Many openings leave the same budget.
-  var unfinished = most_hopeful_last(budgets.map(budget => @start(budget)))
+  var unfinished: List<Opening> = [start]
+  var tried = 0
   while unfinished.pop() is some(opening) {
     invariant every candidate in found { @permits(candidate.schedule) }
     invariant every each in unfinished { @can_finish(each) }
 
-    rounds = opening.whole.rounds
     least_risk = surely_at_least(opening.floor, @most_needed, rounds)
-    if least_risk > risk_to_beat { continue }
-    if held_by_one_meter is some(held) and opening.loses_to(held, @goal.timing) { continue }
-
-    if opening.rest == nothing_left {
-      deciding = @deciding_needs(opening, least_risk)
-      if deciding.all(need => need.meters() == 1) { held_by_one_meter = opening }
-
-      found.push(Candidate { schedule: opening.windows, least_risk, deciding })
-      risk_to_beat = min(risk_to_beat, surely_at_most(opening.floor, @most_needed, rounds))
+    if least_risk > findings.risk_to_beat { continue }
+    if findings.held_by_one_meter is some(held) and opening.loses_to(held, @goal.timing) {
       continue
     }
 
+    if opening.rest == nothing_left {
+      deciding = @deciding_needs(opening, least_risk)
+      if deciding.all(need => need.meters() == 1) { findings.held_by_one_meter = opening }
+
+      found.push(Candidate { schedule: opening.windows, least_risk, deciding })
+      most_risk = surely_at_most(opening.floor, @most_needed, rounds)
+      findings.risk_to_beat = min(findings.risk_to_beat, most_risk)
+      continue
+    }
+
+    tried += 1
+    if patience is some(most) and tried > most * rounds { return false }
+
     var longer = List<Opening>()
-    floors = next_floors.get_or_insert_by(opening.rest, () => @floors_by_window(opening.rest))
-    for at, transition in @transitions {
+    limit = surely_at_most(findings.risk_to_beat, @most_needed, rounds)
+    for step in routes.get_or_insert_by(opening.rest, () => @plain_steps(opening.rest)) {
       invariant every each in longer { @can_finish(each) }
 
-      risk = worst_floor(opening.odds, floors, at) else continue
-      if surely_at_least(risk, @most_needed, rounds) > risk_to_beat { continue }
-
+      floor = lowest_floor(opening.odds, step.floors, limit) else continue
+      window = @transitions[step.transition].window
       longer.push(Opening {
-        windows: opening.windows + [transition.window],
-        odds: List.filled_by(
-          @needs.size,
-          need => transition.odds_after(opening.odds[need], @needs[need]),
-        ),
+        windows: opening.windows + [window],
+        odds: @odds_after(step.transition, opening.odds),
         whole: opening.whole,
-        rest: opening.rest.without(transition.window),
-        floor: risk,
+        rest: opening.rest.without(window),
+        floor,
       })
     }
 
     unfinished.append(most_hopeful_last(longer))
   }
 
-  found.retain(candidate => candidate.least_risk <= risk_to_beat)
-  found
+  findings.found.append(found)
+  true
 }
 
 fn Shortlist.start(self, budget: Budget) -> Opening {
-  floors = @floors.get(budget) else panic("a budget is recorded before it's used")
   var floor = 0.0
-  for at, need in @needs { floor = max(floor, floors[at][need.needed]) }
+  for at, risks in @plain_floor(budget) { floor = max(floor, risks[@needs[at].needed]) }
 
-  odds = @needs.map(need => odds_at_start(need))
-  Opening { windows: [], odds, whole: budget, rest: budget, floor }
+  Opening { windows: [], odds: @odds_at_start(), whole: budget, rest: budget, floor }
 }
 
 // The needs whose risk may be the worst, for a finished schedule whose worst is `least_risk` or
@@ -233,16 +302,6 @@ fn most_hopeful_last(take openings: List<Opening>) -> List<Opening> {
   openings.sort_by(opening => opening.floor)
   openings.reverse()
   openings
-}
-
-// The highest floor from these odds, if the transition at this position comes next.
-fn worst_floor(odds: ByNeed, floors: [ByWindow], transition: Size) -> F64? {
-  var worst = 0.0
-  for at, by_window in floors {
-    worst = max(worst, overall_risk(odds[at], try by_window[transition]))
-  }
-
-  worst
 }
 
 // The first windows of a schedule, the odds of each shortfall after them, the schedule's budget and

@@ -1,0 +1,197 @@
+// Raises the floors of one budget, when they're too low to rule out enough of its schedules.
+//
+// A plain floor takes the best ending for each shortfall by itself, though a schedule has to use
+// one ending for all of them, and for every size. With much noise, or with sizes that want
+// different windows, millions of schedules fit in that gap. So here what's left of a budget has
+// several floors, each for a group of endings that are much alike.
+//
+// There would be too many groups, if we didn't drop the endings that no opening can use. So the
+// openings are grouped first, in the same way. Each pass drops some of both, which lets the next
+// afford smaller groups. The grouping only affects the speed: a group is never riskier than any of
+// its members, so a schedule is only dropped if it's surely too risky.
+import parallel
+import ./estimate { from_odds_of_at_least, odds_of_at_least, overall_risk }
+import ./shortlist { Budget, Shortlist, nothing_left }
+
+// For each need, the odds of each shortfall, or the risk from it.
+pub type ByNeed = List<List<F64>>
+
+// A window that may come next, by the position of its transition. Each ending that begins with it
+// is at least as risky as one of the floors, from every shortfall.
+pub data Step { transition: Size, floors: List<ByNeed> }
+
+// The steps that are worth trying, by what's left of the budget. Where there's no entry, they're
+// the shortlist's plain ones.
+pub type Routes = Map<Budget, List<Step>>
+
+// The lowest worst risk that these odds have with any of the floors, if that's within the limit.
+pub fn lowest_floor(odds: ByNeed, floors: [ByNeed], limit: F64) -> F64? {
+  var lowest: F64? = none
+  for floor in floors {
+    lowest = worst_risk(odds, floor, lowest else limit) else continue
+  }
+
+  lowest
+}
+
+// It's none if it's over the limit. The smallest size is last, and is the quickest to try.
+fn worst_risk(odds: ByNeed, risks: ByNeed, limit: F64) -> F64? {
+  var worst = 0.0
+  for need in reverse 0..odds.size {
+    worst = max(worst, overall_risk(odds[need], risks[need]))
+    if worst > limit { return none }
+  }
+
+  worst
+}
+
+// One pass over the routes of a budget, which drops those whose estimated risk is over `limit`.
+// `tolerance` is roughly how much lower a group's risk may be than that of its best member.
+pub data Pass { shortlist: read Shortlist, limit: F64, tolerance: F64 }
+
+// The odds after each group of the openings that leave `rest`, and the transitions that one of
+// them can go on with.
+data Stop { rest: Budget, openings: List<ByNeed>, transitions: List<Size> }
+
+// Returns routes with higher floors, which still have every schedule that's within the limit.
+pub fn Pass.narrow(self, routes: Routes, whole: Budget) -> Routes {
+  var narrowed = Routes()
+  var endings = Map.of_pairs([(nothing_left, List.filled(1, @shortlist.risks_at_end()))])
+  for stops in reverse @stops_by_round(routes, whole) {
+    for (rest, steps, floors) in take parallel.map(stops, stop => @endings_from(stop, endings)) {
+      narrowed[rest] = steps
+      endings[rest] = floors
+    }
+  }
+
+  narrowed
+}
+
+fn Pass.stops_by_round(self, routes: Routes, whole: Budget) -> List<List<Stop>> {
+  var by_round = List<List<Stop>>()
+  var arrivals = Map.of_pairs([(whole, List.filled(1, @shortlist.odds_at_start()))])
+  for _ in 0..whole.rounds {
+    visits = parallel.map(arrivals.keys(), rest => {
+      odds = arrivals.get(rest) else panic("that's one of its keys")
+      if routes.get(rest) is some(steps) {
+        @visit(rest, odds, steps)
+      } else {
+        @visit(rest, odds, @shortlist.plain_steps(rest))
+      }
+    })
+
+    arrivals = Map()
+    var stops = List<Stop>()
+    for (stop, departures) in take visits {
+      stops.push(stop)
+      for (rest, odds) in take departures { arrivals.get_or_insert(rest, []).append(odds) }
+    }
+
+    by_round.push(stops)
+  }
+
+  by_round
+}
+
+// Groups the openings that leave `rest`, and lists where each step takes those that can use it.
+fn Pass.visit(
+  self,
+  rest: Budget,
+  arrivals: [ByNeed],
+  steps: [Step],
+) -> (Stop, List<(Budget, List<ByNeed>)>) {
+  var stop = Stop { rest, openings: @grouped_openings(arrivals, rest), transitions: [] }
+  var departures = List<(Budget, List<ByNeed>)>()
+  for step in steps {
+    var after = List<ByNeed>()
+    for odds in stop.openings {
+      if step.floors.any(floor => worst_risk(odds, floor, @limit) is not none) {
+        after.push(@shortlist.odds_after(step.transition, odds))
+      }
+    }
+
+    if after.is_empty() { continue }
+
+    stop.transitions.push(step.transition)
+    departures.push((rest.without(@shortlist.transitions[step.transition].window), after))
+  }
+
+  (stop, departures)
+}
+
+// Puts each of the stop's windows before the endings that can follow it. Returns those that one of
+// its openings can use, both as steps and in groups.
+fn Pass.endings_from(
+  self,
+  stop: Stop,
+  endings: Map<Budget, List<ByNeed>>,
+) -> (Budget, List<Step>, List<ByNeed>) {
+  var steps = List<Step>()
+  for transition in stop.transitions {
+    rest = stop.rest.without(@shortlist.transitions[transition].window)
+    later = endings.get(rest) else panic("each stop leads to those of the next round")
+    var floors = later.map(risks => @shortlist.risks_before(transition, risks))
+    floors.retain(floor => stop.openings.any(odds => worst_risk(odds, floor, @limit) is not none))
+    if not floors.is_empty() { steps.push(Step { transition, floors }) }
+  }
+
+  groups = @grouped(steps.flat_map(step => step.floors), stop.openings[0])
+  (stop.rest, steps, groups)
+}
+
+// A greater shortfall is never less risky, since one more waiting meter can only add collisions. So
+// an opening is at least as safe as another if it has lower odds of each shortfall or more.
+fn Pass.grouped_openings(self, openings: [ByNeed], rest: Budget) -> List<ByNeed> {
+  weights = @shortlist.plain_floor(rest).map(risks => {
+    List.filled_by(risks.size, at => if at == 0 { 0.0 } else { risks[at] - risks[at - 1] })
+  })
+
+  @grouped(openings.map(by_need => by_need.map(odds => odds_of_at_least(odds))), weights)
+    .map(by_need => by_need.map(odds => from_odds_of_at_least(odds)))
+}
+
+// Puts the members in groups, safest first, and returns each group's lowest figures. The weights
+// say about how much each figure adds to the risk.
+fn Pass.grouped(self, members: [ByNeed], weights: ByNeed) -> List<ByNeed> {
+  var by_risk = List.filled_by(members.size, at => (total(members[at], weights), at))
+  by_risk.sort_by(entry => entry.0)
+
+  var groups = List<Group>()
+  for (_, at) in by_risk {
+    member = members[at]
+    if edit groups.first_where(group => group.can_take(member, weights, @tolerance))
+        is some(group) {
+      lower(edit group.lowest, member)
+    } else {
+      groups.push(Group { first: member, lowest: member })
+    }
+  }
+
+  groups.map(group => group.lowest)
+}
+
+fn total(figures: ByNeed, weights: ByNeed) -> F64 {
+  var sum = 0.0
+  for need, weight in weights { sum += overall_risk(weight, figures[need]) }
+  sum
+}
+
+data Group { first: ByNeed, lowest: ByNeed }
+
+simd fn Group.can_take(self, member: ByNeed, weights: ByNeed, tolerance: F64) -> Bool {
+  for need in reverse 0..weights.size {
+    (first, lowest, figures) = (@first[need][..], @lowest[need][..], member[need][..])
+    var loss = 0.0
+    for at, weight in weights[need] { loss += weight * (first[at] - min(lowest[at], figures[at])) }
+    if loss > tolerance { return false }
+  }
+
+  true
+}
+
+// Lowers each figure to the other's, where that's lower.
+pub simd fn lower(edit figures: ByNeed, other: ByNeed) {
+  for need, edit row in figures {
+    for at, edit figure in row { figure = min(figure, other[need][at]) }
+  }
+}

@@ -1,0 +1,85 @@
+import ./contest { Window }
+import ./estimate { nearest_float }
+import ./forecast { Schedule, Sizes, assess }
+import ./fraction { Fraction }
+import ./goal { Goal }
+import ./models { every_schedule }
+
+fn shortlist_up_to(
+  whole: Budget,
+  sizes: Sizes,
+  goal: Goal,
+  windows: [Window],
+  noise: Fraction,
+) -> Shortlist {
+  var shortlist = Shortlist(sizes, goal, windows, noise, whole.rounds)
+  while shortlist.next_budget() is some(budget) and budget != whole {}
+
+  shortlist
+}
+
+// The highest floor that the routes give this schedule on its way, or none if they've dropped it.
+fn highest_floor(shortlist: Shortlist, routes: Routes, schedule: Schedule) -> F64? {
+  var rest = Budget { slots: schedule.sum(), rounds: schedule.size }
+  var odds = shortlist.odds_at_start(), highest = 0.0
+  for window in schedule {
+    step = try (try routes.get(rest)).first_where(
+      each => shortlist.transitions[each.transition].window == window
+    )
+    highest = max(highest, try lowest_floor(odds, step.floors, F64.infinity()))
+    odds = shortlist.odds_after(step.transition, odds)
+    rest = rest.without(window)
+  }
+
+  highest
+}
+
+type Few = Int where 1 <= it <= 9
+type Slots = Int where 1 <= it <= 9
+type Percent = Int where 1 <= it <= 100
+type Digits = Int where 0 <= it <= 5
+
+test "however they're grouped, no schedule within the limit is dropped or has a floor above its risk" (
+  sizes: [Few; 2],
+  narrowest: Slots,
+  picks: [Slots; 4],
+  noise_percent: Percent,
+  share: Percent,
+  digits: [Digits; 3],
+) {
+  windows: List<Window> = List.filled_by(4, at => narrowest + at)
+  picked: Schedule = picks.map(pick => windows[pick % 4])
+  whole = Budget { slots: picked.sum(), rounds: 4 }
+  (noise, goal) = (Fraction(noise_percent - 1, 100), Goal { share: Fraction(share, 100) })
+  both: Sizes = [sizes[0], sizes[1]]
+  risks = Map.of(
+    every_schedule(windows, 4).filter(each => each.size == 4 and each.sum() == whole.slots),
+    each => (each, nearest_float(assess(each, both, noise, goal).worst().goal_odds.complement())),
+  )
+
+  max_risk = risks.get(picked) else panic("it has that budget")
+  shortlist = shortlist_up_to(whole, both, goal, windows, noise)
+  var routes = Routes()
+  for places in digits {
+    tolerance = max_risk * 0.1.powi(places)
+    routes = Pass { shortlist, limit: max_risk * (1.0 + 1e-12), tolerance }.narrow(routes, whole)
+    for schedule, risk in risks {
+      if risk > max_risk { continue }
+
+      expect highest_floor(shortlist, routes, schedule) is some(floor)
+        and floor <= risk * (1.0 + 1e-12)
+    }
+  }
+}
+
+// A separate program found the safest, by trying every schedule with this budget.
+test "small enough groups drop every schedule that's over the limit" {
+  (whole, noise) = (Budget { slots: 23, rounds: 6 }, Fraction(2, 5))
+  safest: Schedule = [6, 5, 4, 4, 3, 1]
+  risk = nearest_float(assess(safest, [5], noise).worst().goal_odds.complement())
+  shortlist = shortlist_up_to(whole, [5], Goal {}, List.filled_by(8, at => at + 1), noise)
+  pass = Pass { shortlist, limit: risk * (1.0 + 1e-12), tolerance: 0.0 }
+  routes = pass.narrow(Routes(), whole)
+  expect highest_floor(shortlist, routes, safest) is not none
+  expect routes.values().map(steps => steps.size).sum() == safest.size
+}
