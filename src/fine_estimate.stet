@@ -40,6 +40,92 @@ fn Transition.odds_after(self, before: [Nat]) -> List<Nat> {
   after.map(chance => chance.shr(@places))
 }
 
+fn Transition.risks_before(self, after: [Nat]) -> List<Nat> {
+  List.filled_by(after.size, shortfall => {
+    var risk = nat(0)
+    for heard, share in @odds[shortfall] { risk = risk.add(share.mul(after[shortfall - heard])) }
+    risk.shr(@places)
+  })
+}
+
+// Two slots hear one of n meters with a chance of about 1 / 2^n, and the order of two such rounds
+// matters by the square of that. Fewer places would only leave more candidates.
+pub fn places_for(meters: Size) -> Size { 2 * meters + 128 }
+
+// For each need, the odds of each shortfall, or the risk from it.
+pub type FineByNeed = List<List<Nat>>
+
+// Takes several needs through rounds, forward or backward.
+pub type Estimator {
+  pub readonly needs: List<Need>,
+  pub readonly noise: Fraction,
+  places: Size,
+  transitions: Map<Window, List<Transition>>,
+}
+
+pub fn Estimator.new(needs: [Need], noise: Fraction) -> Estimator {
+  Estimator { needs, noise, places: 0, transitions: Map() }
+}
+
+// Gets ready for these windows, with enough places to tell apart risks that are near the given one.
+pub fn Estimator.prepare(edit self, windows: [Window], risk: F64) {
+  largest = @needs.map(need => need.meters()).max() else panic("there's at least one size")
+  places = places_for(largest) + ((-risk.log2()).to_int() else panic("the risk is above 0"))
+  if places > @places {
+    @places = places
+    @transitions.clear()
+  }
+
+  for window in windows {
+    if @transitions.has(window) { continue }
+
+    @transitions[window] = parallel.map(@needs, need => Transition(window, @noise, need, @places))
+  }
+}
+
+fn Estimator.transition(self, window: Window, need: Size) -> read Transition {
+  (@transitions.get(window) else panic("it was prepared for this window"))[need]
+}
+
+pub fn Estimator.odds_at_start(self) -> FineByNeed {
+  @needs.map(need => List.filled(need.needed, nat(0)) + [nat(1).shl(@places)])
+}
+
+pub fn Estimator.risks_at_end(self) -> FineByNeed {
+  @needs.map(need => List.filled(1, nat(0)) + List.filled(need.needed, nat(1).shl(@places)))
+}
+
+pub fn Estimator.odds_after(self, window: Window, before: FineByNeed) -> FineByNeed {
+  List.filled_by(before.size, at => @transition(window, at).odds_after(before[at]))
+}
+
+pub fn Estimator.risks_before(self, window: Window, after: FineByNeed) -> FineByNeed {
+  List.filled_by(after.size, at => @transition(window, at).risks_before(after[at]))
+}
+
+// For each need, weighs the risk from each shortfall by its odds.
+pub fn Estimator.risks(self, odds: FineByNeed, risks: FineByNeed) -> List<Nat> {
+  List.filled_by(odds.size, at => {
+    var sum = nat(0)
+    for shortfall, chance in odds[at] { sum = sum.add(chance.mul(risks[at][shortfall])) }
+    sum.shr(@places)
+  })
+}
+
+// The most by which a risk can be too low, after going forward through so many rounds.
+pub fn Estimator.margin(self, rounds: Size) -> Nat {
+  margin(@needs.map(need => need.needed).max() else panic("there's at least one size"), rounds)
+}
+
+// Lowers each figure to the other's, where that's lower.
+pub fn lower(edit figures: FineByNeed, other: FineByNeed) {
+  for need, edit row in figures {
+    for at, edit figure in row {
+      if other[need][at].compare(figure) < 0 { figure = other[need][at] }
+    }
+  }
+}
+
 // Estimates the risk of each list of windows. None is too high, or too low by more than `margin`.
 pub fn risks(
   schedules: [List<Window>],

@@ -26,3 +26,29 @@ test "the exact risk is from the estimate up to its margin above, however schedu
     expect exact.compare(Fraction { numerator: most, denominator: nat(2).pow(places) }) <= 0
   }
 }
+
+test "an estimator is never too high in either direction, and has places to spare for a low risk" (
+  needed: Few,
+  spare: Few,
+  windows: [Slots; 4],
+  percent: Percent,
+  split: u8,
+) {
+  (need, noise) = (Need { needed, spare: spare - 1 }, Fraction(percent, 100))
+  schedule: List<Window> = windows.map(window => window)
+  var estimator = Estimator([need], noise)
+  estimator.prepare(schedule[..2], 0.5)
+  estimator.prepare(schedule, 1e-30)
+  expect estimator.places > places_for(need.meters()) + 90
+
+  var odds = estimator.odds_at_start(), later = estimator.risks_at_end()
+  for window in schedule[..Int(split) % 5] { odds = estimator.odds_after(window, odds) }
+  for window in reverse schedule[Int(split) % 5..] { later = estimator.risks_before(window, later) }
+
+  goal = Goal { share: Fraction(needed, need.meters()) }
+  exact = forecast(need.meters(), schedule, noise, goal).goal_odds.complement()
+  (least, one) = (estimator.risks(odds, later)[0], nat(2).pow(estimator.places))
+  expect exact.compare(Fraction { numerator: least, denominator: one }) >= 0
+  expect exact.compare(Fraction { numerator: least.add(estimator.margin(5)), denominator: one })
+    <= 0
+}

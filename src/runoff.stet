@@ -6,7 +6,7 @@
 import big { Nat }
 import ./contest { Window }
 import ./fine_estimate
-import ./forecast { Schedule, length }
+import ./forecast { length }
 import ./fraction { Fraction, nat }
 import ./goal { Need }
 import ./shortlist { Candidate }
@@ -49,10 +49,7 @@ fn worst_risks(candidates: [Candidate], noise: Fraction) -> (List<Nat>, Nat) {
   needs = Set.of(candidates.flat_map(each => each.deciding)).keys()
   rounds = candidates.map(each => each.schedule.size).max() else panic("there are candidates")
   largest = needs.map(need => need.meters()).max() else panic("some need decides")
-
-  // Two slots hear one of n meters with a chance of about 1 / 2^n, and the order of two such rounds
-  // matters by the square of that. Fewer places would only leave more candidates.
-  places = 2 * largest + 128
+  places = fine_estimate.places_for(largest)
 
   var worst = List.filled(candidates.size, nat(0))
   for need in needs {
@@ -69,7 +66,7 @@ fn worst_risks(candidates: [Candidate], noise: Fraction) -> (List<Nat>, Nat) {
 
 // Windows that give this need exactly the odds that the schedule does. They're the same for
 // schedules that only differ in ways that can't matter to it.
-fn essence(schedule: Schedule, need: Need, noise: Fraction) -> List<Window> {
+pub fn essence(schedule: [Window], need: Need, noise: Fraction) -> List<Window> {
   if need.meters() == 1 { return List.filled(schedule.size, 1) }
 
   // A single slot can only hear the very last meter, and only noise can leave just one waiting.

@@ -1,4 +1,4 @@
-import ./forecast { forecast }
+import ./forecast { Schedule, forecast }
 import ./goal { Goal }
 import ./models { Noise }
 

@@ -282,6 +282,21 @@ test "the safest schedule makes the best use of the slots that are left over" {
   expect safest is not none and safest == safest_by_trying_all(problem)
 }
 
+// The windows of 2 and 3 are there for the small size, and either size may be the worst.
+test "beside a small size, the best order is found though a float can't tell it from the others" {
+  set_time_limit(120s)
+  problem = Problem {
+    sizes: [each(1, 2, 3), 100],
+    noise: Fraction(1, 2),
+    windows: [each(1, 3), 2, 48],
+    retries: 3,
+    target: Fraction(each(85, 93), 100),
+    goal: Goal { share: Fraction(each(6, 8), 100) },
+  }
+
+  expect best_windows(problem) == best_by_trying_all(problem)
+}
+
 // The estimates round at every step, and here any error upward would lose the best schedule.
 test "a schedule is still found when the target is its exact odds" {
   problem = Problem {

@@ -10,9 +10,11 @@ import ./contest { Window }
 import ./estimate {
   Transition, odds_at_start, overall_risk, risks_at_end, surely_at_least, surely_at_most,
 }
+import ./fine_estimate { Estimator }
 import ./forecast { Schedule, Sizes }
 import ./fraction { Fraction }
 import ./goal { Goal, Need }
+import ./orders { keep_best_orders }
 import ./outcomes { ends_in_time }
 import ./routes { ByNeed, Pass, Routes, Step, lower, lowest_floor }
 import ./timing { Length, Timing }
@@ -20,9 +22,8 @@ import ./timing { Length, Timing }
 // How many openings to try for each round of a budget, before narrowing its routes.
 pub const usual_patience = 30
 
-// These are shares of the risk to beat, or of the odds if they're lower.
-const first_tolerance = 0.03
-const last_tolerance = 1e-9
+// The tolerance of each pass, as a share of the risk to beat, or of the odds if they're lower.
+const tolerances = [3e-2, 1e-2, 3e-3, 1e-3, 3e-4, 1e-4, 1e-5, 1e-7, 1e-10]
 
 // The exact totals of a schedule, or of the part of it that's left.
 pub data Budget { slots: i128, rounds: Int }
@@ -40,12 +41,17 @@ pub fn Budget.without(self, window: Window) -> Budget {
   Budget { slots: @slots - window, rounds: @rounds - 1 }
 }
 
+pub fn Budget.left_by(self, windows: [Window]) -> Budget {
+  Budget { slots: @slots - windows.sum(window => i128(window)), rounds: @rounds - windows.size }
+}
+
 // The schedule's exact worst risk is no lower than `least_risk`, and is that of a `deciding` need.
 pub data Candidate { schedule: Schedule, least_risk: F64, deciding: List<Need> }
 
 pub type Shortlist {
   pub readonly goal: Goal,
-  needs: List<Need>,
+  pub readonly noise: Fraction,
+  pub readonly needs: List<Need>,
   most_needed: Size,
   pub readonly max_rounds: Int,
   pub readonly transitions: List<Transition>,
@@ -95,6 +101,7 @@ pub fn Shortlist.new(
   largest = sizes.max() else panic("there's at least one size")
   var shortlist = Shortlist {
     goal,
+    noise,
     needs,
     most_needed: needs.map(need => need.needed).max() else panic("there's at least one size"),
     max_rounds,
@@ -180,9 +187,10 @@ pub fn Shortlist.candidates(
 
   var findings = Findings { risk_to_beat: max_risk }
   var plain = Routes()  // Many openings leave the same budget, so their steps are kept.
+  var estimator = Estimator(@needs, @noise)
   for start in reverse most_hopeful_last(budgets.map(budget => @start(budget))) {
     if not @try_all(start, edit plain, patience, edit findings) {
-      @try_narrower(start, plain, patience, edit findings)
+      @try_narrower(start, plain, patience, edit estimator, edit findings)
     }
   }
 
@@ -197,17 +205,23 @@ fn Shortlist.try_narrower(
   start: Opening,
   plain: Routes,
   patience: Size,
+  edit estimator: Estimator,
   edit findings: Findings,
 ) {
-  var routes = @pass(start.whole, findings.risk_to_beat, first_tolerance).narrow(plain, start.whole)
-  var tolerance = first_tolerance
-  while tolerance > last_tolerance {
-    if @try_all(start, edit routes, patience, edit findings) { return }
+  var routes = Routes()
+  for done, tolerance in tolerances {
+    pass = @pass(start.whole, findings.risk_to_beat, tolerance)
+    routes = if done == 0 {
+      pass.narrow(plain, start.whole)
+    } else {
+      pass.narrow(routes, start.whole)
+    }
 
-    tolerance /= 3.0
-    routes = @pass(start.whole, findings.risk_to_beat, tolerance).narrow(routes, start.whole)
+    if @try_all(start, edit routes, patience, edit findings) { return }
   }
 
+  limit = surely_at_most(findings.risk_to_beat, @most_needed, start.whole.rounds)
+  keep_best_orders(edit routes, self, start.whole, limit, edit estimator)
   _ = @try_all(start, edit routes, none, edit findings)
 }
 

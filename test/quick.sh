@@ -39,3 +39,13 @@ expect_odds '99.9999%, with 5 meters'
 expect_best '44,41,38,8,8,8,8,7 (8 rounds, 6.480 s)' \
   --meters 2,4,69 --noise 50% --heard 10% --target 99.99% --windows "$(up_to 64)" --deadline 20354ms
 expect_odds '99.9903%, with 69 meters'
+expect_best '90,77,65,55,47,4,3,2 (8 rounds, 13.720 s)' \
+  --meters 2,100 --noise 30% --heard 50% --target 99.9999% --windows "$(up_to 128)"
+
+# With few windows and many retries, their order decides, by less than a float can show. It makes no
+# difference to 2 meters, so if they're the worst, the narrow windows win the tie by coming first.
+few='1,2,4,8,16,32,64,128,256,512'
+expect_best '256,256,256,256,128,4,4,4,4,4,4,4,4,2 (14 rounds, 47.440 s)' \
+  --meters 2,300 --noise 50% --heard 50% --target 99.9999% --windows $few --retries 15
+expect_best '2,2,2,2,2,2,2,2,256,256,256,128,128,128,64,64 (16 rounds, 51.840 s)' \
+  --meters 2,300 --noise 52% --heard 50% --target 99.9999% --windows $few --retries 15

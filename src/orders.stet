@@ -1,0 +1,161 @@
+// Drops the routes that only put the same windows in a worse order.
+//
+// A narrow window that's there for a small size may do less for a large one than a float can show,
+// and order doesn't matter at all to a size that needs just one meter. So millions of orders may be
+// left, however high the floors are. But orders of the same windows share most of their work, which
+// makes it cheap to give them floors of their own, to hundreds of binary places.
+import big { Nat }
+import parallel
+import ./contest { Window }
+import ./estimate { from_odds_of_at_least, odds_of_at_least }
+import ./fine_estimate { Estimator, FineByNeed }
+import ./fraction { nat }
+import ./goal { Need }
+import ./routes { ByNeed, Routes, lower, lowest_floor }
+import ./runoff { essence }
+import ./shortlist { Budget, Shortlist }
+
+// The windows of some rounds, in ascending order.
+type Mix = List<Window>
+
+// Keeps just the steps of the orders that may be the best of their windows.
+pub fn keep_best_orders(
+  edit routes: Routes,
+  shortlist: Shortlist,
+  whole: Budget,
+  limit: F64,
+  edit estimator: Estimator,
+) {
+  moves = moves_by_round(routes, shortlist, whole, limit)
+  var kept = Set<(Budget, Window)>()
+  for mix in Set.of(moves[whole.rounds - 1].map(move => move.to)) {
+    estimator.prepare(mix, limit)
+    for order in best_orders(mix, moves, estimator) {
+      for done, window in order { kept.add((whole.left_by(order[..done]), window)) }
+    }
+  }
+
+  for rest, edit steps in routes {
+    steps.retain(step => kept.has((rest, shortlist.transitions[step.transition].window)))
+  }
+}
+
+// One more window takes an opening from one mix to another.
+data Move { from: Mix, window: Window, to: Mix }
+
+// The moves that a schedule within the limit may make.
+fn moves_by_round(
+  routes: Routes,
+  shortlist: Shortlist,
+  whole: Budget,
+  limit: F64,
+) -> List<List<Move>> {
+  var by_round = List<List<Move>>()
+
+  // These odds are at least as safe as those after any order of the mix.
+  var openings = Map.of_pairs([(Mix(), shortlist.odds_at_start())])
+  for _ in 0..whole.rounds {
+    var moves = List<Move>(), safest = Map<Mix, ByNeed>()
+    for mix, odds in openings {
+      for step in routes.get(whole.left_by(mix)) else panic("narrowed routes have every stop") {
+        if lowest_floor(odds, step.floors, limit) is none { continue }
+
+        window = shortlist.transitions[step.transition].window
+        sums = shortlist.odds_after(step.transition, odds).map(each => odds_of_at_least(each))
+        move = Move { from: mix, window, to: (mix + [window]).sorted() }
+        lower(edit safest.get_or_insert(move.to, sums), sums)
+        moves.push(move)
+      }
+    }
+
+    by_round.push(moves)
+    openings = Map()
+    for mix, sums in safest {
+      openings[mix] = sums.map(each => from_odds_of_at_least(each))
+    }
+  }
+
+  by_round
+}
+
+// The windows that may come next on the way to a whole mix, and the floor for those ways.
+data Ending { next: List<Window>, floor: FineByNeed }
+
+fn endings_toward(whole: Mix, by_round: [List<Move>], estimator: Estimator) -> Map<Mix, Ending> {
+  var endings = Map<Mix, Ending>()
+  endings[whole] = Ending { next: [], floor: estimator.risks_at_end() }
+  for round in reverse by_round {
+    moves = round.filter(move => endings.has(move.to))
+    floors = parallel.map(moves, move => {
+      estimator.risks_before(move.window, (endings.get(move.to) else panic("it has one")).floor)
+    })
+
+    for at, move in moves {
+      edit ending = endings.get_or_insert(move.from, Ending { next: [], floor: floors[at] })
+      ending.next.push(move.window)
+      fine_estimate.lower(edit ending.floor, floors[at])
+    }
+  }
+
+  endings
+}
+
+// Lists the orders of these windows that may be the safest, but perhaps not those that lose a tie.
+fn best_orders(whole: Mix, by_round: [List<Move>], estimator: Estimator) -> List<List<Window>> {
+  endings = endings_toward(whole, by_round, estimator)
+  margin = estimator.margin(whole.size)
+
+  // Any order gives a risk to beat, and widest first gives a good one.
+  var after_widest_first = estimator.odds_at_start()
+  for window in reverse whole {
+    after_widest_first = estimator.odds_after(window, after_widest_first)
+  }
+
+  risk_to_beat = highest(estimator.risks(after_widest_first, estimator.risks_at_end())).add(margin)
+
+  // Orders are tried as the last tie-break ranks them, so of any that are as safe, the first wins.
+  var orders = List<List<Window>>()
+  var seen = Set<(Mix, List<List<Window>>)>()
+  var unfinished = List.filled(1, (List<Window>(), estimator.odds_at_start()))
+  while unfinished.pop() is some((order, odds)) {
+    mix = order.sorted()
+    ending = endings.get(mix) else panic("each order leads to the whole mix")
+    risks = estimator.risks(odds, ending.floor)
+    if highest(risks).compare(risk_to_beat) > 0 { continue }
+    if not seen.add(
+      (copy mix, estimator.needs.map(need => essence(order, need, estimator.noise)))
+    ) {
+      continue
+    }
+
+    if mix == whole {
+      orders.push(order)
+      if no_order_is_safer(risks, estimator.needs, margin) { break }
+    }
+
+    for window in reverse ending.next.sorted() {
+      unfinished.push((order + [window], estimator.odds_after(window, odds)))
+    }
+  }
+
+  orders
+}
+
+// Whether the worst risk is surely that of a size that needs one meter, whatever the order.
+fn no_order_is_safer(risks: [Nat], needs: [Need], margin: Nat) -> Bool {
+  var in_any_order = List<Nat>(), others = List<Nat>()
+  for at, need in needs {
+    if need.needed == 1 { in_any_order.push(risks[at]) } else { others.push(risks[at].add(margin)) }
+  }
+
+  highest(in_any_order).compare(highest(others)) >= 0
+}
+
+fn highest(risks: [Nat]) -> Nat {
+  var found = nat(0)
+  for risk in risks {
+    if risk.compare(found) > 0 { found = risk }
+  }
+
+  found
+}

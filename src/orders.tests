@@ -1,0 +1,35 @@
+import ./fraction { Fraction }
+import ./goal { Goal }
+import ./routes { Pass }
+
+// What's left of the orders of these windows, which have to be the only mix with their budget.
+fn orders_left(windows: [Window], sizes: List<Window>, percent_heard: Int) -> List<List<Window>> {
+  (goal, noise) = (Goal { share: Fraction(percent_heard, 100) }, Fraction(1, 2))
+  whole = Budget { slots: windows.sum(), rounds: windows.size }
+  var shortlist = Shortlist(sizes, goal, Set.of(windows).keys(), noise, whole.rounds)
+  while shortlist.next_budget() is not none {}
+
+  var routes = Pass { shortlist, limit: 1.0, tolerance: 1.0 }.narrow(Routes(), whole)
+  var estimator = Estimator(shortlist.needs, noise)
+  moves = moves_by_round(routes, shortlist, whole, 1.0)
+  estimator.prepare(windows, 1.0)
+  orders = best_orders(windows.sorted(), moves, estimator)
+
+  keep_best_orders(edit routes, shortlist, whole, 1.0, edit estimator)
+  expect routes.values().sum(steps => steps.size) == whole.rounds
+  orders
+}
+
+// With 90 or more waiting, two slots are worth about 1e-25.
+test "of orders that a float can't tell apart, only the safest is left" {
+  expect orders_left([2, 64, 2, 2, 64], [100], 10) == [[64, 64, 2, 2, 2]]
+}
+
+test "if the worst size needs one meter, only the order that wins the tie is left" {
+  expect orders_left([9, 2, 9, 2, 2, 9], [3], 10) == [[2, 2, 2, 9, 9, 9]]
+  expect orders_left([64, 2, 64, 2, 2, 64], [2, 40], 10) == [[2, 2, 2, 64, 64, 64]]
+}
+
+test "that's so too if the orders only differ in single slots, which a large size can't use" {
+  expect orders_left([1, 32, 1, 1, 16], [1, 60], 25) == [[1, 1, 1, 32, 16]]
+}
