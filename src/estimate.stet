@@ -97,6 +97,29 @@ pub fn from_odds_of_at_least(sums: [F64]) -> List<F64> {
   })
 }
 
+// Whether playing this round before the other is as safe as playing it after, but for rounding,
+// whatever the shortfall is and whatever rounds follow.
+pub fn Transition.can_go_before(self, other: Transition, need: Need) -> Bool {
+  for shortfall in 1..=need.needed {
+    start = odds_at_start(Need { ..need, needed: shortfall })
+    before = odds_of_at_least(other.odds_after(@odds_after(start, need), need))
+    after = odds_of_at_least(@odds_after(other.odds_after(start, need), need))
+    for left in 1..=shortfall {
+      if before[left] > surely_at_most(after[left], need.needed, 2) { return false }
+    }
+  }
+
+  true
+}
+
+// Raises an estimate by more than rounding, and any sorting that `can_go_before` allows, can add.
+//
+// A swap can cost three margins for two rounds: one that's allowed, and one for each estimate.
+// That's the margin for eight rounds, and sorting takes fewer than half of `rounds * rounds` swaps.
+pub fn at_most_when_sorted(risk: F64, needed: Size, rounds: Size) -> F64 {
+  surely_at_most(risk, needed, 5 * rounds * rounds + rounds)
+}
+
 // The odds of each shortfall before the first round.
 pub fn odds_at_start(need: Need) -> List<F64> {
   List.filled_by(need.needed + 1, shortfall => if shortfall == need.needed { 1.0 } else { 0.0 })

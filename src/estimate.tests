@@ -62,3 +62,23 @@ test "a negligible risk is dropped, and the upper bound allows for it" {
   expect least_risk(need, [1, 1], noise, split) == 0.0
   expect most_risk(need, [1, 1], noise, split) >= exact_risk(need, [1, 1], noise)
 }
+
+test "a round is only said to go before another if that's as safe, whatever comes around them" (
+  needed: Few,
+  spare: Few,
+  windows: [Slots; 4],
+  percent: Percent,
+) {
+  [before, a, b, after] = windows
+  (need, noise) = (Need { needed, spare: each(0, spare) }, Fraction(percent, 100))
+  if Transition(a, noise, need.meters()).can_go_before(Transition(b, noise, need.meters()), need) {
+    swapped = exact_risk(need, [before, b, a, after], noise)
+    expect exact_risk(need, [before, a, b, after], noise) <= at_most_when_sorted(swapped, needed, 4)
+  }
+}
+
+test "a wider window can go before a narrower one, but not the other way around" {
+  (need, noise) = (Need { needed: 20, spare: each(0, 10) }, Fraction(each(0, 30, 90), 100))
+  (wide, narrow) = (Transition(each(17, 40), noise, 30), Transition(each(4, 16), noise, 30))
+  expect wide.can_go_before(narrow, need) and not narrow.can_go_before(wide, need)
+}

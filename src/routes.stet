@@ -10,6 +10,7 @@
 // afford smaller groups. The grouping only affects the speed: a group is never riskier than any of
 // its members, so a schedule is only dropped if it's surely too risky.
 import parallel
+import ./contest { Window }
 import ./estimate { from_odds_of_at_least, odds_of_at_least, overall_risk }
 import ./shortlist { Budget, Shortlist, nothing_left }
 
@@ -45,15 +46,34 @@ fn worst_risk(odds: ByNeed, risks: ByNeed, limit: F64) -> F64? {
   worst
 }
 
+// The schedules that a first pass starts from. In those that have the windows up to some size last,
+// none of those windows comes before a wider one.
+pub type Scope = last_if_up_to(Size) | only(Set<Window>)
+
+// It's false only if no schedule in scope can begin what's left of its budget with this window.
+fn Scope.allows(self, window: Window, rest: Budget) -> Bool {
+  match self {
+    :last_if_up_to(narrow) => window > narrow or rest.slots <= i128(window) * rest.rounds
+    :only(windows) => windows.has(window)
+  }
+}
+
 // One pass over the routes of a budget, which drops those whose estimated risk is over `limit`.
-// `tolerance` is roughly how much lower a group's risk may be than that of its best member.
-pub data Pass { shortlist: read Shortlist, limit: F64, tolerance: F64 }
+// `tolerance` is roughly how much lower a group's risk may be than that of its best member, as a
+// share of the limit, or of its odds if they're lower.
+pub data Pass {
+  shortlist: read Shortlist,
+  limit: F64,
+  tolerance: F64,
+  scope: Scope = :last_if_up_to(0),
+}
 
 // The odds after each group of the openings that leave `rest`, and the transitions that one of
 // them can go on with.
 data Stop { rest: Budget, openings: List<ByNeed>, transitions: List<Size> }
 
-// Returns routes with higher floors, which still have every schedule that's within the limit.
+// Returns routes with higher floors, which still have every schedule in scope that's within the
+// limit.
 pub fn Pass.narrow(self, routes: Routes, whole: Budget) -> Routes {
   var narrowed = Routes()
   var endings = Map.of_pairs([(nothing_left, List.filled(1, @shortlist.risks_at_end()))])
@@ -76,7 +96,7 @@ fn Pass.stops_by_round(self, routes: Routes, whole: Budget) -> List<List<Stop>> 
       if routes.get(rest) is some(steps) {
         @visit(rest, odds, steps)
       } else {
-        @visit(rest, odds, @shortlist.plain_steps(rest))
+        @visit(rest, odds, @plain_steps(rest))
       }
     })
 
@@ -91,6 +111,17 @@ fn Pass.stops_by_round(self, routes: Routes, whole: Budget) -> List<List<Stop>> 
   }
 
   by_round
+}
+
+fn Pass.plain_steps(self, rest: Budget) -> List<Step> {
+  var steps = List<Step>()
+  for at, transition in @shortlist.transitions {
+    if @scope.allows(transition.window, rest) {
+      steps.push(@shortlist.plain_step(rest, at) else continue)
+    }
+  }
+
+  steps
 }
 
 // Groups the openings that leave `rest`, and lists where each step takes those that can use it.
@@ -156,11 +187,11 @@ fn Pass.grouped(self, members: [ByNeed], weights: ByNeed) -> List<ByNeed> {
   var by_risk = List.filled_by(members.size, at => (total(members[at], weights), at))
   by_risk.sort_by(entry => entry.0)
 
+  max_loss = @tolerance * @limit * (1.0 - @limit)
   var groups = List<Group>()
   for (_, at) in by_risk {
     member = members[at]
-    if edit groups.first_where(group => group.can_take(member, weights, @tolerance))
-        is some(group) {
+    if edit groups.first_where(group => group.can_take(member, weights, max_loss)) is some(group) {
       lower(edit group.lowest, member)
     } else {
       groups.push(Group { first: member, lowest: member })
@@ -178,12 +209,12 @@ fn total(figures: ByNeed, weights: ByNeed) -> F64 {
 
 data Group { first: ByNeed, lowest: ByNeed }
 
-simd fn Group.can_take(self, member: ByNeed, weights: ByNeed, tolerance: F64) -> Bool {
+simd fn Group.can_take(self, member: ByNeed, weights: ByNeed, max_loss: F64) -> Bool {
   for need in reverse 0..weights.size {
     (first, lowest, figures) = (@first[need][..], @lowest[need][..], member[need][..])
     var loss = 0.0
     for at, weight in weights[need] { loss += weight * (first[at] - min(lowest[at], figures[at])) }
-    if loss > tolerance { return false }
+    if loss > max_loss { return false }
   }
 
   true

@@ -61,7 +61,7 @@ test "however they're grouped, no schedule within the limit is dropped or has a 
   shortlist = shortlist_up_to(whole, both, goal, windows, noise)
   var routes = Routes()
   for places in digits {
-    tolerance = max_risk * 0.1.powi(places)
+    tolerance = 0.1.powi(places)
     routes = Pass { shortlist, limit: max_risk * (1.0 + 1e-12), tolerance }.narrow(routes, whole)
     for schedule, risk in risks {
       if risk > max_risk { continue }
@@ -71,6 +71,27 @@ test "however they're grouped, no schedule within the limit is dropped or has a 
     }
   }
 }
+
+fn is_in_scope(schedule: [Window], scope: Scope) -> Bool {
+  whole = Budget { slots: schedule.sum(), rounds: schedule.size }
+  for done, window in schedule {
+    if not scope.allows(window, whole.left_by(schedule[..done])) { return false }
+  }
+
+  true
+}
+
+test "any schedule is in scope once its narrow windows are sorted and put last" (
+  windows: List<Slots>,
+  narrow: Slots,
+) {
+  schedule: List<Window> = windows.map(window => window)
+  sorted = schedule.sorted_by(window => if window > narrow { 0 } else { 1 + narrow - window })
+  expect is_in_scope(sorted, :last_if_up_to(narrow))
+}
+
+expect not is_in_scope([2, 8], :last_if_up_to(2))
+expect is_in_scope([3, 8], :last_if_up_to(2))
 
 // A separate program found the safest, by trying every schedule with this budget.
 test "small enough groups drop every schedule that's over the limit" {

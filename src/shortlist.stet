@@ -8,7 +8,8 @@ import parallel
 import sorted { SortedMap }
 import ./contest { Window }
 import ./estimate {
-  Transition, odds_at_start, overall_risk, risks_at_end, surely_at_least, surely_at_most,
+  Transition, at_most_when_sorted, odds_at_start, overall_risk, risks_at_end, surely_at_least,
+  surely_at_most,
 }
 import ./fine_estimate { Estimator }
 import ./forecast { Schedule, Sizes }
@@ -16,14 +17,17 @@ import ./fraction { Fraction }
 import ./goal { Goal, Need }
 import ./orders { keep_best_orders }
 import ./outcomes { ends_in_time }
-import ./routes { ByNeed, Pass, Routes, Step, lower, lowest_floor }
+import ./routes { ByNeed, Pass, Routes, Scope, Step, lower, lowest_floor }
 import ./timing { Length, Timing }
 
 // How many openings to try for each round of a budget, before narrowing its routes.
 pub const usual_patience = 30
 
-// The tolerance of each pass, as a share of the risk to beat, or of the odds if they're lower.
+// The tolerance of each pass over a budget's routes.
 const tolerances = [3e-2, 1e-2, 3e-3, 1e-3, 3e-4, 1e-4, 1e-5, 1e-7, 1e-10]
+
+// Checking that wider windows can be put last too would take longer than it saves.
+const widest_narrow_window = 16
 
 // The exact totals of a schedule, or of the part of it that's left.
 pub data Budget { slots: i128, rounds: Int }
@@ -61,6 +65,8 @@ pub type Shortlist {
   upcoming: SortedMap<Rank, Budget>,
   // Most budgets can be reached by many windows, and this saves timing them again.
   seen: Set<Budget>,
+  // The windows up to this size are known to do best after any wider ones. It's found when needed.
+  narrow: Size? = none,
 }
   claim @upcoming.is_valid()
   claim every entry in @upcoming.entries() {
@@ -144,7 +150,7 @@ pub fn Shortlist.plain_floor(self, budget: Budget) -> read ByNeed {
 }
 
 // Each window that a schedule with this budget can begin with, and its one floor.
-pub fn Shortlist.plain_steps(self, budget: Budget) -> List<Step> {
+fn Shortlist.plain_steps(self, budget: Budget) -> List<Step> {
   var steps = List<Step>()
   for step in take parallel.filled_by(@transitions.size, at => @plain_step(budget, at)) {
     steps.push(take step else continue)
@@ -153,7 +159,7 @@ pub fn Shortlist.plain_steps(self, budget: Budget) -> List<Step> {
   steps
 }
 
-fn Shortlist.plain_step(self, budget: Budget, transition: Size) -> Step? {
+pub fn Shortlist.plain_step(self, budget: Budget, transition: Size) -> Step? {
   later = try @floors.get(budget.without(@transitions[transition].window))
   Step { transition, floors: [@risks_before(transition, later)] }
 }
@@ -177,7 +183,7 @@ data Findings { found: List<Candidate> = [], risk_to_beat: F64, held_by_one_mete
 // may be `max_risk` or less. Of several that are just as safe, it may leave out those that lose the
 // tie. The budgets have to be ones that `next_budget` has returned, in that order.
 pub fn Shortlist.candidates(
-  self,
+  edit self,
   budgets: [Budget],
   max_risk: F64,
   patience: Size = usual_patience,
@@ -190,7 +196,8 @@ pub fn Shortlist.candidates(
   var estimator = Estimator(@needs, @noise)
   for start in reverse most_hopeful_last(budgets.map(budget => @start(budget))) {
     if not @try_all(start, edit plain, patience, edit findings) {
-      @try_narrower(start, plain, patience, edit estimator, edit findings)
+      if @narrow is none { @narrow = @find_narrow() }
+      @try_narrower(start, patience, edit estimator, edit findings)
     }
   }
 
@@ -199,24 +206,31 @@ pub fn Shortlist.candidates(
   found
 }
 
+// It has always been so that a narrow window does best after a wider one, but that isn't proved.
+fn Shortlist.find_narrow(self) -> Size {
+  holds = parallel.map(@transitions, wider => @transitions.all(narrow => {
+    narrow.window > widest_narrow_window
+      or narrow.window >= wider.window
+      or @needs.all(need => wider.can_go_before(narrow, need))
+  }))
+
+  if holds.has(false) { 0 } else { widest_narrow_window }
+}
+
 // Narrows the routes of one budget, until there are few enough schedules to try them all.
 fn Shortlist.try_narrower(
   self,
   start: Opening,
-  plain: Routes,
   patience: Size,
   edit estimator: Estimator,
   edit findings: Findings,
 ) {
+  scope = Scope.only(@useful_windows(start, patience, edit findings.risk_to_beat))
   var routes = Routes()
-  for done, tolerance in tolerances {
-    pass = @pass(start.whole, findings.risk_to_beat, tolerance)
-    routes = if done == 0 {
-      pass.narrow(plain, start.whole)
-    } else {
-      pass.narrow(routes, start.whole)
-    }
-
+  for tolerance in tolerances {
+    limit = surely_at_most(findings.risk_to_beat, @most_needed, start.whole.rounds)
+    routes =
+      Pass { shortlist: self, limit, tolerance, scope: copy scope }.narrow(routes, start.whole)
     if @try_all(start, edit routes, patience, edit findings) { return }
   }
 
@@ -225,9 +239,25 @@ fn Shortlist.try_narrower(
   _ = @try_all(start, edit routes, none, edit findings)
 }
 
-fn Shortlist.pass(self, whole: Budget, risk: F64, tolerance: F64) -> Pass {
-  limit = surely_at_most(risk, @most_needed, whole.rounds)
-  Pass { shortlist: self, limit, tolerance: tolerance * risk * (1.0 - risk) }
+// The windows that a schedule with the start's budget may have, if it's safe enough. If it is, so
+// is the one with its narrow windows moved last, and there are far fewer routes like that.
+fn Shortlist.useful_windows(
+  self,
+  start: Opening,
+  patience: Size,
+  edit risk_to_beat: F64,
+) -> Set<Window> {
+  var routes = Routes(), trial = Findings { risk_to_beat }
+  for tolerance in tolerances {
+    limit = at_most_when_sorted(trial.risk_to_beat, @most_needed, start.whole.rounds)
+    scope = Scope.last_if_up_to(@narrow else 0)
+    routes = Pass { shortlist: self, limit, tolerance, scope }.narrow(routes, start.whole)
+    _ = @try_all(start, edit routes, patience, edit trial)
+    if trial.held_by_one_meter is not none { break }  // No floor can rule out its ties.
+  }
+
+  risk_to_beat = trial.risk_to_beat
+  Set.of(routes.values().flat_map(steps => steps.map(step => @transitions[step.transition].window)))
 }
 
 // Adds the candidates that have the start's budget. If that takes more than `patience` openings

@@ -49,3 +49,7 @@ expect_best '256,256,256,256,128,4,4,4,4,4,4,4,4,2 (14 rounds, 47.440 s)' \
   --meters 2,300 --noise 50% --heard 50% --target 99.9999% --windows $few --retries 15
 expect_best '2,2,2,2,2,2,2,2,256,256,256,128,128,128,64,64 (16 rounds, 51.840 s)' \
   --meters 2,300 --noise 52% --heard 50% --target 99.9999% --windows $few --retries 15
+
+# A small size, closely spaced windows and many retries, all at once.
+expect_best '92,83,74,66,59,53,47,4,3,3,3,3,3,3,3 (15 rounds, 19.960 s)' \
+  --meters 3,100 --noise 50% --heard 50% --target 99.9999% --windows "$(up_to 128)" --retries 15
