@@ -76,6 +76,8 @@ pub fn best_schedule(problem: Problem) -> Assessment? {
 
   var shortlist = problem.shortlist()
   var max_risk = nearest_float(problem.target.complement())
+  if not shortlist.may_reach(max_risk) { return none }
+
   var best: Assessment? = none
   while shortlist.next_budget() is some(budget) {
     invariant if best is some(found) { found.goal == problem.goal }

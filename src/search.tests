@@ -127,6 +127,14 @@ test "it's found without trying the 100 million schedules that are just as safe"
   expect safest_windows(Problem { ..problem, retries: 7 }) == List.filled(8, 1)
 }
 
+test "a target that no number of slots could reach is given up without trying each number" {
+  problem = quiet([2], List.filled_by(200, at => at + 1), 200, Fraction(99, 100))
+  expect best_windows(Problem { ..problem, noise: Fraction(99, 100) }) is none
+
+  endless = Problem { ..problem, retries: 1 << 55, noise: Fraction(1, 1) }
+  expect best_windows(Problem { ..endless, goal: Goal { deadline: 50us } }) is none
+}
+
 test "a schedule may have more slots than an Int holds" {
   widest = 1 << 56
   problem = Problem { ..quiet([1], [widest], 200, Fraction(1, 2)), noise: Fraction(199, 200) }

@@ -164,6 +164,29 @@ pub fn Shortlist.plain_step(self, budget: Budget, transition: Size) -> Step? {
   Step { transition, floors: [@risks_before(transition, later)] }
 }
 
+// It's false only if no permitted schedule has so low a risk. These floors allow any number of
+// slots, so they take one step for each round, where going through the budgets may take thousands.
+pub fn Shortlist.may_reach(self, max_risk: F64) -> Bool {
+  narrowest = @transitions.map(each => each.window).min() else return false
+  var floors = @risks_at_end()
+  for rounds in 1..=@max_rounds {
+    if not @goal.is_in_time(i128(narrowest) * rounds, rounds) { break }
+
+    by_window = parallel.filled_by(@transitions.size, at => @risks_before(at, floors))
+    floors = copy by_window[0]
+    for other in by_window { lower(edit floors, other) }
+    if surely_at_least(@risk_at_start(floors), @most_needed, rounds) <= max_risk { return true }
+  }
+
+  false
+}
+
+fn Shortlist.risk_at_start(self, risks: ByNeed) -> F64 {
+  var worst = 0.0
+  for at, need in @needs { worst = max(worst, risks[at][need.needed]) }
+  worst
+}
+
 // Returns each budget that some permitted schedule has, in order of length and then of rounds.
 pub fn Shortlist.next_budget(edit self) -> Budget? {
   claim if result is some(budget) { @allows(budget) }
@@ -320,9 +343,7 @@ fn Shortlist.try_all(
 }
 
 fn Shortlist.start(self, budget: Budget) -> Opening {
-  var floor = 0.0
-  for at, risks in @plain_floor(budget) { floor = max(floor, risks[@needs[at].needed]) }
-
+  floor = @risk_at_start(@plain_floor(budget))
   Opening { windows: [], odds: @odds_at_start(), whole: budget, rest: budget, floor }
 }
 
