@@ -9,8 +9,6 @@ import parallel
 import ./contest { Window }
 import ./estimate { from_odds_of_at_least, odds_of_at_least }
 import ./fine_estimate { Estimator, FineByNeed }
-import ./fraction { nat }
-import ./goal { Need }
 import ./routes { ByNeed, Routes, lower, lowest_floor }
 import ./runoff { essence }
 import ./shortlist { Budget, Shortlist }
@@ -102,59 +100,56 @@ fn endings_toward(whole: Mix, by_round: [List<Move>], estimator: Estimator) -> M
 
 // Lists the orders of these windows that may be the safest, but perhaps not those that lose a tie.
 fn best_orders(whole: Mix, by_round: [List<Move>], estimator: Estimator) -> List<List<Window>> {
-  endings = endings_toward(whole, by_round, estimator)
-  margin = estimator.margin(whole.size)
-
   // Any order gives a risk to beat, and widest first gives a good one.
-  var after_widest_first = estimator.odds_at_start()
-  for window in reverse whole {
-    after_widest_first = estimator.odds_after(window, after_widest_first)
+  var odds = estimator.odds_at_start()
+  for window in reverse whole { odds = estimator.odds_after(window, odds) }
+
+  widest_first = estimator.risks(odds, estimator.risks_at_end())
+  var worst = 0
+  for need, risk in widest_first {
+    if risk.compare(widest_first[worst]) > 0 { worst = need }
   }
 
-  risk_to_beat = highest(estimator.risks(after_widest_first, estimator.risks_at_end())).add(margin)
+  margin = estimator.margin(whole.size)
+  endings = endings_toward(whole, by_round, estimator)
+  orders = Orders { endings, estimator, risk_to_beat: widest_first[worst].add(margin) }
 
-  // Orders are tried as the last tie-break ranks them, so of any that are as safe, the first wins.
-  var orders = List<List<Window>>()
+  // If the orders that will do for the worst size are all alike to it, then none can beat the first
+  // for which that size is surely the worst.
+  are_alike =
+    estimator.needs[worst].needed == 1 or orders.within([worst], (found, _) => found > 1).size == 1
+  all_needs: List<Size> = List.filled_by(widest_first.size, need => need)
+  orders.within(all_needs, (_, risks) => {
+    are_alike
+      and all_needs.all(need => need == worst or risks[need].add(margin).compare(risks[worst]) <= 0)
+  })
+}
+
+data Orders { endings: Map<Mix, Ending>, estimator: read Estimator, risk_to_beat: Nat }
+
+// Lists the orders that may beat the risk for the needs at these positions, as the last tie-break
+// ranks them. Of those that are alike to all these needs, it lists only the first. After each, it
+// asks whether to stop, given how many it has and that one's risks.
+fn Orders.within(self, needs: [Size], is_done: fn(Size, [Nat]) -> Bool) -> List<List<Window>> {
+  var found = List<List<Window>>()
   var seen = Set<(Mix, List<List<Window>>)>()
-  var unfinished = List.filled(1, (List<Window>(), estimator.odds_at_start()))
+  var unfinished = List.filled(1, (List<Window>(), @estimator.odds_at_start()))
   while unfinished.pop() is some((order, odds)) {
-    mix = order.sorted()
-    ending = endings.get(mix) else panic("each order leads to the whole mix")
-    risks = estimator.risks(odds, ending.floor)
-    if highest(risks).compare(risk_to_beat) > 0 { continue }
-    if not seen.add(
-      (copy mix, estimator.needs.map(need => essence(order, need, estimator.noise)))
-    ) {
-      continue
-    }
+    ending = @endings.get(order.sorted()) else panic("each order leads to the whole mix")
+    risks = @estimator.risks(odds, ending.floor)
+    if needs.any(need => risks[need].compare(@risk_to_beat) > 0) { continue }
 
-    if mix == whole {
-      orders.push(order)
-      if no_order_is_safer(risks, estimator.needs, margin) { break }
+    essences = needs.map(need => essence(order, @estimator.needs[need], @estimator.noise))
+    if not seen.add((order.sorted(), essences)) { continue }
+
+    if ending.next.is_empty() {
+      found.push(order)
+      if is_done(found.size, risks) { break }
     }
 
     for window in reverse ending.next.sorted() {
-      unfinished.push((order + [window], estimator.odds_after(window, odds)))
+      unfinished.push((order + [window], @estimator.odds_after(window, odds)))
     }
-  }
-
-  orders
-}
-
-// Whether the worst risk is surely that of a size that needs one meter, whatever the order.
-fn no_order_is_safer(risks: [Nat], needs: [Need], margin: Nat) -> Bool {
-  var in_any_order = List<Nat>(), others = List<Nat>()
-  for at, need in needs {
-    if need.needed == 1 { in_any_order.push(risks[at]) } else { others.push(risks[at].add(margin)) }
-  }
-
-  highest(in_any_order).compare(highest(others)) >= 0
-}
-
-fn highest(risks: [Nat]) -> Nat {
-  var found = nat(0)
-  for risk in risks {
-    if risk.compare(found) > 0 { found = risk }
   }
 
   found

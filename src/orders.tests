@@ -33,3 +33,7 @@ test "if the worst size needs one meter, only the order that wins the tie is lef
 test "that's so too if the orders only differ in single slots, which a large size can't use" {
   expect orders_left([1, 32, 1, 1, 16], [1, 60], 25) == [[1, 1, 1, 32, 16]]
 }
+
+test "and if a small size can use them, but is better off than the large one" {
+  expect orders_left([1, 64, 1, 1, 32], [5, 44], 90) == [[1, 1, 1, 64, 32]]
+}
