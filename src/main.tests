@@ -744,3 +744,28 @@ test "the help describes the pause" with scenarios {
       .contains("--pause TIME     the time between one round and the next")
   })
 }
+
+test "noise without a percent sign is said as a percentage, and the report is the same"
+    with scenarios {
+  with_tool(() => {
+    (typed, percent, rest) = each(
+      ("0.5", "50%", "--windows 4,8 --retries 2"),
+      ("0.0250", "2.5%", "--schedule 16,8,4"),
+      ("0.50", "50%", "--schedule 4"),
+      (".001", "0.1%", "--schedule 4"),
+      ("1", "100%", "--schedule 4"),
+    )
+
+    with_sign = run_command("--meters 3 --slot 40ms --noise {percent} {rest}")
+    expect with_sign.stderr == "" and with_sign.stdout != ""
+    expect run_command("--meters 3 --slot 40ms --noise {typed} {rest}")
+      == CommandResult { ..with_sign, stderr: "reconnect: --noise {typed} is read as {percent}\n" }
+  })
+}
+
+test "nothing is said about no noise" with scenarios {
+  with_tool(() => {
+    expect run_command("--meters 1 --slot 1s --noise {each("0", "0.00", "0%")} --schedule 1").stderr
+      == ""
+  })
+}
