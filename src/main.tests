@@ -769,3 +769,24 @@ test "nothing is said about no noise" with scenarios {
       == ""
   })
 }
+
+type Digit = Int where 0 <= it <= 9
+
+test "for any noise without the sign, the percentage is exact and has no needless zeros" (
+  digits: List<Digit>,
+) with scenarios {
+  with_tool(() => {
+    typed = "0.{digits.map(digit => "{digit}").join("")}"
+    stderr = run_command("--meters 1 --slot 1s --noise {typed} --schedule 1").stderr
+    if digits.all(digit => digit == 0) {
+      expect stderr == ""
+      return
+    }
+
+    expect stderr.starts_with("reconnect: --noise {typed} is read as ") and stderr.ends_with("%\n")
+    percent = stderr.cut_text(" as ").1?.trim() else panic("it has those words")
+    expect Chance.read(percent)?.fraction == Chance.read(typed)?.fraction
+    expect percent.starts_with("0.") or (percent[0].is_digit() and percent[0] != '0')
+    expect not (percent.contains(".") and percent.ends_with("0%")) and not percent.ends_with(".%")
+  })
+}
