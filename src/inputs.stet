@@ -25,6 +25,16 @@ pub Chance is Shown, FromText {
   }
 }
 
+pub fn Chance.has_percent_sign(self) -> Bool { @typed.ends_with("%") }
+
+// The exact percentage, without needless zeros. It can't have more decimals than were typed.
+pub fn Chance.percent(self) -> Text {
+  var digits = @fraction.times(Fraction(100, 1)).to_fixed(@typed.size + 1, :down)
+  while digits.ends_with("0") { _ = digits.pop() }
+
+  "{digits.trim_suffix(".")}%"
+}
+
 // A share of the meters, typed as 95%. It needs the sign, so that nobody takes it for a count.
 pub type Share { pub readonly portion: Portion, typed: Text }
 

@@ -158,6 +158,14 @@ fn choose(options: Options) -> (report.Choice, Assessment)? {
   (:longest, assess(List.filled(retries + 1, widest), sizes, noise, goal))
 }
 
+// Points out what may come as a surprise. A line that can't be written is ignored.
+fn warn(options: Options) {
+  noise = options.noise
+  if not noise.has_percent_sign() and not noise.fraction.numerator.is_zero() {
+    io.print_error("reconnect: --noise {noise} is read as {noise.percent()}")
+  }
+}
+
 fn main() -> u8 {
   // The report that's printed is about what was typed.
   claim before report.describe(choice, assessment, target, style) {
@@ -193,6 +201,7 @@ fn main() -> u8 {
   claim after report.describe(_, _, _, _) returned _ { io.write_stdout called }
 
   options = cli.read<Options>("reconnect", reject_repeats: true) catch e { return cli.report(e) }
+  warn(options)
   chosen = choose(options)
   style = report.Style {
     timing: options.goal().timing,
