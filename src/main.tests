@@ -790,3 +790,38 @@ test "for any noise without the sign, the percentage is exact and has no needles
     expect not (percent.contains(".") and percent.ends_with("0%")) and not percent.ends_with(".%")
   })
 }
+
+const size_warning = "reconnect: with over 1,000 meters, this can take minutes or hours\n"
+
+test "a size above 1,000 gets a warning, once, after any line on the noise" with scenarios {
+  with_tool(() => {
+    expect run_command("--meters 1001 --slot 40ms --noise 2% --schedule 1") == CommandResult {
+      exit_code: 1,
+      stderr: size_warning,
+      stdout: """
+        Schedule: 1 (1 round, 0.040 s)
+        Worst odds that all are heard: 0.0000%, with 1,001 meters
+        Target: 99%, missed
+
+        1,001 meters
+        Round  Slots  Ends at   Lone  Collided  Noise  Heard   Waiting  All heard
+            1      1  0.040 s  0.000  1001.000  0.000  0.000  1001.000    0.0000%
+        Average time until all are heard or retries run out: 0.040 s
+        Average failures (meters that run out of retries): 1001.000
+
+        """,
+    }
+
+    expect run_command("--meters 1002,1001,2 --slot 1s --noise 0.5 --windows 1 --retries 0").stderr
+      == "reconnect: --noise 0.5 is read as 50%\n{size_warning}"
+    expect run_command("--meters 1000,200 --slot 1s --noise 0 --schedule 1").stderr == ""
+  })
+}
+
+test "a command line that's refused gets neither line" with scenarios {
+  with_tool(() => {
+    result = run_command("--meters 5000 --noise 0.5 --slot 1s {each("--windows 0", "--fractions")}")
+    expect result.exit_code == 2 and result.stderr.lines().size == 1
+    expect result.stderr.starts_with("reconnect: --windows")
+  })
+}

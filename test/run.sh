@@ -47,3 +47,14 @@ expect_line 'No permitted schedule reaches the target.'
 widest=$(yes 72057594037927936 | head -n 2500 | paste -sd, -)
 "$PROGRAM" --meters 1 --slot 300000000h --pause 1us --noise 0 --schedule "$widest" > out
 expect_line "Schedule: $widest (2,500 rounds, 194555503902405427200000000000000.002499 s)"
+
+# The warnings show while the work goes on, and nothing else changes if they can't be written.
+timeout 3 "$PROGRAM" --meters 5000 --slot 40ms --noise 0.02 --schedule 4096,2048,1024 2> out || true
+expect_line 'reconnect: --noise 0.02 is read as 2%'
+expect_line 'reconnect: with over 1,000 meters, this can take minutes or hours'
+
+warned() { "$PROGRAM" --meters 1001 --slot 40ms --noise 0.5 --schedule 1 || echo "exit code $?"; }
+warned > expected 2> /dev/null
+warned 2> /dev/full | cmp - expected
+warned 2>&- | cmp - expected
+{ { sleep 1; warned 2>&1 >&3; } | true; } 3>&1 | cmp - expected
