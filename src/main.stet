@@ -13,6 +13,7 @@ import ./timing { Period, Span, Timing }
 
 const default_retries = 7
 const default_target: Target = Chance.read("99%") else panic("that's a chance")
+const size_warning = "reconnect: with over 1,000 meters, this can take minutes or hours"
 
 // This is the range in which printed odds, and the search's estimates, tell schedules apart.
 type Target = Chance
@@ -199,6 +200,14 @@ fn main() -> u8 {
   // Every command line that's accepted gets its report.
   claim cli.read<Options> failed _ or io.write_stdout called
   claim after report.describe(_, _, _, _) returned _ { io.write_stdout called }
+
+  // Nobody waits for a very large neighborhood without being told, and a refusal stands alone.
+  claim before choose(options) {
+    (every meters in options.meters.numbers { meters <= 1000 })
+      or io.print_error(size_warning) called
+  }
+
+  claim if cli.read<Options> failed _ { io.print_error never called }
 
   options = cli.read<Options>("reconnect", reject_repeats: true) catch e { return cli.report(e) }
   warn(options)

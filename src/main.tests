@@ -791,13 +791,13 @@ test "for any noise without the sign, the percentage is exact and has no needles
   })
 }
 
-const size_warning = "reconnect: with over 1,000 meters, this can take minutes or hours\n"
+const over_1000 = "reconnect: with over 1,000 meters, this can take minutes or hours\n"
 
 test "a size above 1,000 gets a warning, once, after any line on the noise" with scenarios {
   with_tool(() => {
     expect run_command("--meters 1001 --slot 40ms --noise 2% --schedule 1") == CommandResult {
       exit_code: 1,
-      stderr: size_warning,
+      stderr: over_1000,
       stdout: """
         Schedule: 1 (1 round, 0.040 s)
         Worst odds that all are heard: 0.0000%, with 1,001 meters
@@ -813,7 +813,7 @@ test "a size above 1,000 gets a warning, once, after any line on the noise" with
     }
 
     expect run_command("--meters 1002,1001,2 --slot 1s --noise 0.5 --windows 1 --retries 0").stderr
-      == "reconnect: --noise 0.5 is read as 50%\n{size_warning}"
+      == "reconnect: --noise 0.5 is read as 50%\n{over_1000}"
     expect run_command("--meters 1000,200 --slot 1s --noise 0 --schedule 1").stderr == ""
   })
 }
