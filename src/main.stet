@@ -165,6 +165,8 @@ fn warn(options: Options) {
   if not noise.has_percent_sign() and not noise.fraction.numerator.is_zero() {
     io.print_error("reconnect: --noise {noise} is read as {noise.percent()}")
   }
+
+  if options.meters.numbers.any(meters => meters > 1000) { io.print_error(size_warning) }
 }
 
 fn main() -> u8 {
