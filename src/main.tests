@@ -204,7 +204,7 @@ test "a bad value is refused, with its option's name" with scenarios {
   with_tool(() => {
     expect_refusal("--meters 0 --slot 1s --noise 0 --schedule 2", "--meters has to be whole")
     expect_refusal("--meters 2 --slot 0s --noise 0 --schedule 2", "--slot: has to be longer")
-    expect_refusal("--meters 2 --slot 1.5us --noise 0 --schedule 2", "--slot has to be a length")
+    expect_refusal("--meters 2 --slot 1.5 --noise 0 --schedule 2", "--slot has to be a length")
     expect_refusal("--meters 2 --slot 1s --noise 5 --schedule 2", "--noise has to be a chance")
     expect_refusal("--meters 2 --slot 1s --schedule 2", "--noise is needed")
     expect_refusal("--meters 9 --meters 2 --slot 1s --noise 0 --schedule 2", "given twice")
@@ -504,10 +504,7 @@ test "a deadline has to be a length of time above 0s" with scenarios {
   with_tool(() => {
     common = "--meters 2 --slot 1s --noise 0 --windows 2"
     expect_refusal("{common} --deadline 0s", "--deadline: has to be longer")
-    expect_refusal(
-      "{common} --deadline {each("30", "1.5us", "soon")}",
-      "--deadline has to be a length",
-    )
+    expect_refusal("{common} --deadline {each("30", "soon")}", "--deadline has to be a length")
     expect_refusal("{common} --deadline=-1s", "--deadline")
   })
 }
@@ -732,7 +729,7 @@ test "a round that a pause pushes past the deadline doesn't count, and a search 
 test "a pause has to be a length of time, and not below 0s" with scenarios {
   with_tool(() => {
     common = "--meters 20 --slot 40ms --noise 2% --schedule 64,32,16"
-    expect_refusal("{common} --pause {each("200", "1.5us", "soon")}", "--pause has to be a length")
+    expect_refusal("{common} --pause {each("200", "soon")}", "--pause has to be a length")
     expect_refusal("{common} --pause=-1us", "--pause has to be a length")
     expect_refusal("{common} --pause 1s --pause 1s", "given twice")
   })
@@ -823,5 +820,26 @@ test "a command line that's refused gets neither line" with scenarios {
     result = run_command("--meters 5000 --noise 0.5 --slot 1s {each("--windows 0", "--fractions")}")
     expect result.exit_code == 2 and result.stderr.lines().size == 1
     expect result.stderr.starts_with("reconnect: --windows")
+  })
+}
+
+test "a time that's finer than a microsecond is refused for that reason" with scenarios {
+  with_tool(() => {
+    common = "--meters 20 --noise 2% --schedule 64,32,16"
+    time = each("833.333us", "1.5us", "500ns", "1h0.0000001s")
+    expect run_command("{common} --slot {time}") == CommandResult {
+      exit_code: 2,
+      stderr: "reconnect: --slot has to be in whole microseconds (see --help)\n",
+    }
+
+    expect_refusal("--pause {time} {common} --slot 1s", "--pause has to be in whole microseconds")
+    expect_refusal("{common} --slot 1s --deadline={time}", "--deadline has to be in whole micro")
+  })
+}
+
+test "the help says that times are in whole microseconds" with scenarios {
+  with_tool(() => {
+    lines = run_command("--help").stdout.lines().filter(line => line.contains(" TIME "))
+    expect lines.size == 3 and lines.all(line => line.contains("in whole microseconds"))
   })
 }
