@@ -843,3 +843,22 @@ test "the help says that times are in whole microseconds" with scenarios {
     expect lines.size == 3 and lines.all(line => line.contains("in whole microseconds"))
   })
 }
+
+type Nanos = Int where 1 <= it <= 2_000_000_000
+
+test "any time in any unit is accepted if it's whole microseconds, and else is told to be" (
+  nanos: Nanos,
+) with scenarios {
+  with_tool(() => {
+    typed = nanos * each(1, 1000)
+    (unit, places) = each(("ns", 0), ("us", 3), ("ms", 6), ("s", 9))
+    time = "{typed / 10.pow(places)}.{(typed % 10.pow(places)).zero_pad(places)}{unit}"
+    (option, others) = each(("--slot", ""), ("--pause", "--slot 1us"), ("--deadline", "--slot 1us"))
+    arguments = "--meters 1 --noise 0 --schedule 1 {others} {option} {time}"
+    if typed % 1000 == 0 {
+      expect run_command(arguments).exit_code == 0
+    } else {
+      expect_refusal(arguments, "{option} has to be in whole microseconds")
+    }
+  })
+}
