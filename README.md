@@ -41,6 +41,14 @@ totals when the round ends, and All heard is the odds that nobody is waiting by 
 | `--fractions` | also print the final odds as exact fractions |
 
 A comma always begins another number, so write twelve hundred as `1200`: `1,200` means 1 and 200.
+The slot, the pause and the deadline have to be in whole microseconds, so `833.333us` is refused.
+
+Noise without a percent sign is a fraction of 1. Unless it's zero, a line on standard error says so
+before the work begins, and another follows if any size is above 1,000. Neither changes the report
+or the exit code.
+
+    reconnect: --noise 0.5 is read as 50%
+    reconnect: with over 1,000 meters, this can take minutes or hours
 
 It exits with 0 if the target is reached, 1 if it's missed, 2 for a wrong command line and 3 if the
 report can't be written. If no permitted schedule reaches the target, it reports on the longest, or

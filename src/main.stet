@@ -1,6 +1,7 @@
 // Reads the command line and prints the report. The other modules only compute.
 import cli
 import io
+import time
 import ./contest { Window }
 import ./forecast { Assessment, assess }
 import ./fraction { Fraction }
@@ -23,17 +24,19 @@ type Target = Chance
 
 // Finds the shortest schedule of retry windows that reconnects enough meters with the target odds.
 data Options {
-  meters: Counts,                   // the possible numbers of meters, such as 20,50,100
-  slot: Period,                     // the length of one slot, such as 40ms
-  pause: Span = 0s,                 // the time between one round and the next, such as 200ms
+  meters: Counts,  // the possible numbers of meters, such as 20,50,100
+  slot: Period,    // the length of one slot, such as 40ms, in whole microseconds
+  // the time between one round and the next, such as 200ms, in whole microseconds
+  pause: Span = 0s,
   noise: Chance,                    // the chance that noise spoils a slot, such as 2%
   windows: Counts?,                 // the permitted window sizes, in slots, such as 16,32,64,128
   retries: Size?,                   // the most rounds after the first (default: 7)
   target: Target = default_target,  // the odds needed that enough meters are heard
   heard: Share?,                    // the share of the meters that's enough, such as 95%
-  deadline: Period?,                // the time within which they have to be heard, such as 30s
-  schedule: Counts?,                // don't search, but report on these windows, such as 64,32,16
-  fractions: Bool,                  // also print the odds as exact fractions
+  // the time within which they have to be heard, such as 30s, in whole microseconds
+  deadline: Period?,
+  schedule: Counts?,  // don't search, but report on these windows, such as 64,32,16
+  fractions: Bool,    // also print the odds as exact fractions
 }
   where windows is not none or schedule is not none, "--windows is needed, or else --schedule",
     schedule is none or (windows is none and retries is none),
@@ -159,6 +162,17 @@ fn choose(options: Options) -> (report.Choice, Assessment)? {
   (:longest, assess(List.filled(retries + 1, widest), sizes, noise, goal))
 }
 
+// The library says that a time isn't one, if it's only too fine.
+fn reworded(refusal: cli.Error) -> cli.Error {
+  if refusal.reason is not :bad_duration { return refusal }
+
+  argument = "{Env.args()[refusal.position else panic("a bad value has a position")]}"
+  typed = argument.trim_prefix("{refusal.name}=")
+  if typed.starts_with("-") or time.parse_duration(typed) is none { return refusal }
+
+  cli.invalid("reconnect", "{refusal.name} has to be in whole microseconds")
+}
+
 // Points out what may come as a surprise. A line that can't be written is ignored.
 fn warn(options: Options) {
   noise = options.noise
@@ -211,7 +225,10 @@ fn main() -> u8 {
 
   claim if cli.read<Options> failed _ { io.print_error never called }
 
-  options = cli.read<Options>("reconnect", reject_repeats: true) catch e { return cli.report(e) }
+  options = cli.read<Options>("reconnect", reject_repeats: true) catch e {
+    return cli.report(reworded(e))
+  }
+
   warn(options)
   chosen = choose(options)
   style = report.Style {

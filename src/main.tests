@@ -729,7 +729,7 @@ test "a round that a pause pushes past the deadline doesn't count, and a search 
 test "a pause has to be a length of time, and not below 0s" with scenarios {
   with_tool(() => {
     common = "--meters 20 --slot 40ms --noise 2% --schedule 64,32,16"
-    expect_refusal("{common} --pause {each("200", "soon")}", "--pause has to be a length")
+    expect_refusal("{common} --pause {each("200", "soon", "x=1s")}", "--pause has to be a length")
     expect_refusal("{common} --pause=-1us", "--pause has to be a length")
     expect_refusal("{common} --pause 1s --pause 1s", "given twice")
   })
