@@ -188,10 +188,11 @@ fn Pass.grouped(self, members: [ByNeed], weights: ByNeed) -> List<ByNeed> {
   by_risk.sort_by(entry => entry.0)
 
   max_loss = @tolerance * @limit * (1.0 - @limit)
-  var groups = List<Group>()
+  var groups = List<Group>(), scratch = List<F64>()
   for (_, at) in by_risk {
     member = members[at]
-    if edit groups.first_where(group => group.can_take(member, weights, max_loss)) is some(group) {
+    if edit groups.first_where(group => group.can_take(member, weights, max_loss, edit scratch))
+        is some(group) {
       lower(edit group.lowest, member)
     } else {
       groups.push(Group { first: member, lowest: member })
@@ -209,12 +210,20 @@ fn total(figures: ByNeed, weights: ByNeed) -> F64 {
 
 data Group { first: ByNeed, lowest: ByNeed }
 
-simd fn Group.can_take(self, member: ByNeed, weights: ByNeed, max_loss: F64) -> Bool {
+// Whether taking this member would leave each need's risk within `max_loss` of the first member's.
+simd fn Group.can_take(
+  self,
+  member: ByNeed,
+  weights: ByNeed,
+  max_loss: F64,
+  edit gaps: List<F64>,
+) -> Bool {
   for need in reverse 0..weights.size {
-    (first, lowest, figures) = (@first[need][..], @lowest[need][..], member[need][..])
-    var loss = 0.0
-    for at, weight in weights[need] { loss += weight * (first[at] - min(lowest[at], figures[at])) }
-    if loss > max_loss { return false }
+    size = weights[need].size
+    (first, lowest, figures) = (@first[need][..size], @lowest[need][..size], member[need][..size])
+    gaps.grow_to(size, 0.0)
+    for at, edit gap in gaps[..size] { gap = first[at] - min(lowest[at], figures[at]) }
+    if overall_risk(weights[need], gaps[..size]) > max_loss { return false }
   }
 
   true
