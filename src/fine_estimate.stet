@@ -76,11 +76,10 @@ pub fn Estimator.prepare(edit self, windows: [Window], risk: F64) {
     @transitions.clear()
   }
 
-  for window in windows {
-    if @transitions.has(window) { continue }
-
-    @transitions[window] = parallel.map(@needs, need => Transition(window, @noise, need, @places))
-  }
+  missing = Set.of(windows).keys().filter(window => not @transitions.has(window))
+  made =
+    parallel.map(missing, window => @needs.map(need => Transition(window, @noise, need, @places)))
+  for at, transitions in take made { @transitions[missing[at]] = transitions }
 }
 
 fn Estimator.transition(self, window: Window, need: Size) -> read Transition {

@@ -20,8 +20,10 @@ import ./outcomes { ends_in_time }
 import ./routes { ByNeed, Pass, Routes, Scope, Step, lower, lowest_floor }
 import ./timing { Length, Timing }
 
-// How many openings to try for each round of a budget, before narrowing its routes.
-pub const usual_patience = 30
+// How many openings to try for each round of a budget, before narrowing its routes. Once one budget
+// has needed that, the rest are likely to, so they get less.
+pub const usual_patience = 300
+const later_patience = 10
 
 // The tolerance of each pass over a budget's routes.
 const tolerances = [3e-2, 1e-2, 3e-3, 1e-3, 3e-4, 1e-4, 1e-5, 1e-7, 1e-10]
@@ -111,7 +113,7 @@ pub fn Shortlist.new(
     needs,
     most_needed: needs.map(need => need.needed).max() else panic("there's at least one size"),
     max_rounds,
-    transitions: windows.map(window => Transition(window, noise, largest)),
+    transitions: parallel.map(windows, window => Transition(window, noise, largest)),
     floors: Map(),
     upcoming: SortedMap.new(),
     seen: Set(),
@@ -218,10 +220,13 @@ pub fn Shortlist.candidates(
   var plain = Routes()  // Many openings leave the same budget, so their steps are kept.
   var estimator = Estimator(@needs, @noise)
   for start in reverse most_hopeful_last(budgets.map(budget => @start(budget))) {
-    if not @try_all(start, edit plain, patience, edit findings) {
-      if @narrow is none { @narrow = @find_narrow() }
-      @try_narrower(start, patience, edit estimator, edit findings)
+    brief = min(patience, later_patience)
+    if @try_all(start, edit plain, if @narrow is none { patience } else { brief }, edit findings) {
+      continue
     }
+
+    if @narrow is none { @narrow = @find_narrow() }
+    @try_narrower(start, brief, edit estimator, edit findings)
   }
 
   var found = take findings.found
