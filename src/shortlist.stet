@@ -87,6 +87,10 @@ pub spec fn Shortlist.permits(self, schedule: [Window]) -> Bool {
   schedule.size <= @max_rounds and ends_in_time(schedule, @goal) and @knows(schedule)
 }
 
+spec fn Shortlist.permits_all(self, candidates: [Candidate]) -> Bool {
+  every candidate in candidates { @permits(candidate.schedule) }
+}
+
 // Whether the windows are permitted, and add up with what's left to a budget that's allowed.
 spec fn Shortlist.can_finish(self, opening: Opening) -> Bool {
   @knows(opening.windows)
@@ -253,6 +257,9 @@ fn Shortlist.try_narrower(
   edit estimator: Estimator,
   edit findings: Findings,
 ) {
+  proved require @can_finish(start), @permits_all(findings.found)
+  claim @permits_all(findings.found)
+
   scope = Scope.only(@useful_windows(start, patience, edit findings.risk_to_beat))
   var routes = Routes()
   for tolerance in tolerances {
@@ -275,6 +282,8 @@ fn Shortlist.useful_windows(
   patience: Size,
   edit risk_to_beat: F64,
 ) -> Set<Window> {
+  proved require @can_finish(start)
+
   var routes = Routes(), trial = Findings { risk_to_beat }
   for tolerance in tolerances {
     limit = at_most_when_sorted(trial.risk_to_beat, @most_needed, start.whole.rounds)
@@ -297,12 +306,15 @@ fn Shortlist.try_all(
   patience: Size?,
   edit findings: Findings,
 ) -> Bool {
+  proved require @can_finish(start), @permits_all(findings.found)
+  claim @permits_all(findings.found)
+
   rounds = start.whole.rounds
   var found = List<Candidate>()
   var unfinished: List<Opening> = [start]
   var tried = 0
   while unfinished.pop() is some(opening) {
-    invariant every candidate in found { @permits(candidate.schedule) }
+    invariant @permits_all(found)
     invariant every each in unfinished { @can_finish(each) }
 
     least_risk = surely_at_least(opening.floor, @most_needed, rounds)
