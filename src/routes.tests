@@ -72,6 +72,35 @@ test "however they're grouped, no schedule within the limit is dropped or has a 
   }
 }
 
+fn is_no_higher(a: ByNeed, b: ByNeed) -> Bool {
+  for need, row in a {
+    for at, figure in row {
+      if figure > b[need][at] { return false }
+    }
+  }
+
+  true
+}
+
+// The figures are in 1024ths, so that their sums are exact.
+test "each member has a group that's at least as safe for every need, from every shortfall" (
+  drawn: List<[[u8; 4]; 2]>,
+  digits: Digits,
+) {
+  whole = Budget { slots: 4, rounds: 1 }
+  shortlist = shortlist_up_to(whole, [3, 4], Goal { share: Fraction(3, 4) }, [4], Fraction(1, 2))
+  pass = Pass { shortlist, limit: 0.5, tolerance: 0.1.powi(digits) }
+  members: List<ByNeed> = drawn.map(rows => rows.map(row => row.map(part => F64(part) / 1024.0)))
+
+  endings = pass.grouped(members, shortlist.odds_at_start())
+  expect members.all(member => endings.any(group => is_no_higher(group, member)))
+
+  openings = pass.grouped_openings(members, whole).map(odds => sums_of(odds))
+  expect members.all(member => openings.any(group => is_no_higher(group, sums_of(member))))
+}
+
+fn sums_of(odds: ByNeed) -> ByNeed { odds.map(each => odds_of_at_least(each)) }
+
 fn is_in_scope(schedule: [Window], scope: Scope) -> Bool {
   whole = Budget { slots: schedule.sum(), rounds: schedule.size }
   for done, window in schedule {
