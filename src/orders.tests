@@ -1,3 +1,5 @@
+import ./estimate { nearest_float }
+import ./forecast { forecast }
 import ./fraction { Fraction }
 import ./goal { Goal }
 import ./routes { Pass }
@@ -36,4 +38,18 @@ test "that's so too if the orders only differ in single slots, which a large siz
 
 test "and if a small size can use them, but is better off than the large one" {
   expect orders_left([1, 64, 1, 1, 32], [5, 44], 90) == [[1, 1, 1, 64, 32]]
+}
+
+// The routes are loose, so worse orders of each mix get there first.
+test "the moves of an order that's just within the limit are kept" {
+  order: List<Window> = each([7, 6, 5, 4, 3, 2], [6, 5, 5, 4, 4, 3])
+  (whole, noise) = (Budget { slots: order.sum(), rounds: order.size }, Fraction(1, 2))
+  var shortlist = Shortlist([6], Goal {}, [2, 3, 4, 5, 6, 7], noise, whole.rounds)
+  while shortlist.next_budget() is not none {}
+
+  routes = Pass { shortlist, limit: 0.9, tolerance: 10.0 }.narrow(Routes(), whole)
+  limit = nearest_float(forecast(6, order, noise).odds.complement()) * (1.0 + 1e-12)
+  for done, moves in moves_by_round(routes, shortlist, whole, limit) {
+    expect moves.any(move => move.from == order[..done].sorted() and move.window == order[done])
+  }
 }
