@@ -46,8 +46,8 @@ fn worst_risk(odds: ByNeed, risks: ByNeed, limit: F64) -> F64? {
   worst
 }
 
-// The schedules that a first pass starts from. In those that have the windows up to some size last,
-// none of those windows comes before a wider one.
+// The schedules that a first pass starts from: those in which no window up to some size comes
+// before a wider one, or those that only have certain windows.
 pub type Scope = last_if_up_to(Size) | only(Set<Window>)
 
 // It's false only if no schedule in scope can begin what's left of its budget with this window.

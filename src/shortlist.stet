@@ -4,6 +4,9 @@
 // No fixed schedule with the same budget of slots and rounds can do better. So that risk is a
 // *floor*, and if the floor for the rest of a schedule is too high, no way to finish it is tried.
 // Each size has its own floor, and the highest is a floor for the worst of them.
+//
+// If those plain floors leave too much to try, routes.stet raises them for one budget at a time,
+// and orders.stet then settles any ties that are left.
 import parallel
 import sorted { SortedMap }
 import ./contest { Window }
@@ -28,7 +31,8 @@ const later_patience = 10
 // The tolerance of each pass over a budget's routes.
 const tolerances = [3e-2, 1e-2, 3e-3, 1e-3, 3e-4, 1e-4, 1e-5, 1e-7, 1e-10]
 
-// Checking that wider windows can be put last too would take longer than it saves.
+// The narrow windows are the ones that can go almost anywhere in a schedule. Counting wider ones as
+// narrow would take longer to check than it saves.
 const widest_narrow_window = 16
 
 // The exact totals of a schedule, or of the part of it that's left.
@@ -67,7 +71,8 @@ pub type Shortlist {
   upcoming: SortedMap<Rank, Budget>,
   // Most budgets can be reached by many windows, and this saves timing them again.
   seen: Set<Budget>,
-  // The windows up to this size are known to do best after any wider ones. It's found when needed.
+  // The windows up to this size do best after any wider ones. It's none until a budget's routes are
+  // first narrowed, since most searches never need it.
   narrow: Size? = none,
 }
   claim @upcoming.is_valid()
@@ -223,14 +228,13 @@ pub fn Shortlist.candidates(
   var findings = Findings { risk_to_beat: max_risk }
   var plain = Routes()  // Many openings leave the same budget, so their steps are kept.
   var estimator = Estimator(@needs, @noise)
+  less_patience = min(patience, later_patience)
   for start in reverse most_hopeful_last(budgets.map(budget => @start(budget))) {
-    brief = min(patience, later_patience)
-    if @try_all(start, edit plain, if @narrow is none { patience } else { brief }, edit findings) {
-      continue
-    }
+    plain_patience = if @narrow is none { patience } else { less_patience }
+    if @try_all(start, edit plain, plain_patience, edit findings) { continue }
 
     if @narrow is none { @narrow = @find_narrow() }
-    @try_narrower(start, brief, edit estimator, edit findings)
+    @try_narrower(start, less_patience, edit estimator, edit findings)
   }
 
   var found = take findings.found
@@ -238,7 +242,9 @@ pub fn Shortlist.candidates(
   found
 }
 
-// It has always been so that a narrow window does best after a wider one, but that isn't proved.
+// A narrow window seems always to do best after a wider one, but we know no proof, so this checks
+// it for the problem at hand. If it's ever false, no window counts as narrow, which only costs
+// time.
 fn Shortlist.find_narrow(self) -> Size {
   holds = parallel.map(@transitions, wider => @transitions.all(narrow => {
     narrow.window > widest_narrow_window

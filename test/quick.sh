@@ -1,14 +1,16 @@
 #!/bin/sh
 # Runs the built program, $PROGRAM, on searches where a great many schedules are almost as good as
-# the best.
+# the best. The last four answers are the program's own, and drawn.stet and
+# src/search.tests check others of its kind.
 set -eu
 
-# Each takes a few seconds at most, and the limit allows for a slow or busy machine.
+# Each takes 2 s at most, and the limit allows for a slow or busy machine.
+limit=30
 expect_best() {
   line="Best schedule: $1"
   shift
-  timeout 30 "$PROGRAM" --slot 40ms "$@" > out ||
-    { echo "expected a schedule within 30 s for $*, but got exit code $?"; exit 1; }
+  timeout $limit "$PROGRAM" --slot 40ms "$@" > out ||
+    { echo "expected a schedule within $limit s for $*, but got exit code $?"; exit 1; }
   grep -qxF -- "$line" out || { echo "expected the line '$line' for $*, but got:"; cat out; exit 1; }
 }
 
@@ -50,6 +52,7 @@ expect_best '256,256,256,256,128,4,4,4,4,4,4,4,4,2 (14 rounds, 47.440 s)' \
 expect_best '2,2,2,2,2,2,2,2,256,256,256,128,128,128,64,64 (16 rounds, 51.840 s)' \
   --meters 2,300 --noise 52% --heard 50% --target 99.9999% --windows $few --retries 15
 
-# A small size, closely spaced windows and many retries, all at once.
+# A small size, closely spaced windows and many retries, all at once. This takes 5 s.
+limit=75
 expect_best '92,83,74,66,59,53,47,4,3,3,3,3,3,3,3 (15 rounds, 19.960 s)' \
   --meters 3,100 --noise 50% --heard 50% --target 99.9999% --windows "$(up_to 128)" --retries 15
