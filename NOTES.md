@@ -18,6 +18,8 @@ None.
 10. The printed times count each pause just once, and never one after the round that they count to.
 11. Without a pause, or with one of 0s, a schedule takes just its slots, and the search is as quick
     as if there were no such option.
+12. A warning never changes the report or the exit code, even if it can't be written, and a refused
+    command line gets none.
 
 ## Other rules
 - A schedule's length is its slots and the pauses between its rounds. That's what "shortest" and
@@ -47,8 +49,12 @@ None.
 - Sizes are reported in ascending order, each once. If several tie for worst, the largest is named.
 - A chance without a percent sign is a fraction of 1, so `--noise 1` is 100%. A share has to have
   the sign, and is printed as it was typed. `--heard 100%` gets the same wording as any other share.
-- A slot, a pause and a deadline are whole numbers of microseconds. A deadline is printed with three
-  decimals, or six if it isn't whole milliseconds. The other times have three if the slot and the
-  pause are both whole milliseconds, and otherwise six, even with just one round.
+- A deadline is printed with three decimals, or six if it isn't whole milliseconds. The other times
+  have three if the slot and the pause are both whole milliseconds, and otherwise six, even with just
+  one round.
+- A time that's too fine is told to be in whole microseconds. One that's negative, or isn't a time at
+  all, is told to be a length of time.
+- The line on noise gives the value as it was typed, and then its exact percentage without needless
+  zeros. A target without a percent sign gets no such line.
 - An option that's given twice is refused.
 - A number in a list can't begin with 0, so `1,024` is refused.

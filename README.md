@@ -101,30 +101,50 @@ With `--pause 1s`, the first example's becomes 128,64,64,32,32,32,16. The pauses
 count toward a deadline.
 
 ## How long it takes
-There's no limit on the size of a problem, and a large one takes long. Doubling the meters takes
-about ten times as long, so tens of thousands are out of reach. If memory runs out, it exits with
-102. These times are for four cores.
+There's no limit on the size of a problem, and a large one takes long. If memory runs out, it exits
+with 102. Three things make a search slow, and they multiply.
+- **Many meters.** Doubling them takes about ten times as long, so tens of thousands are out of reach.
+- **Many rounds, with closely spaced windows.** More noise or a higher target needs more rounds, and
+  then a great many schedules are almost as good as the best. Retries that go unused cost some time
+  too.
+- **A very small size beside a large one, with `--heard`.** The small size wants many narrow windows
+  and the large one a few wide ones, so more lengths have to be ruled out.
 
-| Meters | Windows | Retries | Time |
-|-|-|-|-|
-| 100 | powers of two | 7 | 0.1 s |
-| 500 | powers of two | 7 | 3 s |
-| 1000 | powers of two | 7 | 25 s |
-| 500 | powers of two | 255 | 90 s |
-| 100 | every size from 1 to 128 | 7 | 1 s |
-| 100 | every size from 1 to 128 | 15 | 8 s |
-| 200 | every size from 1 to 255 | 7 | 6 s |
-| 150 | every size from 1 to 255 | 15 | 160 s |
-| three sizes up to 300, with a share or a deadline | powers of two up to 512 | 7 | up to 10 s |
-| 500 and 1000, with both | powers of two | 7 | 45 s |
+These times are for four idle cores, and a busy machine can take three times as long. The target is
+99% unless one is given.
+
+| Meters | Noise | Windows | Retries | Other options | Time |
+|-|-|-|-|-|-|
+| 100 | 2% | powers of two | 7 | | 0.1 s |
+| 500 | 2% | powers of two | 7 | | 3 s |
+| 1000 | 2% | powers of two | 7 | | 20 s |
+| 500 | 2% | powers of two | 255 | | 40 s |
+| 100 | 2% | every size from 1 to 128 | 7 | | 0.5 s |
+| 100 | 2% to 30% | every size from 1 to 128 | 15 | | 1 s |
+| 100 | 20% | every size from 1 to 128 | 255 | | 7 s |
+| 100 | 50% | every size from 1 to 128 | 31 | | 4 s |
+| 100 | 70% | every size from 1 to 128 | 63 | | 20 s |
+| 20 | 50% | every size from 1 to 32 | 31 | a target of 99.99% | 0.2 s |
+| 200 | 2% | every size from 1 to 255 | 7 | | 4 s |
+| 150 | 2% | every size from 1 to 255 | 15 | | 4 s |
+| 200 | 50% | every size from 1 to 255 | 31 | | 35 s |
+| three sizes up to 300 | 0% to 99% | powers of two up to 512 | 7 | a share or a deadline | up to 5 s |
+| 500 and 1000 | 2% | powers of two | 7 | 95% heard within 100 s, in slots of 40ms | 35 s |
+| 3 and 100 | 30% | every size from 1 to 128 | 7 | 50% heard, and a target of 99.999% | 0.5 s |
+| 3 and 100 | 50% | every size from 1 to 128 | 15 | 50% heard, and a target of 99.9999% | 5 s |
+| 3 and 100 | 70% | every size from 1 to 128 | 31 | the same | 80 s |
+| 2 and 300 | 50% | powers of two up to 512 | 15 | the same | 2 s |
+| 2 and 300 | 70% | powers of two up to 512 | 31 | the same | 8 s |
 
 ## How it works
 Every printed figure comes from whole-number counts of any size (src/contest.stet,
 src/neighborhood.stet and src/forecast.stet). The search goes through schedules by length. It uses
 floating point, with a margin for rounding, only to rule out those that can't be best
-(src/estimate.stet and src/shortlist.stet). Where that leaves close calls, it drops those that are
-bound to lose a tie, and compares the others to hundreds of binary places (src/runoff.stet and
-src/fine_estimate.stet). Exact odds decide among the rest (src/search.stet).
+(src/estimate.stet and src/shortlist.stet). If too many are left, it sharpens those estimates, by
+grouping the schedules that begin or end much alike (src/routes.stet). Where that leaves close calls,
+it drops those that are bound to lose a tie, and compares the others to hundreds of binary places
+(src/orders.stet, src/runoff.stet and src/fine_estimate.stet). Exact odds decide among the rest
+(src/search.stet).
 
 ## What's proved
 The proofs measure the program against src/outcomes.stet, a short definition that lists every slot
@@ -169,6 +189,11 @@ exit code is proved.
   Otherwise it's 0 if the true odds reach the target for every size, and 1 if they don't or if
   there's no schedule.
 
+**The warnings**
+- With a size above 1,000, it tries to write that warning before any work begins. A command line
+  that's refused gets neither warning. Their wording, their order, and that they aren't written
+  needlessly are only tested, as is the rest of the one on noise.
+
 The proofs are about runs that finish, so they don't rule out a panic or running out of time or
 memory. They take the claims of Stet's libraries as given, such as those on big numbers.
 
@@ -178,21 +203,27 @@ memory. They take the claims of Stet's libraries as given, such as those on big 
   only when none has the odds. So is the last tie-break, by the narrower window.
   - Up to 12 meters, both searches are compared with working out every schedule exactly, with and
     without a pause. So is the one for the safest with 90 meters and no pause, where a float can't
-    tell the candidates apart.
+    tell the candidates apart, and the one for the best with 100 meters beside up to 3. Each is also
+    run with the sharper estimates that otherwise only a long search uses.
   - test/best.stet compares the built program with a floating-point reference that shares no code
     with it. The reference tries every schedule for the example above, for 500 meters with 19 million
     schedules, and for 260 random problems of up to 120 meters. Of those, 200 have a share and a
     deadline, and half of these have a pause too. For 13 problems of up to 50 meters with every
     window size in a range, it skips hopeless schedules by the same idea as the program.
-  - The estimates leave out a size if a larger one can spare no more meters. That one more meter
-    then never improves the odds is tried with up to 61 meters.
+  - test/drawn.stet draws 36 searches that are too large for that, with much noise and up to 40
+    retries, or with a small size beside a large one. It only checks that each answer reaches the
+    target, and that dropping a slot, moving one or swapping two windows doesn't beat it.
+  - The estimates rely on one more waiting meter never improving the odds, if no more can be spared.
+    That's tried with up to 61 meters.
+  - A long search also relies on a narrow window doing best after a wider one. It checks that first,
+    for its own windows, noise and sizes, and does without if it's false.
   - Targets too close to a schedule's odds for a float to tell are tried with up to 500 meters.
 - That src/outcomes.stet describes real outages. The counts are compared with the textbook formula,
   with simulated outages and with a second list of every outcome.
 - That a search of about 100 meters, with every window size in a range and up to 7 retries, takes
   seconds. So does one of three sizes up to 300 with a share or a deadline, even with thousands of
-  close calls (test/deadline.sh). The first isn't tested with a share, and REVIEWS.md has searches
-  with one that take minutes.
+  close calls (test/deadline.sh). So do those of test/drawn.stet and test/quick.sh, which has a
+  limit of 30 s for most. The times in the table were measured by hand.
 - The Lone, Collided and Noise columns, and that the length that's printed for a schedule is its
   last round's Ends at.
 - Reading the options, and turning the figures into text, including which way each is rounded. Whole
