@@ -50,10 +50,10 @@ None.
 - A chance without a percent sign is a fraction of 1, so `--noise 1` is 100%. A share has to have
   the sign, and is printed as it was typed. `--heard 100%` gets the same wording as any other share.
 - A deadline is printed with three decimals, or six if it isn't whole milliseconds. The other times
-  have three if the slot and the pause are both whole milliseconds, and otherwise six, even with just
-  one round.
-- A time that's too fine is told to be in whole microseconds. One that's negative, or isn't a time at
-  all, is told to be a length of time.
+  have three if the slot and the pause are both whole milliseconds, and otherwise six, even with
+  just one round.
+- A time that's too fine is told to be in whole microseconds. One that's negative, or isn't a time
+  at all, is told to be a length of time.
 - The line on noise gives the value as it was typed, and then its exact percentage without needless
   zeros. A target without a percent sign gets no such line.
 - An option that's given twice is refused.

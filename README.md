@@ -103,7 +103,8 @@ count toward a deadline.
 ## How long it takes
 There's no limit on the size of a problem, and a large one takes long. If memory runs out, it exits
 with 102. Three things make a search slow, and they multiply.
-- **Many meters.** Doubling them takes about ten times as long, so tens of thousands are out of reach.
+- **Many meters.** Doubling them takes about ten times as long, so tens of thousands are out of
+  reach.
 - **Many rounds, with closely spaced windows.** More noise or a higher target needs more rounds, and
   then a great many schedules are almost as good as the best. Retries that go unused cost some time
   too.
@@ -141,10 +142,10 @@ Every printed figure comes from whole-number counts of any size (src/contest.ste
 src/neighborhood.stet and src/forecast.stet). The search goes through schedules by length. It uses
 floating point, with a margin for rounding, only to rule out those that can't be best
 (src/estimate.stet and src/shortlist.stet). If too many are left, it sharpens those estimates, by
-grouping the schedules that begin or end much alike (src/routes.stet). Where that leaves close calls,
-it drops those that are bound to lose a tie, and compares the others to hundreds of binary places
-(src/orders.stet, src/runoff.stet and src/fine_estimate.stet). Exact odds decide among the rest
-(src/search.stet).
+grouping the schedules that begin or end much alike (src/routes.stet). Where that leaves close
+calls, it drops those that are bound to lose a tie, and compares the others to hundreds of binary
+places (src/orders.stet, src/runoff.stet and src/fine_estimate.stet). Exact odds decide among the
+rest (src/search.stet).
 
 ## What's proved
 The proofs measure the program against src/outcomes.stet, a short definition that lists every slot

@@ -1,7 +1,7 @@
 #!/bin/sh
 # Runs the built program, $PROGRAM, on searches where a great many schedules are almost as good as
-# the best. The last four answers are the program's own, and drawn.stet and
-# src/search.tests check others of its kind.
+# the best. The last four answers are the program's own, and drawn.stet and src/search.tests check
+# others of its kind.
 set -eu
 
 # Each takes 2 s at most, and the limit allows for a slow or busy machine.
