@@ -70,6 +70,34 @@ test "a report with noise rounds each figure its own way, and keeps the windows 
   })
 }
 
+test "sizes are reported in order and once each, and the largest is named if they tie"
+    with scenarios {
+  with_tool(() => {
+    result = run_command("--meters 3,1,3 --slot 40ms --noise 100% --schedule 4")
+    expect result == CommandResult {
+      exit_code: 1,
+      stdout: """
+        Schedule: 4 (1 round, 0.160 s)
+        Worst odds that all are heard: 0.0000%, with 3 meters
+        Target: 99%, missed
+
+        1 meter
+        Round  Slots  Ends at   Lone  Collided  Noise  Heard  Waiting  All heard
+            1      4  0.160 s  1.000     0.000  1.000  0.000    1.000    0.0000%
+        Average time until all are heard or retries run out: 0.160 s
+        Average failures (meters that run out of retries): 1.000
+
+        3 meters
+        Round  Slots  Ends at   Lone  Collided  Noise  Heard  Waiting  All heard
+            1      4  0.160 s  1.687     1.313  1.688  0.000    3.000    0.0000%
+        Average time until all are heard or retries run out: 0.160 s
+        Average failures (meters that run out of retries): 3.000
+
+        """,
+    }
+  })
+}
+
 test "output that can't be written exits with 3, whether or not the target is reached"
     with scenarios {
   with_tool(() => {

@@ -182,6 +182,29 @@ test "the best schedule is the shortest with its pauses, and not the one with th
   })
 }
 
+test "a long pause makes a few wide windows the best" with scenarios {
+  with_tool(() => {
+    result =
+      run_command("--meters 6 --slot 40ms --noise 2% --windows 4,8,16,32 --retries 4 --pause 1s")
+    expect result == CommandResult {
+      stdout: """
+        Best schedule: 32,16,8 (3 rounds, 4.240 s)
+        Worst odds that all are heard: 99.2420%, with 6 meters
+        Target: 99%, reached
+
+        6 meters
+        Round  Slots  Ends at   Lone  Collided  Noise  Heard  Waiting  All heard
+            1     32  1.280 s  5.119     0.881  0.102  5.016    0.984   53.8281%
+            2     16  2.920 s  0.898     0.085  0.018  5.897    0.103   94.1832%
+            3      8  4.240 s  0.090     0.012  0.002  5.986    0.014   99.2420%
+        Average time until all are heard or retries run out: 2.114 s
+        Average failures (meters that run out of retries): 0.014
+
+        """,
+    }
+  })
+}
+
 // The deadline's decimals are its own, and not the pause's.
 test "a round that a pause pushes past the deadline doesn't count, and a search leaves it out"
     with scenarios {
@@ -208,5 +231,71 @@ test "a round that a pause pushes past the deadline doesn't count, and a search 
           Target: 87.5%, missed
           """,
       )
+  })
+}
+
+test "the exact odds for the target leave out a round that the pauses make too late"
+    with scenarios {
+  with_tool(() => {
+    result = run_command(
+      "--meters 3 --slot 40ms --noise 10% --target 80% --schedule 8,8,4 --deadline 900ms"
+        + " --pause 100ms --fractions"
+    )
+    expect result == CommandResult {
+      stdout: """
+        Schedule: 8,8,4 (3 rounds, 1.000 s)
+        Worst odds that all are heard within 0.900 s: 86.7275%, with 3 meters
+        Target: 80%, reached
+
+        3 meters
+        Round  Slots  Ends at   Lone  Collided  Noise  Heard  Waiting  All heard
+            1      8  0.320 s  2.296     0.704  0.230  2.067    0.933   47.8406%
+            2      8  0.740 s  0.820     0.113  0.082  2.805    0.195   86.7275%
+            3      4  1.000 s  0.162     0.032  0.016  2.951    0.049   96.8475%
+        Average time until all are heard or retries run out: 0.574 s
+        Average failures (meters that run out of retries): 0.049
+        Exact odds that all are heard: 7933753876887/8192000000000
+        Exact odds for the target: 888090399/1024000000
+
+        """,
+    }
+  })
+}
+
+test "if one meter is the worst size, the safest schedule is the shortest with the most rounds"
+    with scenarios {
+  with_tool(() => {
+    result = run_command(
+      "--meters 1,12 --slot 40ms --noise 50% --windows 1,4,6,16 --retries 3 --heard 25%"
+        + " --deadline 2s --pause 100ms"
+    )
+    expect result == CommandResult {
+      exit_code: 1,
+      stdout: """
+        No permitted schedule reaches the target.
+        Safest schedule: 1,1,16,16 (4 rounds, 1.660 s)
+        Worst odds that at least 25% are heard within 2.000 s: 93.7500%, with 1 meter
+        Target: 99%, missed
+
+        1 meter, 1 needed
+        Round  Slots  Ends at   Lone  Collided  Noise  Heard  Waiting  All heard  Enough heard
+            1      1  0.040 s  1.000     0.000  0.500  0.500    0.500   50.0000%      50.0000%
+            2      1  0.180 s  0.500     0.000  0.250  0.750    0.250   75.0000%      75.0000%
+            3     16  0.920 s  0.250     0.000  0.125  0.875    0.125   87.5000%      87.5000%
+            4     16  1.660 s  0.125     0.000  0.062  0.937    0.063   93.7500%      93.7500%
+        Average time until all are heard or retries run out: 0.388 s
+        Average failures (meters that run out of retries): 0.063
+
+        12 meters, 3 needed
+        Round  Slots  Ends at   Lone  Collided  Noise  Heard  Waiting  All heard  Enough heard
+            1      1  0.040 s  0.000    12.000  0.000  0.000   12.000    0.0000%       0.0000%
+            2      1  0.180 s  0.000    12.000  0.000  0.000   12.000    0.0000%       0.0000%
+            3     16  0.920 s  5.900     6.100  2.950  2.950    9.050   <0.0001%      58.8691%
+            4     16  1.660 s  5.316     3.734  2.658  5.608    6.392    0.0931%      94.8508%
+        Average time until all are heard or retries run out: 1.660 s
+        Average failures (meters that run out of retries): 6.392
+
+        """,
+    }
   })
 }

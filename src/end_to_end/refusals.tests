@@ -25,6 +25,7 @@ test "a number with a thousands separator isn't taken for two numbers" with scen
     expect_refusal("{common} --meters 10 --windows 256,512,1,024", "--windows has to be whole")
     expect_refusal("{common} --meters 1,050 --schedule 64,64,64", "--meters has to be whole")
     expect_refusal("{common} --meters 10 --schedule 4,096", "--schedule has to be whole")
+    expect_refusal("--meters 20 --slot 40ms --noise 2% --windows 256,512,1,024", "--windows")
   })
 }
 
@@ -34,6 +35,7 @@ test "the search's options are checked" with scenarios {
     expect_refusal(common, "--windows is needed")
     expect_refusal("{common} --windows 2 --schedule 2", "--schedule can't be given with")
     expect_refusal("{common} --retries 2 --schedule 2", "--schedule can't be given with")
+    expect_refusal("--meters 20 --slot 40ms --noise 2% --schedule 64,32 --retries 3", "--schedule")
     expect_refusal("{common} --windows 2 --retries -1", "--retries")
     expect_refusal("{common} --windows 2 --target 100%", "from 0.0001% to 99.9999%")
     expect_refusal("{common} --windows 2 --target 0", "from 0.0001% to 99.9999%")

@@ -25,6 +25,27 @@ test "the best schedule is recommended" with scenarios {
   })
 }
 
+test "odds that equal the target reach it, and the narrower start wins a tie" with scenarios {
+  with_tool(() => {
+    result = run_command("--meters 2 --slot 40ms --noise 0 --windows 5,4 --retries 3 --target 95%")
+    expect result == CommandResult {
+      stdout: """
+        Best schedule: 4,5 (2 rounds, 0.360 s)
+        Worst odds that all are heard: 95.0000%, with 2 meters
+        Target: 95%, reached
+
+        2 meters
+        Round  Slots  Ends at   Lone  Collided  Noise  Heard  Waiting  All heard
+            1      4  0.160 s  1.500     0.500  0.000  1.500    0.500   75.0000%
+            2      5  0.360 s  0.400     0.100  0.000  1.900    0.100   95.0000%
+        Average time until all are heard or retries run out: 0.210 s
+        Average failures (meters that run out of retries): 0.100
+
+        """,
+    }
+  })
+}
+
 // One meter with a noise of 50% is still waiting after n rounds with the chance 1 / 2^n.
 test "the search uses the given noise and target, and allows seven retries unless told"
     with scenarios {

@@ -82,3 +82,39 @@ test "with a share, the search and the report go by the odds that enough are hea
     }
   })
 }
+
+test "if the worst size needs one meter, its narrow windows win the tie by coming first"
+    with scenarios {
+  with_tool(() => {
+    result = run_command(
+      "--meters 2,40 --slot 40ms --noise 50% --windows 2,4,32 --retries 5 --target 97%"
+        + " --heard 10%"
+    )
+    expect result == CommandResult {
+      stdout: """
+        Best schedule: 2,2,32,32 (4 rounds, 2.720 s)
+        Worst odds that at least 10% are heard: 97.0793%, with 2 meters
+        Target: 97%, reached
+
+        2 meters, 1 needed
+        Round  Slots  Ends at   Lone  Collided  Noise  Heard  Waiting  All heard  Enough heard
+            1      2  0.080 s  1.000     1.000  0.500  0.500    1.500   12.5000%      37.5000%
+            2      2  0.160 s  0.875     0.625  0.438  0.937    1.063   32.8125%      60.9375%
+            3     32  1.440 s  1.038     0.025  0.519  1.456    0.544   56.3354%      89.3188%
+            4     32  2.720 s  0.536     0.007  0.268  1.724    0.276   75.4139%      97.0793%
+        Average time until all are heard or retries run out: 1.569 s
+        Average failures (meters that run out of retries): 0.276
+
+        40 meters, 4 needed
+        Round  Slots  Ends at    Lone  Collided  Noise   Heard  Waiting  All heard  Enough heard
+            1      2  0.080 s   0.000    40.000  0.000   0.000   40.000    0.0000%       0.0000%
+            2      2  0.160 s   0.000    40.000  0.000   0.000   40.000    0.0000%       0.0000%
+            3     32  1.440 s  11.596    28.404  5.798   5.798   34.202    0.0000%      85.7665%
+            4     32  2.720 s  11.895    22.307  5.948  11.745   28.255   <0.0001%      99.8543%
+        Average time until all are heard or retries run out: 2.720 s
+        Average failures (meters that run out of retries): 28.255
+
+        """,
+    }
+  })
+}
