@@ -1,5 +1,6 @@
 import ./forecast { Schedule, forecast }
 import ./goal { Goal }
+import ./helpers { OneTo, Percent }
 
 // Goes forward through the first rounds and backward through the rest, as the search does.
 fn estimated_risk(need: Need, schedule: Schedule, noise: Fraction, split: Size) -> F64 {
@@ -28,14 +29,10 @@ fn exact_risk(need: Need, schedule: Schedule, noise: Fraction) -> F64 {
   nearest_float(forecast(need.meters(), schedule, noise, goal).goal_odds.complement())
 }
 
-type Few = Int where 1 <= it <= 30
-type Slots = Int where 1 <= it <= 200
-type Percent = Int where 0 <= it <= 100
-
 test "the exact risk is between an estimate's bounds, and is close to both" (
-  needed: Few,
-  spare: Few,
-  windows: [Slots; 4],
+  needed: OneTo<30>,
+  spare: OneTo<30>,
+  windows: [OneTo<200>; 4],
   percent: Percent,
   split: u8,
 ) {
@@ -64,9 +61,9 @@ test "a negligible risk is dropped, and the upper bound allows for it" {
 }
 
 test "a round is only said to go before another if that's as safe, whatever comes around them" (
-  needed: Few,
-  spare: Few,
-  windows: [Slots; 4],
+  needed: OneTo<30>,
+  spare: OneTo<30>,
+  windows: [OneTo<200>; 4],
   percent: Percent,
 ) {
   [before, a, b, after] = windows

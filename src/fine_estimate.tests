@@ -1,17 +1,13 @@
 import ./forecast { forecast }
 import ./goal { Goal }
-
-type Few = Int where 1 <= it <= 12
-type Slots = Int where 1 <= it <= 40
-type Percent = Int where 0 <= it <= 100
-type Places = Int where 1 <= it <= 300
+import ./helpers { OneTo, Percent }
 
 test "the exact risk is from the estimate up to its margin above, however schedules overlap" (
-  needed: Few,
-  spare: Few,
-  windows: [Slots; 4],
+  needed: OneTo<12>,
+  spare: OneTo<12>,
+  windows: [OneTo<40>; 4],
   percent: Percent,
-  places: Places,
+  places: OneTo<300>,
 ) {
   (need, noise) = (Need { needed, spare: spare - 1 }, Fraction(percent, 100))
   [a, b, c, d] = windows
@@ -28,9 +24,9 @@ test "the exact risk is from the estimate up to its margin above, however schedu
 }
 
 test "an estimator is never too high in either direction, and has places to spare for a low risk" (
-  needed: Few,
-  spare: Few,
-  windows: [Slots; 4],
+  needed: OneTo<12>,
+  spare: OneTo<12>,
+  windows: [OneTo<40>; 4],
   percent: Percent,
   split: u8,
 ) {

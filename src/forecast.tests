@@ -1,4 +1,5 @@
 import random
+import ./helpers { OneTo, Percent }
 import ./models { Noise, end_of, odds_of_waiting }
 import ./timing { Timing }
 
@@ -123,21 +124,21 @@ test "with a share, a smaller size can be the worst" {
   expect not assessment.reaches(assessment.forecasts[1].goal_odds)
 }
 
-type Few = Int where 1 <= it <= 30
-type Slots = Int where 1 <= it <= 60
-type Percent = Int where 0 <= it <= 100
-
 // The search relies on these two, since it leaves out the sizes that they show aren't the worst.
-test "one more meter never improves the odds" (meters: Few, windows: [Slots; 4], noise: Percent) {
+test "one more meter never improves the odds" (
+  meters: OneTo<30>,
+  windows: [OneTo<60>; 4],
+  noise: Percent,
+) {
   schedule: Schedule = [windows[0], windows[1], windows[2], windows[3]]
   assessment = assess(schedule, [meters, meters + 1], Fraction(noise, 100))
   expect assessment.worst().meters == meters + 1
 }
 
 test "nor does it if the same number may be left waiting" (
-  needed: Few,
-  spare: Few,
-  windows: [Slots; 3],
+  needed: OneTo<30>,
+  spare: OneTo<30>,
+  windows: [OneTo<60>; 3],
   noise: Percent,
 ) {
   schedule: Schedule = [windows[0], windows[1], windows[2]]

@@ -1,4 +1,5 @@
 import ./forecast { assess }
+import ./helpers { OneTo }
 
 expect percent(Fraction(0, 1)) == "0.0000%"
 expect percent(Fraction(1, 1_000_001)) == "<0.0001%"
@@ -29,9 +30,11 @@ test "the meters that are needed are written like the size" {
   expect describe(:given, assessment, target, style).contains("\n1,000 meters, 1,000 needed\n")
 }
 
-type Few = Int where 1 <= it <= 12
-
-test "the printed heard and waiting meters add up" (meters: Few, first: Few, second: Few) {
+test "the printed heard and waiting meters add up" (
+  meters: OneTo<12>,
+  first: OneTo<12>,
+  second: OneTo<12>,
+) {
   assessment = assess([first, second], [meters], Fraction(1, 7))
   rows = round_table(assessment.worst(), plain).lines()
   expect rows.size == 3
@@ -43,12 +46,10 @@ test "the printed heard and waiting meters add up" (meters: Few, first: Few, sec
 
 fn thousandths(cell: Str) -> Int { cell.replace(".", "").to_int() else panic("it's a number") }
 
-type Million = Int where 1 <= it <= 1_000_000
-
 // The cubes make odds that are very close to 0% or to 100% common.
 test "printed odds are never too high, and only the certain and the impossible look so" (
-  part: Million,
-  rest: Million,
+  part: OneTo<1_000_000>,
+  rest: OneTo<1_000_000>,
 ) {
   (heard, all) = (part.pow(3) - 1, part.pow(3) - 1 + rest.pow(3))
   printed = percent(Fraction(heard, all))

@@ -3,6 +3,7 @@ import ./estimate { nearest_float }
 import ./forecast { Schedule, Sizes, assess }
 import ./fraction { Fraction }
 import ./goal { Goal }
+import ./helpers { OneTo, ZeroTo }
 import ./models { every_schedule }
 
 fn shortlist_up_to(
@@ -34,18 +35,13 @@ fn highest_floor(shortlist: Shortlist, routes: Routes, schedule: Schedule) -> F6
   highest
 }
 
-type Few = Int where 1 <= it <= 9
-type Slots = Int where 1 <= it <= 9
-type Percent = Int where 1 <= it <= 100
-type Digits = Int where 0 <= it <= 5
-
 test "however they're grouped, no schedule within the limit is dropped or has a floor above its risk" (
-  sizes: [Few; 2],
-  narrowest: Slots,
-  picks: [Slots; 4],
-  noise_percent: Percent,
-  share: Percent,
-  digits: [Digits; 3],
+  sizes: [OneTo<9>; 2],
+  narrowest: OneTo<9>,
+  picks: [OneTo<9>; 4],
+  noise_percent: OneTo<100>,
+  share: OneTo<100>,
+  digits: [ZeroTo<5>; 3],
 ) {
   windows: List<Window> = List.filled_by(4, at => narrowest + at)
   picked: Schedule = picks.map(pick => windows[pick % 4])
@@ -85,7 +81,7 @@ fn is_no_higher(a: ByNeed, b: ByNeed) -> Bool {
 // The figures are in 1024ths, so that their sums are exact.
 test "each member has a group that's at least as safe for every need, from every shortfall" (
   drawn: List<[[u8; 4]; 2]>,
-  digits: Digits,
+  digits: ZeroTo<5>,
 ) {
   whole = Budget { slots: 4, rounds: 1 }
   shortlist = shortlist_up_to(whole, [3, 4], Goal { share: Fraction(3, 4) }, [4], Fraction(1, 2))
@@ -111,8 +107,8 @@ fn is_in_scope(schedule: [Window], scope: Scope) -> Bool {
 }
 
 test "any schedule is in scope once its narrow windows are sorted and put last" (
-  windows: List<Slots>,
-  narrow: Slots,
+  windows: List<OneTo<9>>,
+  narrow: OneTo<9>,
 ) {
   schedule: List<Window> = windows.map(window => window)
   sorted = schedule.sorted_by(window => if window > narrow { 0 } else { 1 + narrow - window })

@@ -1,3 +1,4 @@
+import ./helpers { OneTo, Percent, ZeroTo }
 import ./models { end_of, every_schedule }
 import ./timing { Timing }
 
@@ -175,15 +176,10 @@ fn safest_by_trying_all(problem: Problem) -> Schedule? {
   (try reaching.first()).0
 }
 
-type Few = Int where 1 <= it <= 6
-type Slots = Int where 1 <= it <= 16
-type Retries = Int where 0 <= it <= 3
-type Percent = Int where 0 <= it <= 100
-
 test "the search finds what trying every schedule does" (
-  sizes: [Few; 2],
-  windows: [Slots; 3],
-  retries: Retries,
+  sizes: [OneTo<6>; 2],
+  windows: [OneTo<16>; 3],
+  retries: ZeroTo<3>,
   noise: Percent,
   target: Percent,
 ) {
@@ -198,17 +194,14 @@ test "the search finds what trying every schedule does" (
   expect best_windows(problem) == best_by_trying_all(problem)
 }
 
-type Share = Int where 1 <= it <= 100
-type Deadline = Int where 0 <= it <= 64
-
 test "it does so for a share and a deadline, where any size may be the worst" (
-  sizes: [Few; 3],
-  windows: [Slots; 3],
-  retries: Retries,
+  sizes: [OneTo<6>; 3],
+  windows: [OneTo<16>; 3],
+  retries: ZeroTo<3>,
   noise: Percent,
   target: Percent,
-  share: Share,
-  max_slots: Deadline?,
+  share: OneTo<100>,
+  max_slots: ZeroTo<64>?,
 ) {
   problem = Problem {
     sizes: [sizes[0], sizes[1], sizes[2]],
@@ -223,18 +216,16 @@ test "it does so for a share and a deadline, where any size may be the worst" (
   expect safest_windows(problem) == safest_by_trying_all(problem)
 }
 
-type Quarters = Int where 0 <= it <= 40
-
 // The pause is in quarters of a slot, so that schedules with different rounds often tie.
 test "it does so with a pause" (
-  sizes: [Few; 3],
-  windows: [Slots; 3],
-  retries: Retries,
+  sizes: [OneTo<6>; 3],
+  windows: [OneTo<16>; 3],
+  retries: ZeroTo<3>,
   noise: Percent,
   target: Percent,
-  share: Share,
-  deadline: Deadline?,
-  pause: Quarters,
+  share: OneTo<100>,
+  deadline: ZeroTo<64>?,
+  pause: ZeroTo<40>,
 ) {
   problem = Problem {
     sizes: [sizes[0], sizes[1], sizes[2]],
