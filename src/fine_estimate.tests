@@ -1,6 +1,4 @@
-import ./forecast { forecast }
-import ./goal { Goal }
-import ./helpers { OneTo, Percent }
+import ./helpers { OneTo, Percent, exact_risk }
 
 test "the exact risk is from the estimate up to its margin above, however schedules overlap" (
   needed: OneTo<12>,
@@ -13,9 +11,8 @@ test "the exact risk is from the estimate up to its margin above, however schedu
   [a, b, c, d] = windows
   schedules: List<List<Window>> = [[a, b, c, d], [a, b], [d, a], [a, b, d, c], [a, c, c], [a, b]]
   estimates = risks(schedules, noise, need, places)
-  goal = Goal { share: Fraction(needed, need.meters()) }
   for schedule in schedules {
-    exact = forecast(need.meters(), schedule, noise, goal).goal_odds.complement()
+    exact = exact_risk(need, schedule, noise)
     least = estimates.get(schedule) else panic("each schedule has an estimate")
     most = least.add(margin(needed, schedule.size))
     expect exact.compare(Fraction { numerator: least, denominator: nat(2).pow(places) }) >= 0
@@ -41,8 +38,7 @@ test "an estimator is never too high in either direction, and has places to spar
   for window in schedule[..Int(split) % 5] { odds = estimator.odds_after(window, odds) }
   for window in reverse schedule[Int(split) % 5..] { later = estimator.risks_before(window, later) }
 
-  goal = Goal { share: Fraction(needed, need.meters()) }
-  exact = forecast(need.meters(), schedule, noise, goal).goal_odds.complement()
+  exact = exact_risk(need, schedule, noise)
   (least, one) = (estimator.risks(odds, later)[0], nat(2).pow(estimator.places))
   expect exact.compare(Fraction { numerator: least, denominator: one }) >= 0
   expect exact.compare(Fraction { numerator: least.add(estimator.margin(5)), denominator: one })

@@ -1,6 +1,17 @@
 // What the tests of several modules share. It may call the program, which the models mustn't.
+import ./contest { Window }
+import ./forecast { Schedule, forecast }
+import ./fraction { Fraction }
+import ./goal { Goal, Need }
 
 // These are for a test's drawn inputs.
 pub type OneTo<most> = Int where 1 <= it <= most
 pub type ZeroTo<most> = Int where 0 <= it <= most
 pub type Percent = ZeroTo<100>
+
+// The chance that these windows hear too few meters for this need. With no windows, that's certain.
+pub fn exact_risk(need: Need, windows: [Window], noise: Fraction) -> Fraction {
+  schedule = Schedule.of(copy windows) else return Fraction(1, 1)
+  goal = Goal { share: Fraction(need.needed, need.meters()) }
+  forecast(need.meters(), schedule, noise, goal).goal_odds.complement()
+}

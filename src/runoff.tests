@@ -1,19 +1,13 @@
-import ./forecast { Schedule, forecast }
-import ./goal { Goal }
+import ./forecast { Schedule }
+import ./helpers { exact_risk }
 import ./models { Noise }
-
-fn exact_odds(windows: [Window], need: Need, noise: Fraction) -> Fraction {
-  schedule = Schedule.of(copy windows) else return Fraction(0, 1)
-  goal = Goal { share: Fraction(need.needed, need.meters()) }
-  forecast(need.meters(), schedule, noise, goal).goal_odds
-}
 
 test "a schedule's essence has exactly its odds" {
   need = Need { needed: each(1..=3), spare: each(0..=2) }
   schedule: Schedule = [each(1, 2, 5), each(1, 3), each(1, 2, 4)]
   noise = each(Noise.all).chance()
-  expect exact_odds(essence(schedule, need, noise), need, noise)
-      .compare(exact_odds(schedule, need, noise))
+  expect exact_risk(need, essence(schedule, need, noise), noise)
+      .compare(exact_risk(need, schedule, noise))
     == 0
 }
 
@@ -39,7 +33,7 @@ test "finer estimates tell apart rounds that are worth less than a float can sho
     [128, 4],
   ]
   need = Need { needed: 20, spare: 200 }
-  var by_odds = schedules.map(schedule => (schedule, exact_odds(schedule, need, Fraction(1, 10))))
-  by_odds.sort_with((a, b) => a.1.compare(b.1) > 0)
-  expect left_of(schedules, [need]) == [by_odds[0].0]
+  var by_risk = schedules.map(schedule => (schedule, exact_risk(need, schedule, Fraction(1, 10))))
+  by_risk.sort_with((a, b) => a.1.compare(b.1) < 0)
+  expect left_of(schedules, [need]) == [by_risk[0].0]
 }
