@@ -1,4 +1,5 @@
 import random
+import ./fraction { sum_of }
 import ./helpers { OneTo, Percent }
 import ./models { Noise, end_of, odds_of_waiting }
 import ./timing { Timing }
@@ -27,12 +28,12 @@ test "failures and the average time match following every outcome" {
   schedule: Schedule = [each(1..=3), each(2..=3), 2]
   var failures = Fraction(0, 1), slots = Fraction(0, 1)
   for waiting, chance in odds_of_waiting(meters, schedule, noise) {
-    failures = failures.plus(chance.times(Fraction(waiting, 1)))
+    failures = sum_of(failures, chance.times(Fraction(waiting, 1)))
   }
 
   for round, window in schedule {
     is_needed = odds_of_waiting(meters, schedule[..round], noise)[0].complement()
-    slots = slots.plus(is_needed.times(Fraction(window, 1)))
+    slots = sum_of(slots, is_needed.times(Fraction(window, 1)))
   }
 
   found = forecast(meters, schedule, noise.chance())
@@ -57,7 +58,7 @@ test "an outage lasts until the round that hears its last meter ends, with the p
       odds_of_waiting(meters, played, noise)[0]
     }
 
-    average = average.plus(over.minus(over_before).times(Fraction(ends_at, 1)))
+    average = sum_of(average, over.minus(over_before).times(Fraction(ends_at, 1)))
     over_before = over
   }
 
@@ -68,8 +69,8 @@ test "in each round, a waiting meter collides, is lost to noise or is heard" {
   var heard = Fraction(0, 1), waiting = Fraction(25, 1)
   for round in forecast(25, [16, 32, 4, 8], Fraction(1, 20)).rounds {
     newly_heard = round.headcount.heard.minus(heard)
-    expect round.lone.compare(newly_heard.plus(round.lost_to_noise)) == 0
-    expect waiting.compare(round.lone.plus(round.collided)) == 0
+    expect round.lone.compare(sum_of(newly_heard, round.lost_to_noise)) == 0
+    expect waiting.compare(sum_of(round.lone, round.collided)) == 0
     (heard, waiting) = (round.headcount.heard, round.headcount.waiting)
   }
 }
@@ -89,7 +90,7 @@ test "the odds that enough are heard match following every outcome" {
   for at, round in found.rounds {
     var odds = Fraction(0, 1)
     for waiting, chance in odds_of_waiting(meters, schedule[..at + 1], noise) {
-      if (meters - waiting) * 100 >= meters * percent { odds = odds.plus(chance) }
+      if (meters - waiting) * 100 >= meters * percent { odds = sum_of(odds, chance) }
     }
 
     expect round.odds_enough_heard.compare(odds) == 0

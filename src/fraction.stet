@@ -49,13 +49,6 @@ pub fn Fraction.minus(self, other: Fraction) -> Fraction {
   Fraction { numerator, denominator: @denominator.mul(other.denominator) }
 }
 
-pub fn Fraction.plus(self, other: Fraction) -> Fraction {
-  Fraction {
-    numerator: @numerator.mul(other.denominator).add(other.numerator.mul(@denominator)),
-    denominator: @denominator.mul(other.denominator),
-  }
-}
-
 // The chance that something with this chance doesn't happen.
 pub fn Fraction.complement(self) -> Fraction { Fraction(1, 1).minus(self) }
 

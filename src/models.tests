@@ -1,7 +1,7 @@
 // Slow and obvious versions of the rules, which share no counting with the program.
 import ./contest { Window }
 import ./forecast { Schedule }
-import ./fraction { Fraction }
+import ./fraction { Fraction, sum_of }
 import ./timing { Timing }
 
 pub table Noise | spoiled: Int | tickets: Int {
@@ -37,7 +37,7 @@ pub fn odds_of_waiting(meters: Int, windows: [Int], noise: Noise) -> List<Fracti
       outcomes = every_outcome(waiting, window, noise)
       for heard in 0..=waiting {
         share = Fraction(outcomes.count(outcome => outcome.heard == heard), outcomes.size)
-        next[waiting - heard] = next[waiting - heard].plus(chance.times(share))
+        next[waiting - heard] = sum_of(next[waiting - heard], chance.times(share))
       }
     }
 

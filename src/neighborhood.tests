@@ -1,3 +1,4 @@
+import ./fraction { sum_of }
 import ./models { Noise, every_outcome, odds_of_waiting }
 
 fn after(meters: Size, windows: [Int], noise: Fraction) -> Neighborhood {
@@ -39,5 +40,5 @@ test "a later round hears the lone meters that noise spares" {
   earlier = after(30, [32, 16], noise)
   spared = earlier.average_lone(window).times(noise.complement())
   heard = earlier.after_round(window, noise).headcount().heard
-  expect heard.compare(earlier.headcount().heard.plus(spared)) == 0
+  expect heard.compare(sum_of(earlier.headcount().heard, spared)) == 0
 }
