@@ -1,6 +1,6 @@
 import ./helpers { OneTo, Percent, ZeroTo }
 import ./models { end_of, every_schedule }
-import ./timing { Timing }
+import ./timing { Span, Timing }
 
 // The answer has to be the same if the search narrows its routes at once, or after one schedule.
 fn answer_with_any_patience(problem: Problem, search: fn(Problem) -> Assessment?) -> Schedule? {
@@ -119,8 +119,7 @@ test "if one meter is the worst size, the first schedule that does as well for t
     },
   }
 
-  expect best_windows(problem) == best_by_trying_all(problem)
-  expect safest_windows(problem) == safest_by_trying_all(problem)
+  expect_both_as_by_trying_all(problem)
 }
 
 test "it's found without trying the 100 million schedules that are just as safe" {
@@ -176,72 +175,56 @@ fn safest_by_trying_all(problem: Problem) -> Schedule? {
   (try reaching.first()).0
 }
 
-test "the search finds what trying every schedule does" (
-  sizes: [OneTo<6>; 2],
+fn expect_both_as_by_trying_all(problem: Problem) {
+  expect best_windows(problem) == best_by_trying_all(problem)
+  expect safest_windows(problem) == safest_by_trying_all(problem)
+}
+
+// A problem that's small enough to try every schedule, with this many sizes.
+data Drawn<count> {
+  sizes: [OneTo<6>; count],
   windows: [OneTo<16>; 3],
   retries: ZeroTo<3>,
   noise: Percent,
   target: Percent,
-) {
-  problem = Problem {
-    sizes: [sizes[0], sizes[1]],
-    noise: Fraction(noise, 100),
-    windows: [windows[0], windows[1], windows[2]],
-    retries,
-    target: Fraction(target, 100),
-  }
+}
 
+fn Drawn.problem(self, goal: Goal) -> Problem {
+  Problem {
+    sizes: @sizes.map(meters => meters),
+    noise: Fraction(@noise, 100),
+    windows: @windows.map(window => window),
+    retries: @retries,
+    target: Fraction(@target, 100),
+    goal,
+  }
+}
+
+data DrawnGoal { percent_heard: OneTo<100>, max_slots: ZeroTo<64>? }
+
+fn DrawnGoal.with_pause(self, pause: Span) -> Goal {
+  Goal {
+    share: Fraction(@percent_heard, 100),
+    deadline: @max_slots.map(slots => slots * 40ms),
+    timing: Timing { slot: 40ms, pause },
+  }
+}
+
+test "the search finds what trying every schedule does" (drawn: Drawn<2>) {
+  problem = drawn.problem(Goal {})
   expect best_windows(problem) == best_by_trying_all(problem)
 }
 
 test "it does so for a share and a deadline, where any size may be the worst" (
-  sizes: [OneTo<6>; 3],
-  windows: [OneTo<16>; 3],
-  retries: ZeroTo<3>,
-  noise: Percent,
-  target: Percent,
-  share: OneTo<100>,
-  max_slots: ZeroTo<64>?,
+  drawn: Drawn<3>,
+  goal: DrawnGoal,
 ) {
-  problem = Problem {
-    sizes: [sizes[0], sizes[1], sizes[2]],
-    noise: Fraction(noise, 100),
-    windows: [windows[0], windows[1], windows[2]],
-    retries,
-    target: Fraction(target, 100),
-    goal: Goal { share: Fraction(share, 100), deadline: max_slots.map(slots => slots * 1us) },
-  }
-
-  expect best_windows(problem) == best_by_trying_all(problem)
-  expect safest_windows(problem) == safest_by_trying_all(problem)
+  expect_both_as_by_trying_all(drawn.problem(goal.with_pause(0s)))
 }
 
 // The pause is in quarters of a slot, so that schedules with different rounds often tie.
-test "it does so with a pause" (
-  sizes: [OneTo<6>; 3],
-  windows: [OneTo<16>; 3],
-  retries: ZeroTo<3>,
-  noise: Percent,
-  target: Percent,
-  share: OneTo<100>,
-  deadline: ZeroTo<64>?,
-  pause: ZeroTo<40>,
-) {
-  problem = Problem {
-    sizes: [sizes[0], sizes[1], sizes[2]],
-    noise: Fraction(noise, 100),
-    windows: [windows[0], windows[1], windows[2]],
-    retries,
-    target: Fraction(target, 100),
-    goal: Goal {
-      share: Fraction(share, 100),
-      deadline: deadline.map(slots => slots * 40ms),
-      timing: Timing { slot: 40ms, pause: pause * 10ms },
-    },
-  }
-
-  expect best_windows(problem) == best_by_trying_all(problem)
-  expect safest_windows(problem) == safest_by_trying_all(problem)
+test "it does so with a pause" (drawn: Drawn<3>, goal: DrawnGoal, quarters: ZeroTo<40>) {
+  expect_both_as_by_trying_all(drawn.problem(goal.with_pause(quarters * 10ms)))
 }
 
 test "it does so with more meters and rounds, where most schedules are ruled out" {
