@@ -80,12 +80,7 @@ pub spec fn Forecast.is_right(self, schedule: [Window], noise: Fraction, goal: G
     and every at, round in @rounds { round.is_right(schedule[..at + 1], @meters, noise, goal) }
 }
 
-pub fn forecast(
-  meters: Size,
-  schedule: Schedule,
-  noise: Fraction,
-  goal: Goal = Goal {},
-) -> Forecast {
+pub fn forecast(meters: Size, schedule: Schedule, noise: Fraction, goal: Goal) -> Forecast {
   claim result.meters == meters and result.rounds.size == schedule.size
   claim result.is_right(schedule, noise, goal)
 
@@ -209,12 +204,7 @@ pub spec fn Assessment.covers(self, sizes: [Count]) -> Bool {
   @forecasts.size == sizes.size and every at in 0..sizes.size { @forecasts[at].meters == sizes[at] }
 }
 
-pub fn assess(
-  schedule: Schedule,
-  sizes: Sizes,
-  noise: Fraction,
-  goal: Goal = Goal {},
-) -> Assessment {
+pub fn assess(schedule: Schedule, sizes: Sizes, noise: Fraction, goal: Goal) -> Assessment {
   claim result.schedule == schedule and result.noise == noise and result.goal == goal
   claim result.covers(sizes)
 

@@ -1,6 +1,6 @@
 import random
 import ./fraction { sum_of }
-import ./helpers { OneTo, Percent }
+import ./helpers { OneTo, Percent, at_least, everyone, within_slots }
 import ./models { Noise, end_of, odds_of_waiting }
 import ./timing { Timing }
 
@@ -8,19 +8,25 @@ fn equals(fraction: Fraction, numerator: Int, denominator: Int) -> Bool {
   fraction.compare(Fraction(numerator, denominator)) == 0
 }
 
+fn average_slots(found: Forecast) -> Fraction {
+  found.average_time.times(Fraction(1, everyone.timing.slot.micros()))
+}
+
 test "two meters with windows of 2 and 4, worked out by hand" {
-  pair = forecast(2, [2, 4], Fraction(0, 1))
+  pair = forecast(2, [2, 4], Fraction(0, 1), everyone)
   expect equals(pair.rounds[0].lone, 1, 1) and equals(pair.rounds[0].collided, 1, 1)
   expect equals(pair.rounds[1].lone, 3, 4) and equals(pair.rounds[1].collided, 1, 4)
   expect equals(pair.odds, 7, 8) and equals(pair.failures, 1, 4)
-  expect equals(pair.average_time, 4, 1)  // Half of the outages take 2 slots, and the rest take 6.
+
+  // Half of the outages take 2 slots, and the rest take 6.
+  expect equals(average_slots(pair), 4, 1)
 }
 
 test "meters that never get a slot to themselves all fail" {
-  crowd = forecast(5, [1, 1, 1], Fraction(0, 1))
+  crowd = forecast(5, [1, 1, 1], Fraction(0, 1), everyone)
   expect equals(crowd.odds, 0, 1)
     and equals(crowd.failures, 5, 1)
-    and equals(crowd.average_time, 3, 1)
+    and equals(average_slots(crowd), 3, 1)
 }
 
 test "failures and the average time match following every outcome" {
@@ -36,9 +42,9 @@ test "failures and the average time match following every outcome" {
     slots = sum_of(slots, is_needed.times(Fraction(window, 1)))
   }
 
-  found = forecast(meters, schedule, noise.chance())
+  found = forecast(meters, schedule, noise.chance(), everyone)
   expect found.failures.compare(failures) == 0
-  expect found.average_time.compare(slots) == 0
+  expect average_slots(found).compare(slots) == 0
 }
 
 test "an outage lasts until the round that hears its last meter ends, with the pauses before that" {
@@ -67,7 +73,7 @@ test "an outage lasts until the round that hears its last meter ends, with the p
 
 test "in each round, a waiting meter collides, is lost to noise or is heard" {
   var heard = Fraction(0, 1), waiting = Fraction(25, 1)
-  for round in forecast(25, [16, 32, 4, 8], Fraction(1, 20)).rounds {
+  for round in forecast(25, [16, 32, 4, 8], Fraction(1, 20), everyone).rounds {
     newly_heard = round.headcount.heard.minus(heard)
     expect round.lone.compare(sum_of(newly_heard, round.lost_to_noise)) == 0
     expect waiting.compare(sum_of(round.lone, round.collided)) == 0
@@ -77,7 +83,7 @@ test "in each round, a waiting meter collides, is lost to noise or is heard" {
 
 test "a schedule is judged by its worst size, wherever that's listed" {
   sizes: Sizes = each([3, 1, 2], [1, 3, 2], [2, 1, 3], [3, 3, 1])
-  assessment = assess([3], sizes, Fraction(0, 1))
+  assessment = assess([3], sizes, Fraction(0, 1), everyone)
   expect assessment.worst().meters == 3
   expect assessment.reaches(Fraction(2, 9))
   expect not assessment.reaches(Fraction(2_000_001, 9_000_000))
@@ -86,7 +92,7 @@ test "a schedule is judged by its worst size, wherever that's listed" {
 test "the odds that enough are heard match following every outcome" {
   (meters, noise, percent) = (each(1..=3), each(Noise.all), each(1, 34, 50, 66, 67, 100))
   schedule: Schedule = [each(1..=3), 2]
-  found = forecast(meters, schedule, noise.chance(), Goal { share: Fraction(percent, 100) })
+  found = forecast(meters, schedule, noise.chance(), at_least(Fraction(percent, 100)))
   for at, round in found.rounds {
     var odds = Fraction(0, 1)
     for waiting, chance in odds_of_waiting(meters, schedule[..at + 1], noise) {
@@ -101,9 +107,11 @@ test "the odds that enough are heard match following every outcome" {
 
 test "only the rounds that end by the deadline count, and nothing else changes" {
   (max_slots, odds) = each((0, 0), (1, 0), (2, 4), (5, 4), (6, 7), (7, 7), (8, 7))
-  timed = forecast(2, [2, 4, 1], Fraction(0, 1), Goal { deadline: max_slots * 1us })
+  timed = forecast(2, [2, 4, 1], Fraction(0, 1), within_slots(max_slots))
   expect equals(timed.goal_odds, odds, 8)
-  expect timed == Forecast { ..forecast(2, [2, 4, 1], Fraction(0, 1)), goal_odds: timed.goal_odds }
+
+  untimed = forecast(2, [2, 4, 1], Fraction(0, 1), everyone)
+  expect timed == Forecast { ..untimed, goal_odds: timed.goal_odds }
 }
 
 // The rounds end at 20, 75 and 110 ms.
@@ -115,12 +123,12 @@ test "the pauses before a round can make it too late, but the one after it can't
 }
 
 test "a short round doesn't count after a long one that the deadline cuts short" {
-  expect equals(forecast(1, [5, 1], Fraction(0, 1), Goal { deadline: 4us }).goal_odds, 0, 1)
+  expect equals(forecast(1, [5, 1], Fraction(0, 1), within_slots(4)).goal_odds, 0, 1)
 }
 
 // Both need 19 heard, so the larger can spare one.
 test "with a share, a smaller size can be the worst" {
-  assessment = assess([64, 32], [19, 20], Fraction(1, 10), Goal { share: Fraction(95, 100) })
+  assessment = assess([64, 32], [19, 20], Fraction(1, 10), at_least(Fraction(95, 100)))
   expect assessment.worst().meters == 19
   expect not assessment.reaches(assessment.forecasts[1].goal_odds)
 }
@@ -132,7 +140,7 @@ test "one more meter never improves the odds" (
   noise: Percent,
 ) {
   schedule: Schedule = [windows[0], windows[1], windows[2], windows[3]]
-  assessment = assess(schedule, [meters, meters + 1], Fraction(noise, 100))
+  assessment = assess(schedule, [meters, meters + 1], Fraction(noise, 100), everyone)
   expect assessment.worst().meters == meters + 1
 }
 
@@ -144,7 +152,7 @@ test "nor does it if the same number may be left waiting" (
 ) {
   schedule: Schedule = [windows[0], windows[1], windows[2]]
   odds = [needed, needed + 1].map(heard => {
-    goal = Goal { share: Fraction(heard, heard + spare) }
+    goal = at_least(Fraction(heard, heard + spare))
     forecast(heard + spare, schedule, Fraction(noise, 100), goal).goal_odds
   })
 
@@ -172,7 +180,7 @@ test "10,000 simulated outages of 40 meters agree with the forecast" {
   schedule: Schedule = [48, 32, 16, 16, 8]
   var rng = random.new(2027)
   failures = List.filled_by(10_000, _ => play(edit rng, 40, schedule, 5))
-  expected = forecast(40, schedule, Fraction(5, 100))
+  expected = forecast(40, schedule, Fraction(5, 100), everyone)
 
   // Each margin is at least four standard errors.
   completed = failures.count(failed => failed == 0)

@@ -8,12 +8,7 @@ pub type Portion = Fraction where not it.numerator.is_zero() and it.compare(Frac
 
 pub const all_meters: Portion = Fraction(1, 1)
 
-pub data Goal {
-  share: Portion = all_meters,
-  deadline: Span? = none,
-  // By default, a time in microseconds is a number of slots.
-  timing: Timing = Timing { slot: 1us },
-}
+pub data Goal { share: Portion = all_meters, deadline: Span? = none, timing: Timing }
 
 // Whether the last of so many rounds counts, if they have this many slots in all.
 pub fn Goal.is_in_time(self, slots: i128, rounds: Int) -> Bool {

@@ -1,12 +1,12 @@
 import ./estimate { nearest_float }
 import ./forecast { forecast }
 import ./fraction { Fraction }
-import ./goal { Goal }
+import ./helpers { at_least, everyone }
 import ./routes { Pass }
 
 // What's left of the orders of these windows, which have to be the only mix with their budget.
 fn orders_left(windows: [Window], sizes: List<Window>, percent_heard: Int) -> List<List<Window>> {
-  (goal, noise) = (Goal { share: Fraction(percent_heard, 100) }, Fraction(1, 2))
+  (goal, noise) = (at_least(Fraction(percent_heard, 100)), Fraction(1, 2))
   whole = Budget { slots: windows.sum(), rounds: windows.size }
   var shortlist = Shortlist(sizes, goal, Set.of(windows).keys(), noise, whole.rounds)
   while shortlist.next_budget() is not none {}
@@ -44,11 +44,11 @@ test "and if a small size can use them, but is better off than the large one" {
 test "the moves of an order that's just within the limit are kept" {
   order: List<Window> = each([7, 6, 5, 4, 3, 2], [6, 5, 5, 4, 4, 3])
   (whole, noise) = (Budget { slots: order.sum(), rounds: order.size }, Fraction(1, 2))
-  var shortlist = Shortlist([6], Goal {}, [2, 3, 4, 5, 6, 7], noise, whole.rounds)
+  var shortlist = Shortlist([6], everyone, [2, 3, 4, 5, 6, 7], noise, whole.rounds)
   while shortlist.next_budget() is not none {}
 
   routes = Pass { shortlist, limit: 0.9, tolerance: 10.0 }.narrow(Routes(), whole)
-  limit = nearest_float(forecast(6, order, noise).odds.complement()) * (1.0 + 1e-12)
+  limit = nearest_float(forecast(6, order, noise, everyone).odds.complement()) * (1.0 + 1e-12)
   for done, moves in moves_by_round(routes, shortlist, whole, limit) {
     expect moves.any(move => move.from == order[..done].sorted() and move.window == order[done])
   }

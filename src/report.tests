@@ -1,5 +1,5 @@
 import ./forecast { assess }
-import ./helpers { OneTo }
+import ./helpers { OneTo, everyone }
 
 expect percent(Fraction(0, 1)) == "0.0000%"
 expect percent(Fraction(1, 1_000_001)) == "<0.0001%"
@@ -13,10 +13,10 @@ expect end_of_round(nat(120_000), Timing { slot: 40ms, pause: 200ms }) == "0.120
 expect end_of_round(nat(120_000), Timing { slot: 40ms, pause: 250us }) == "0.120000 s"
 expect end_of_round(nat(1000), Timing { slot: 500us, pause: 500us }) == "0.001000 s"
 
-const plain = Style { timing: Timing { slot: 1us }, shows_fractions: false }
+const plain = Style { timing: everyone.timing, shows_fractions: false }
 
 test "a failure that's one in a billion still shows" {
-  assessment = assess([1], [1], Fraction(1, 1_000_000_000))
+  assessment = assess([1], [1], Fraction(1, 1_000_000_000), everyone)
   target = Chance.read("99%") else panic("that's a chance")
   report = describe(:given, assessment, target, plain)
   expect report.contains("0.999    0.001   99.9999%")
@@ -24,7 +24,7 @@ test "a failure that's one in a billion still shows" {
 }
 
 test "the meters that are needed are written like the size" {
-  assessment = assess([1], [1000], Fraction(0, 1))
+  assessment = assess([1], [1000], Fraction(0, 1), everyone)
   target = Chance.read("99%") else panic("that's a chance")
   style = Style { ..plain, share: Share.read("100%") }
   expect describe(:given, assessment, target, style).contains("\n1,000 meters, 1,000 needed\n")
@@ -35,7 +35,7 @@ test "the printed heard and waiting meters add up" (
   first: OneTo<12>,
   second: OneTo<12>,
 ) {
-  assessment = assess([first, second], [meters], Fraction(1, 7))
+  assessment = assess([first, second], [meters], Fraction(1, 7), everyone)
   rows = round_table(assessment.worst(), plain).lines()
   expect rows.size == 3
   for row in rows[1..] {

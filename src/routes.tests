@@ -3,7 +3,7 @@ import ./estimate { nearest_float }
 import ./forecast { Schedule, Sizes, assess }
 import ./fraction { Fraction }
 import ./goal { Goal }
-import ./helpers { OneTo, ZeroTo }
+import ./helpers { OneTo, ZeroTo, at_least, everyone }
 import ./models { every_schedule }
 
 fn shortlist_up_to(
@@ -46,7 +46,7 @@ test "however they're grouped, no schedule within the limit is dropped or has a 
   windows: List<Window> = List.filled_by(4, at => narrowest + at)
   picked: Schedule = picks.map(pick => windows[pick % 4])
   whole = Budget { slots: picked.sum(), rounds: 4 }
-  (noise, goal) = (Fraction(noise_percent - 1, 100), Goal { share: Fraction(share, 100) })
+  (noise, goal) = (Fraction(noise_percent - 1, 100), at_least(Fraction(share, 100)))
   both: Sizes = [sizes[0], sizes[1]]
   risks = Map.of(
     every_schedule(windows, 4).filter(each => each.size == 4 and each.sum() == whole.slots),
@@ -84,7 +84,7 @@ test "each member has a group that's at least as safe for every need, from every
   digits: ZeroTo<5>,
 ) {
   whole = Budget { slots: 4, rounds: 1 }
-  shortlist = shortlist_up_to(whole, [3, 4], Goal { share: Fraction(3, 4) }, [4], Fraction(1, 2))
+  shortlist = shortlist_up_to(whole, [3, 4], at_least(Fraction(3, 4)), [4], Fraction(1, 2))
   pass = Pass { shortlist, limit: 0.5, tolerance: 0.1.powi(digits) }
   members: List<ByNeed> = drawn.map(rows => rows.map(row => row.map(part => F64(part) / 1024.0)))
 
@@ -122,8 +122,8 @@ expect is_in_scope([3, 8], :last_if_up_to(2))
 test "small enough groups drop every schedule that's over the limit" {
   (whole, noise) = (Budget { slots: 23, rounds: 6 }, Fraction(2, 5))
   safest: Schedule = [6, 5, 4, 4, 3, 1]
-  risk = nearest_float(assess(safest, [5], noise).worst().goal_odds.complement())
-  shortlist = shortlist_up_to(whole, [5], Goal {}, List.filled_by(8, at => at + 1), noise)
+  risk = nearest_float(assess(safest, [5], noise, everyone).worst().goal_odds.complement())
+  shortlist = shortlist_up_to(whole, [5], everyone, List.filled_by(8, at => at + 1), noise)
   pass = Pass { shortlist, limit: risk * (1.0 + 1e-12), tolerance: 0.0 }
   routes = pass.narrow(Routes(), whole)
   expect highest_floor(shortlist, routes, safest) is not none

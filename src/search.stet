@@ -18,7 +18,7 @@ pub data Problem {
   retries: Size,
   // The odds of meeting the goal have to be this or better, for every size.
   target: Fraction,
-  goal: Goal = Goal {},
+  goal: Goal,
   // This only affects the speed. With less of it, small problems are searched as large ones are.
   patience: Size = usual_patience,
 }

@@ -1,4 +1,4 @@
-import ./helpers { OneTo, Percent, ZeroTo }
+import ./helpers { OneTo, Percent, ZeroTo, at_least, everyone, within_slots }
 import ./models { end_of, every_schedule }
 import ./timing { Span, Timing }
 
@@ -19,7 +19,7 @@ fn safest_windows(problem: Problem) -> Schedule? {
 }
 
 fn quiet(sizes: Sizes, windows: List<Window>, retries: Size, target: Fraction) -> Problem {
-  Problem { sizes, noise: Fraction(0, 1), windows, retries, target }
+  Problem { sizes, noise: Fraction(0, 1), windows, retries, target, goal: everyone }
 }
 
 // With no noise, two meters fail with the chance 1 / (the product of the windows).
@@ -57,7 +57,7 @@ test "better odds win between schedules that a pause makes equally long" {
 }
 
 test "between equally safe schedules, the pauses count toward which is shorter" {
-  problem = Problem { ..quiet([2], [3, 9], 1, Fraction(1, 1)), goal: Goal { deadline: 11s } }
+  problem = Problem { ..quiet([2], [3, 9], 1, Fraction(1, 1)), goal: within_slots(11) }
   expect safest_windows(paused(problem, 3s - 1us)) == [3, 3]
   expect safest_windows(paused(problem, 3s + 1us)) == [9]
 }
@@ -69,8 +69,8 @@ test "the first attempt isn't a retry" {
 
 test "a schedule may end at the deadline, but not after it" {
   problem = quiet([2], [2], 7, Fraction(7, 8))
-  expect best_windows(Problem { ..problem, goal: Goal { deadline: 6us } }) == [2, 2, 2]
-  expect best_windows(Problem { ..problem, goal: Goal { deadline: 5us } }) is none
+  expect best_windows(Problem { ..problem, goal: within_slots(6) }) == [2, 2, 2]
+  expect best_windows(Problem { ..problem, goal: within_slots(5) }) is none
 }
 
 test "the pauses between its rounds count toward that, and no other" {
@@ -82,12 +82,8 @@ test "the pauses between its rounds count toward that, and no other" {
   expect best_windows(too_soon) is none and safest_windows(too_soon) == [2, 2]
 }
 
-fn by_deadline(sizes: Sizes, windows: List<Window>, noise: Fraction, max_slots: Int) -> Problem {
-  Problem {
-    ..quiet(sizes, windows, 3, Fraction(1, 1)),
-    noise,
-    goal: Goal { deadline: max_slots * 1us },
-  }
+fn by_deadline(sizes: Sizes, windows: List<Window>, noise: Fraction, max_slots: Size) -> Problem {
+  Problem { ..quiet(sizes, windows, 3, Fraction(1, 1)), noise, goal: within_slots(max_slots) }
 }
 
 test "the safest has the best odds, then is shorter, has fewer rounds and has a narrower start" {
@@ -132,7 +128,7 @@ test "a target that no number of slots could reach is given up without trying ea
   expect best_windows(Problem { ..problem, noise: Fraction(99, 100) }) is none
 
   endless = Problem { ..problem, retries: 1 << 55, noise: Fraction(1, 1) }
-  expect best_windows(Problem { ..endless, goal: Goal { deadline: 50us } }) is none
+  expect best_windows(Problem { ..endless, goal: within_slots(50) }) is none
 }
 
 test "a schedule may have more slots than an Int holds" {
@@ -211,7 +207,7 @@ fn DrawnGoal.with_pause(self, pause: Span) -> Goal {
 }
 
 test "the search finds what trying every schedule does" (drawn: Drawn<2>) {
-  problem = drawn.problem(Goal {})
+  problem = drawn.problem(everyone)
   expect best_windows(problem) == best_by_trying_all(problem)
 }
 
@@ -234,6 +230,7 @@ test "it does so with more meters and rounds, where most schedules are ruled out
     windows: [4, 9, 16],
     retries: 5,
     target: Fraction(each(30, 80, 99), 100),
+    goal: everyone,
   }
 
   best = best_windows(problem)
@@ -257,7 +254,7 @@ test "the safest schedule makes the best use of the slots that are left over" {
   problem = Problem {
     ..quiet(each([90], [1, 90]), [1, 2, 3, 32], 3, Fraction(1, 1)),
     noise: Fraction(1, 2),
-    goal: Goal { share: Fraction(each(1, 3), 100), deadline: each(33us, 37us) },
+    goal: Goal { ..within_slots(each(33, 37)), share: Fraction(each(1, 3), 100) },
   }
 
   safest = safest_windows(problem)
@@ -273,7 +270,7 @@ test "beside a small size, the best order is found though a float can't tell it 
     windows: [each(1, 3), 2, 48],
     retries: 3,
     target: Fraction(each(85, 93), 100),
-    goal: Goal { share: Fraction(each(6, 8), 100) },
+    goal: at_least(Fraction(each(6, 8), 100)),
   }
 
   expect best_windows(problem) == best_by_trying_all(problem)

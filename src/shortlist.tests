@@ -1,9 +1,10 @@
 import ./estimate { nearest_float }
 import ./forecast { forecast }
+import ./helpers { everyone }
 import ./models { end_of, every_schedule }
 
 fn listed(meters: Size, windows: [Window], noise: Fraction, max_risk: F64) -> List<Schedule> {
-  var shortlist = Shortlist([meters], Goal {}, windows, noise, 4)
+  var shortlist = Shortlist([meters], everyone, windows, noise, 4)
   var schedules = List<Schedule>()
   while shortlist.next_budget() is some(budget) {
     schedules.append(shortlist.candidates([budget], max_risk).map(candidate => candidate.schedule))
@@ -47,7 +48,7 @@ test "just the safest schedules of each budget are listed, if their risk is low 
   windows: List<Window> = each([3, 8, 11], [2, 3, 7], [2, 3, 4])
   noise = Fraction(1, 20)
   all = every_schedule(windows, 4)
-    .map(schedule => (schedule, forecast(meters, schedule, noise).odds.complement()))
+    .map(schedule => (schedule, forecast(meters, schedule, noise, everyone).odds.complement()))
   safest = all.filter(((schedule, risk)) => {
     nearest_float(risk) <= max_risk and not all.any(((other, other_risk)) => {
       (other.sum(), other.size) == (schedule.sum(), schedule.size)
