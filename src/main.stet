@@ -189,9 +189,7 @@ fn main() -> u8 {
     last cli.read<Options>(_, _, _, _, _) returned options
       and options.is_answered_by(choice, assessment)
       and target == options.target
-      and style.timing == assessment.goal.timing
       and style.share == options.heard
-      and style.deadline == options.deadline
   }
 
   claim before report.no_schedule(deadline) {
@@ -231,13 +229,7 @@ fn main() -> u8 {
 
   warn(options)
   chosen = choose(options)
-  style = report.Style {
-    timing: options.goal().timing,
-    shows_fractions: options.fractions,
-    share: options.heard,
-    deadline: options.deadline,
-  }
-
+  style = report.Style { shows_fractions: options.fractions, share: options.heard }
   text = match chosen {
     some((choice, assessment)) => report.describe(choice, assessment, options.target, style)
     none => report.no_schedule(options.deadline else panic("only a deadline can leave none"))

@@ -4,19 +4,15 @@ import big { Nat }
 import unicode
 import ./forecast { Assessment, Forecast }
 import ./fraction { Fraction, nat }
+import ./goal { Goal }
 import ./inputs { Chance, Share }
 import ./timing { Timing }
 
 const meter_places = 3
 const percent_places = 4
 
-// The report only mentions a share or a deadline if one was typed.
-pub data Style {
-  timing: Timing,
-  shows_fractions: Bool,
-  share: Share? = none,
-  deadline: Duration? = none,
-}
+// `share` is the goal's share as it was typed. If none was, the report doesn't mention one.
+pub data Style { shows_fractions: Bool, share: Share? = none }
 
 // Why the report is about this schedule.
 pub table Choice | title: Str {
@@ -62,26 +58,27 @@ pub fn describe(choice: Choice, assessment: Assessment, target: Chance, style: S
   rounds = assessment.schedule.size.with_noun("round", "rounds")
   worst = assessment.worst()
   last = worst.rounds.last() else panic("a schedule has a round")
-  var report = "{choice.title}: {windows} ({rounds}, {end_of_round(last.ends_at, style.timing)})\n"
-  report += "Worst odds that {goal_wording(style)}: {percent(worst.goal_odds)}, "
+  goal = assessment.goal
+  var report = "{choice.title}: {windows} ({rounds}, {end_of_round(last.ends_at, goal.timing)})\n"
+  report += "Worst odds that {goal_wording(goal, style)}: {percent(worst.goal_odds)}, "
   report += "with {meter_count(worst)}\n"
   verdict = if assessment.reaches(target.fraction) { "reached" } else { "missed" }
   report += "Target: {target}, {verdict}\n"
   for forecast in assessment.forecasts {
     report += "\n{meter_count(forecast)}"
     if style.share is not none {
-      report += ", {assessment.goal.needed(forecast.meters).with_commas()} needed"
+      report += ", {goal.needed(forecast.meters).with_commas()} needed"
     }
 
-    report += "\n{round_table(forecast, style)}{summary(forecast, style)}"
+    report += "\n{round_table(forecast, goal, style)}{summary(forecast, goal, style)}"
   }
 
   report
 }
 
-fn goal_wording(style: Style) -> Text {
+fn goal_wording(goal: Goal, style: Style) -> Text {
   who = if style.share is some(share) { "at least {share}" } else { "all" }
-  if style.deadline is some(deadline) {
+  if goal.deadline is some(deadline) {
     "{who} are heard {within(deadline)}"
   } else {
     "{who} are heard"
@@ -90,7 +87,7 @@ fn goal_wording(style: Style) -> Text {
 
 fn meter_count(forecast: Forecast) -> Text { forecast.meters.with_noun("meter", "meters") }
 
-fn round_table(forecast: Forecast, style: Style) -> Text {
+fn round_table(forecast: Forecast, goal: Goal, style: Style) -> Text {
   var rows: List<List<Text>> = [
     ["Round", "Slots", "Ends at", "Lone", "Collided", "Noise", "Heard", "Waiting", "All heard"],
   ]
@@ -100,7 +97,7 @@ fn round_table(forecast: Forecast, style: Style) -> Text {
     rows.push([
       "{at + 1}",
       "{round.window}",
-      end_of_round(round.ends_at, style.timing),
+      end_of_round(round.ends_at, goal.timing),
       round.lone.to_fixed(meter_places, :down),
       round.collided.to_fixed(meter_places, :up),
       round.lost_to_noise.to_fixed(meter_places, :half_even),
@@ -114,14 +111,14 @@ fn round_table(forecast: Forecast, style: Style) -> Text {
   unicode.format_table(rows, List.filled(rows[0].size, unicode.Align.right))
 }
 
-fn summary(forecast: Forecast, style: Style) -> Text {
+fn summary(forecast: Forecast, goal: Goal, style: Style) -> Text {
   failures = forecast.failures.to_fixed(meter_places, :up)
   var lines = "Average time until all are heard or retries run out: "
-  lines += "{seconds(forecast.average_time, [style.timing.slot, style.timing.pause])}\n"
+  lines += "{seconds(forecast.average_time, [goal.timing.slot, goal.timing.pause])}\n"
   lines += "Average failures (meters that run out of retries): {failures}\n"
   if style.shows_fractions {
     lines += "Exact odds that all are heard: {exact(forecast.odds)}\n"
-    if style.share is not none or style.deadline is not none {
+    if style.share is not none or goal.deadline is not none {
       lines += "Exact odds for the target: {exact(forecast.goal_odds)}\n"
     }
   }

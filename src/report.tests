@@ -13,7 +13,7 @@ expect end_of_round(nat(120_000), Timing { slot: 40ms, pause: 200ms }) == "0.120
 expect end_of_round(nat(120_000), Timing { slot: 40ms, pause: 250us }) == "0.120000 s"
 expect end_of_round(nat(1000), Timing { slot: 500us, pause: 500us }) == "0.001000 s"
 
-const plain = Style { timing: everyone.timing, shows_fractions: false }
+const plain = Style { shows_fractions: false }
 
 test "a failure that's one in a billion still shows" {
   assessment = assess([1], [1], Fraction(1, 1_000_000_000), everyone)
@@ -36,7 +36,7 @@ test "the printed heard and waiting meters add up" (
   second: OneTo<12>,
 ) {
   assessment = assess([first, second], [meters], Fraction(1, 7), everyone)
-  rows = round_table(assessment.worst(), plain).lines()
+  rows = round_table(assessment.worst(), everyone, plain).lines()
   expect rows.size == 3
   for row in rows[1..] {
     [.., heard, waiting, _] = row.words().list() else panic("a row has all its columns")
