@@ -8,6 +8,10 @@ pub type Portion = Fraction where not it.numerator.is_zero() and it.compare(Frac
 
 pub const all_meters: Portion = Fraction(1, 1)
 
+// The lowest odds that a report can print, and that estimates of the risk can tell apart. A target
+// has to be at least this far from 0% and from 100%.
+pub const least_odds = Fraction(1, 1_000_000)
+
 pub data Goal { share: Portion = all_meters, deadline: Span? = none, timing: Timing }
 
 // Whether the last of so many rounds counts, if they have this many slots in all.

@@ -5,7 +5,7 @@ import time
 import ./contest { Window }
 import ./forecast { Assessment, assess }
 import ./fraction { Fraction }
-import ./goal { Goal, all_meters }
+import ./goal { Goal, all_meters, least_odds }
 import ./inputs { Chance, Counts, Share }
 import ./outcomes { micros_taken, reaches_target }
 import ./report
@@ -14,12 +14,12 @@ import ./timing { Period, Span, Timing }
 
 const default_retries = 7
 const default_target: Target = Chance.read("99%") else panic("that's a chance")
+const most_odds = least_odds.complement()
 const size_warning = "reconnect: with over 1,000 meters, this can take minutes or hours"
 
-// This is the range in which printed odds, and the search's estimates, tell schedules apart.
+// A `where`'s message can't interpolate, so end_to_end/refusals.tests holds it to this range.
 type Target = Chance
-  where it.fraction.compare(Fraction(1, 1_000_000)) >= 0
-      and it.fraction.compare(Fraction(999_999, 1_000_000)) <= 0,
+  where it.fraction.compare(least_odds) >= 0 and it.fraction.compare(most_odds) <= 0,
     "has to be from 0.0001% to 99.9999%"
 
 // Finds the shortest schedule of retry windows that reconnects enough meters with the target odds.
@@ -83,7 +83,8 @@ spec fn Options.permits(self, schedule: [Window]) -> Bool {
     }
 }
 
-// Whether a report on this assessment answers the command line.
+// Whether a report on this assessment answers the command line. It spells out README.md's 0.0001%,
+// so that it checks `least_odds`.
 spec fn Options.is_answered_by(self, choice: report.Choice, assessment: Assessment) -> Bool {
   schedule = assessment.schedule
   assessment.noise == @noise.fraction

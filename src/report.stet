@@ -4,7 +4,7 @@ import big { Nat }
 import unicode
 import ./forecast { Assessment, Forecast }
 import ./fraction { Fraction, nat }
-import ./goal { Goal }
+import ./goal { Goal, least_odds }
 import ./inputs { Chance, Share }
 import ./timing { Timing }
 
@@ -23,7 +23,9 @@ pub table Choice | title: Str {
 }
 
 fn percent(odds: Fraction) -> Text {
-  if not odds.numerator.is_zero() and odds.compare(Fraction(1, 1_000_000)) < 0 { return "<0.0001%" }
+  if not odds.numerator.is_zero() and odds.compare(least_odds) < 0 {
+    return "<{percent(least_odds)}"
+  }
 
   "{odds.times(Fraction(100, 1)).to_fixed(percent_places, :down)}%"
 }
@@ -49,7 +51,7 @@ fn within(deadline: Duration) -> Text {
 
 // The whole report, if a search has no schedule worth showing.
 pub fn no_schedule(deadline: Duration) -> Text {
-  "No permitted schedule has odds of 0.0001% or more {within(deadline)}.\n"
+  "No permitted schedule has odds of {percent(least_odds)} or more {within(deadline)}.\n"
 }
 
 // The schedule, its worst result and a table for each size.

@@ -3,13 +3,10 @@ import ./contest { Window }
 import ./estimate { nearest_float }
 import ./forecast { Assessment, Schedule, Sizes, assess }
 import ./fraction { Fraction, at_most }
-import ./goal { Goal }
+import ./goal { Goal, least_odds }
 import ./outcomes { ends_in_time, micros_taken, reaches_target }
 import ./runoff { finalists }
 import ./shortlist { Budget, Shortlist, usual_patience }
-
-// With lower odds than these, estimates of the risk can't tell schedules apart.
-pub const least_odds = Fraction(1, 1_000_000)
 
 pub data Problem {
   sizes: Sizes,
