@@ -6,12 +6,13 @@
 // makes it cheap to give them floors of their own, to hundreds of binary places.
 import big { Nat }
 import parallel
+import ./budget { Budget }
 import ./contest { Window }
 import ./estimate { from_odds_of_at_least, odds_of_at_least }
 import ./fine_estimate { Estimator, FineByNeed }
 import ./routes { ByNeed, Routes, lower, lowest_floor }
 import ./runoff { essence }
-import ./shortlist { Budget, Shortlist }
+import ./shortlist { Shortlist }
 
 // The windows of some rounds, in ascending order.
 type Mix = List<Window>

@@ -1,3 +1,4 @@
+import ./budget { budget_of }
 import ./estimate { nearest_float }
 import ./forecast { forecast }
 import ./fraction { Fraction }
@@ -7,7 +8,7 @@ import ./routes { Pass }
 // What's left of the orders of these windows, which have to be the only mix with their budget.
 fn orders_left(windows: [Window], sizes: List<Window>, percent_heard: Int) -> List<List<Window>> {
   (goal, noise) = (at_least(Fraction(percent_heard, 100)), Fraction(1, 2))
-  whole = Budget { slots: windows.sum(), rounds: windows.size }
+  whole = budget_of(windows)
   var shortlist = Shortlist(sizes, goal, Set.of(windows).keys(), noise, whole.rounds)
   while shortlist.next_budget() is not none {}
 
@@ -43,7 +44,7 @@ test "and if a small size can use them, but is better off than the large one" {
 // The routes are loose, so worse orders of each mix get there first.
 test "the moves of an order that's just within the limit are kept" {
   order: List<Window> = each([7, 6, 5, 4, 3, 2], [6, 5, 5, 4, 4, 3])
-  (whole, noise) = (Budget { slots: order.sum(), rounds: order.size }, Fraction(1, 2))
+  (whole, noise) = (budget_of(order), Fraction(1, 2))
   var shortlist = Shortlist([6], everyone, [2, 3, 4, 5, 6, 7], noise, whole.rounds)
   while shortlist.next_budget() is not none {}
 

@@ -10,9 +10,10 @@
 // afford smaller groups. The grouping only affects the speed: a group is never riskier than any of
 // its members, so a schedule is only dropped if it's surely too risky.
 import parallel
+import ./budget { Budget, nothing_left }
 import ./contest { Window }
 import ./estimate { from_odds_of_at_least, odds_of_at_least, overall_risk }
-import ./shortlist { Budget, Shortlist, nothing_left }
+import ./shortlist { Shortlist }
 
 // For each need, the odds of each shortfall, or the risk from it.
 pub type ByNeed = List<List<F64>>

@@ -1,3 +1,4 @@
+import ./budget { budget_of }
 import ./contest { Window }
 import ./estimate { nearest_float }
 import ./forecast { Schedule, Sizes, assess }
@@ -21,7 +22,7 @@ fn shortlist_up_to(
 
 // The highest floor that the routes give this schedule on its way, or none if they've dropped it.
 fn highest_floor(shortlist: Shortlist, routes: Routes, schedule: Schedule) -> F64? {
-  var rest = Budget { slots: schedule.sum(), rounds: schedule.size }
+  var rest = budget_of(schedule)
   var odds = shortlist.odds_at_start(), highest = 0.0
   for window in schedule {
     step = try (try routes.get(rest)).first_where(
@@ -45,7 +46,7 @@ test "however they're grouped, no schedule within the limit is dropped or has a 
 ) {
   windows: List<Window> = List.filled_by(4, at => narrowest + at)
   picked: Schedule = picks.map(pick => windows[pick % 4])
-  whole = Budget { slots: picked.sum(), rounds: 4 }
+  whole = budget_of(picked)
   (noise, goal) = (Fraction(noise_percent - 1, 100), at_least(Fraction(share, 100)))
   both: Sizes = [sizes[0], sizes[1]]
   risks = Map.of(
@@ -98,7 +99,7 @@ test "each member has a group that's at least as safe for every need, from every
 fn sums_of(odds: ByNeed) -> ByNeed { odds.map(each => odds_of_at_least(each)) }
 
 fn is_in_scope(schedule: [Window], scope: Scope) -> Bool {
-  whole = Budget { slots: schedule.sum(), rounds: schedule.size }
+  whole = budget_of(schedule)
   for done, window in schedule {
     if not scope.allows(window, whole.left_by(schedule[..done])) { return false }
   }

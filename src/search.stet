@@ -1,4 +1,5 @@
 // Finds the best permitted schedule, or the safest. Estimates propose, and exact odds decide.
+import ./budget { Budget }
 import ./contest { Window }
 import ./estimate { nearest_float }
 import ./forecast { Assessment, Schedule, Sizes, assess }
@@ -6,7 +7,7 @@ import ./fraction { Fraction, at_most }
 import ./goal { Goal, least_odds }
 import ./outcomes { ends_in_time, micros_taken, reaches_target }
 import ./runoff { finalists }
-import ./shortlist { Budget, Shortlist, usual_patience }
+import ./shortlist { Shortlist, usual_patience }
 
 pub data Problem {
   sizes: Sizes,

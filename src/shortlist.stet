@@ -8,7 +8,7 @@
 // If those plain floors leave too much to try, routes.stet raises them for one budget at a time,
 // and orders.stet then settles any ties that are left.
 import parallel
-import sorted { SortedMap }
+import ./budget { Budget, BudgetQueue, nothing_left }
 import ./contest { Window }
 import ./estimate {
   Transition, at_most_when_sorted, odds_at_start, overall_risk, risks_at_end, surely_at_least,
@@ -21,7 +21,7 @@ import ./goal { Goal, Need }
 import ./orders { keep_best_orders }
 import ./outcomes { ends_in_time }
 import ./routes { ByNeed, Pass, Routes, Scope, Step, lower, lowest_floor }
-import ./timing { Length, Timing }
+import ./timing { Timing }
 
 // How many openings to try for each round of a budget, before narrowing its routes. Once one budget
 // has needed that, the rest are likely to, so they get less.
@@ -35,53 +35,20 @@ const tolerances = [3e-2, 1e-2, 3e-3, 1e-3, 3e-4, 1e-4, 1e-5, 1e-7, 1e-10]
 // narrow would take longer to check than it saves.
 const widest_narrow_window = 16
 
-// The exact totals of a schedule, or of the part of it that's left.
-pub data Budget { slots: i128, rounds: Int }
-
-pub fn Budget.length(self, timing: Timing) -> Length { timing.length(@slots, @rounds) }
-
-// Shorter budgets come first, and then those with fewer rounds. No two have the same rank.
-type Rank = (Length, Int)
-
-fn Budget.rank(self, timing: Timing) -> Rank { (@length(timing), @rounds) }
-
-pub const nothing_left = Budget { slots: 0, rounds: 0 }
-
-pub fn Budget.without(self, window: Window) -> Budget {
-  Budget { slots: @slots - window, rounds: @rounds - 1 }
-}
-
-pub fn Budget.left_by(self, windows: [Window]) -> Budget {
-  Budget { slots: @slots - windows.sum(window => i128(window)), rounds: @rounds - windows.size }
-}
-
 // The schedule's exact worst risk is no lower than `least_risk`, and is that of a `deciding` need.
 pub data Candidate { schedule: Schedule, least_risk: F64, deciding: List<Need> }
 
 pub type Shortlist {
-  pub readonly goal: Goal,
+  pub readonly budgets: BudgetQueue,
   pub readonly noise: Fraction,
   pub readonly needs: List<Need>,
   most_needed: Size,
-  pub readonly max_rounds: Int,
   pub readonly transitions: List<Transition>,
   // For each budget so far, its floors.
   floors: Map<Budget, ByNeed>,
-  // The budgets that are one permitted window more than one of those.
-  upcoming: SortedMap<Rank, Budget>,
-  // Most budgets can be reached by many windows, and this saves timing them again.
-  seen: Set<Budget>,
   // The windows up to this size do best after any wider ones. It's none until a budget's routes are
   // first narrowed, since most searches never need it.
   narrow: Size? = none,
-}
-  claim @upcoming.is_valid()
-  claim every entry in @upcoming.entries() {
-    entry.value.rounds <= @max_rounds and @goal.has_time_for(entry.value.slots, entry.value.rounds)
-  }
-
-pub spec fn Shortlist.allows(self, budget: Budget) -> Bool {
-  budget.rounds <= @max_rounds and @goal.has_time_for(budget.slots, budget.rounds)
 }
 
 pub spec fn Shortlist.knows(self, windows: [Window]) -> Bool {
@@ -89,7 +56,9 @@ pub spec fn Shortlist.knows(self, windows: [Window]) -> Bool {
 }
 
 pub spec fn Shortlist.permits(self, schedule: [Window]) -> Bool {
-  schedule.size <= @max_rounds and ends_in_time(schedule, @goal) and @knows(schedule)
+  schedule.size <= @budgets.max_rounds
+    and ends_in_time(schedule, @budgets.goal)
+    and @knows(schedule)
 }
 
 spec fn Shortlist.permits_all(self, candidates: [Candidate]) -> Bool {
@@ -99,7 +68,7 @@ spec fn Shortlist.permits_all(self, candidates: [Candidate]) -> Bool {
 // Whether the windows are permitted, and add up with what's left to a budget that's allowed.
 spec fn Shortlist.can_finish(self, opening: Opening) -> Bool {
   @knows(opening.windows)
-    and @allows(opening.whole)
+    and @budgets.allows(opening.whole)
     and opening.windows.size + opening.rest.rounds == opening.whole.rounds
     and opening.windows.sum() + opening.rest.slots == opening.whole.slots
 }
@@ -111,37 +80,22 @@ pub fn Shortlist.new(
   noise: Fraction,
   max_rounds: Int,
 ) -> Shortlist {
-  claim result.max_rounds == max_rounds and result.goal == goal
+  claim result.budgets.max_rounds == max_rounds and result.budgets.goal == goal
   claim every transition in result.transitions { windows.has(transition.window) }
 
   needs = goal.hardest_needs(sizes)
   largest = sizes.max() else panic("there's at least one size")
   var shortlist = Shortlist {
-    goal,
+    budgets: BudgetQueue(windows, goal, max_rounds),
     noise,
     needs,
     most_needed: needs.map(need => need.needed).max() else panic("there's at least one size"),
-    max_rounds,
     transitions: parallel.map(windows, window => Transition(window, noise, largest)),
     floors: Map(),
-    upcoming: SortedMap.new(),
-    seen: Set(),
   }
 
-  shortlist.record(nothing_left, shortlist.risks_at_end())
+  shortlist.floors[nothing_left] = shortlist.risks_at_end()
   shortlist
-}
-
-fn Shortlist.record(edit self, budget: Budget, take floors: ByNeed) {
-  @floors[budget] = floors
-  if budget.rounds >= @max_rounds { return }
-
-  for transition in @transitions {
-    longer = Budget { slots: budget.slots + transition.window, rounds: budget.rounds + 1 }
-    if @seen.add(longer) and @goal.is_in_time(longer.slots, longer.rounds) {
-      _ = @upcoming.put(longer.rank(@goal.timing), longer)
-    }
-  }
 }
 
 pub fn Shortlist.odds_at_start(self) -> ByNeed { @needs.map(need => odds_at_start(need)) }
@@ -180,8 +134,8 @@ pub fn Shortlist.plain_step(self, budget: Budget, transition: Size) -> Step? {
 pub fn Shortlist.may_reach(self, max_risk: F64) -> Bool {
   narrowest = @transitions.map(each => each.window).min() else return false
   var floors = @risks_at_end()
-  for rounds in 1..=@max_rounds {
-    if not @goal.is_in_time(i128(narrowest) * rounds, rounds) { break }
+  for rounds in 1..=@budgets.max_rounds {
+    if not @budgets.goal.is_in_time(i128(narrowest) * rounds, rounds) { break }
 
     by_window = parallel.filled_by(@transitions.size, at => @risks_before(at, floors))
     floors = copy by_window[0]
@@ -200,13 +154,13 @@ fn Shortlist.risk_at_start(self, risks: ByNeed) -> F64 {
 
 // Returns each budget that some permitted schedule has, in order of length and then of rounds.
 pub fn Shortlist.next_budget(edit self) -> Budget? {
-  claim if result is some(budget) { @allows(budget) }
+  claim if result is some(budget) { @budgets.allows(budget) }
 
-  budget = (try @upcoming.pop_first()).value
+  budget = try @budgets.next()
   var floors = @needs.map(need => List.filled(need.needed + 1, F64.infinity()))
   for step in @plain_steps(budget) { lower(edit floors, step.floors[0]) }
 
-  @record(budget, floors)
+  @floors[budget] = floors
   budget
 }
 
@@ -222,7 +176,7 @@ pub fn Shortlist.candidates(
   max_risk: F64,
   patience: Size = usual_patience,
 ) -> List<Candidate> {
-  proved require every budget in budgets { @allows(budget) }
+  proved require every budget in budgets { @budgets.allows(budget) }
   claim every candidate in result { @permits(candidate.schedule) }
 
   var findings = Findings { risk_to_beat: max_risk }
@@ -325,7 +279,7 @@ fn Shortlist.try_all(
 
     least_risk = surely_at_least(opening.floor, @most_needed, rounds)
     if least_risk > findings.risk_to_beat { continue }
-    if findings.held_by_one_meter is some(held) and opening.loses_to(held, @goal.timing) {
+    if findings.held_by_one_meter is some(held) and opening.loses_to(held, @budgets.goal.timing) {
       continue
     }
 
@@ -402,5 +356,6 @@ data Opening { windows: List<Window>, odds: ByNeed, whole: Budget, rest: Budget,
 // then be exactly as safe, which no floor can rule out, but only the first of them can win.
 fn Opening.loses_to(self, held: Opening, timing: Timing) -> Bool {
   @whole.rounds <= held.whole.rounds
-    and (@whole.rank(timing), @windows) > (held.whole.rank(timing), held.windows)
+    and (@whole.length(timing), @whole.rounds, @windows)
+      > (held.whole.length(timing), held.whole.rounds, held.windows)
 }

@@ -1,7 +1,7 @@
 import ./estimate { nearest_float }
 import ./forecast { forecast }
 import ./helpers { everyone }
-import ./models { end_of, every_schedule }
+import ./models { every_schedule }
 
 fn listed(meters: Size, windows: [Window], noise: Fraction, max_risk: F64) -> List<Schedule> {
   var shortlist = Shortlist([meters], everyone, windows, noise, 4)
@@ -11,20 +11,6 @@ fn listed(meters: Size, windows: [Window], noise: Fraction, max_risk: F64) -> Li
   }
 
   schedules
-}
-
-test "with a pause, each budget still comes once, in order of length and then of rounds" {
-  timing = Timing { slot: 4ms, pause: each(1us, 4ms, 6ms, 8ms, 1s) }
-  windows: List<Window> = [2, 3, 7]
-  var shortlist = Shortlist([2], Goal { timing }, windows, Fraction(0, 1), 4)
-  var budgets = List<Budget>()
-  while shortlist.next_budget() is some(budget) { budgets.push(budget) }
-
-  var expected = every_schedule(windows, 4)
-    .sorted_by(schedule => (end_of(schedule, timing), schedule.size))
-    .map(schedule => Budget { slots: schedule.sum(), rounds: schedule.size })
-  expected.dedup()
-  expect budgets == expected
 }
 
 // For one meter, only the number of rounds matters.
