@@ -150,3 +150,59 @@ pub fn surely_at_most(risk: F64, needed: Size, rounds: Size) -> F64 {
   most_dropped = F64(needed + 2) * F64(rounds + 1) * 2.0 * negligible
   risk * (1.0 + margin(needed, rounds)) + most_dropped
 }
+
+// For each need, the odds of each shortfall, or the risk from it.
+pub type ByNeed = List<List<F64>>
+
+// Lowers each figure to the other's, where that's lower.
+pub simd fn lower(edit figures: ByNeed, other: ByNeed) {
+  for need, edit row in figures {
+    for at, edit figure in row { figure = min(figure, other[need][at]) }
+  }
+}
+
+// Takes all the needs through rounds, forward or backward. A round is named by the position of its
+// window's transition.
+pub type Estimator {
+  pub readonly needs: List<Need>,
+  pub readonly noise: Fraction,
+  pub readonly most_needed: Size,
+  pub readonly transitions: List<Transition>,
+}
+
+pub spec fn Estimator.knows(self, windows: [Window]) -> Bool {
+  every window in windows { @transitions.any(known => known.window == window) }
+}
+
+pub fn Estimator.new(needs: [Need], windows: [Window], noise: Fraction) -> Estimator {
+  claim every transition in result.transitions { windows.has(transition.window) }
+
+  largest = needs.map(need => need.meters()).max() else panic("there's at least one size")
+  Estimator {
+    needs,
+    noise,
+    most_needed: needs.map(need => need.needed).max() else panic("there's at least one size"),
+    transitions: parallel.map(windows, window => Transition(window, noise, largest)),
+  }
+}
+
+pub fn Estimator.window(self, transition: Size) -> Window { @transitions[transition].window }
+
+pub fn Estimator.odds_at_start(self) -> ByNeed { @needs.map(need => odds_at_start(need)) }
+
+pub fn Estimator.risks_at_end(self) -> ByNeed { @needs.map(need => risks_at_end(need)) }
+
+pub fn Estimator.odds_after(self, transition: Size, before: ByNeed) -> ByNeed {
+  List.filled_by(@needs.size, at => @transitions[transition].odds_after(before[at], @needs[at]))
+}
+
+pub fn Estimator.risks_before(self, transition: Size, after: ByNeed) -> ByNeed {
+  List.filled_by(@needs.size, at => @transitions[transition].risks_before(after[at], @needs[at]))
+}
+
+// The worst of the needs' risks, before any meter has been heard.
+pub fn Estimator.risk_at_start(self, risks: ByNeed) -> F64 {
+  var worst = 0.0
+  for at, need in @needs { worst = max(worst, risks[at][need.needed]) }
+  worst
+}

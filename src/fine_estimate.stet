@@ -10,9 +10,9 @@ import ./fraction { Fraction, nat }
 import ./goal { Need }
 
 // What one window does: `odds[shortfall][heard]` is the chance that it then hears that many meters.
-data Transition { odds: List<List<Nat>>, places: Size }
+data FineTransition { odds: List<List<Nat>>, places: Size }
 
-fn Transition.new(window: Window, noise: Fraction, need: Need, places: Size) -> Transition {
+fn FineTransition.new(window: Window, noise: Fraction, need: Need, places: Size) -> FineTransition {
   var contest = Contest(window, noise)
   for _ in 0..need.spare { contest.add_meter() }
 
@@ -25,10 +25,10 @@ fn Transition.new(window: Window, noise: Fraction, need: Need, places: Size) -> 
     }))
   }
 
-  Transition { odds, places }
+  FineTransition { odds, places }
 }
 
-fn Transition.odds_after(self, before: [Nat]) -> List<Nat> {
+fn FineTransition.odds_after(self, before: [Nat]) -> List<Nat> {
   var after = List.filled(before.size, nat(0))
   for shortfall, chance in before {
     if chance.is_zero() { continue }
@@ -40,7 +40,7 @@ fn Transition.odds_after(self, before: [Nat]) -> List<Nat> {
   after.map(chance => chance.shr(@places))
 }
 
-fn Transition.risks_before(self, after: [Nat]) -> List<Nat> {
+fn FineTransition.risks_before(self, after: [Nat]) -> List<Nat> {
   List.filled_by(after.size, shortfall => {
     var risk = nat(0)
     for heard, share in @odds[shortfall] { risk = risk.add(share.mul(after[shortfall - heard])) }
@@ -56,19 +56,19 @@ pub fn places_for(meters: Size) -> Size { 2 * meters + 128 }
 pub type FineByNeed = List<List<Nat>>
 
 // Takes several needs through rounds, forward or backward.
-pub type Estimator {
+pub type FineEstimator {
   pub readonly needs: List<Need>,
   pub readonly noise: Fraction,
   places: Size,
-  transitions: Map<Window, List<Transition>>,
+  transitions: Map<Window, List<FineTransition>>,
 }
 
-pub fn Estimator.new(needs: [Need], noise: Fraction) -> Estimator {
-  Estimator { needs, noise, places: 0, transitions: Map() }
+pub fn FineEstimator.new(needs: [Need], noise: Fraction) -> FineEstimator {
+  FineEstimator { needs, noise, places: 0, transitions: Map() }
 }
 
 // Gets ready for these windows, with enough places to tell apart risks that are near the given one.
-pub fn Estimator.prepare(edit self, windows: [Window], risk: F64) {
+pub fn FineEstimator.prepare(edit self, windows: [Window], risk: F64) {
   largest = @needs.map(need => need.meters()).max() else panic("there's at least one size")
   places = places_for(largest) + ((-risk.log2()).to_int() else panic("the risk is above 0"))
   if places > @places {
@@ -77,33 +77,35 @@ pub fn Estimator.prepare(edit self, windows: [Window], risk: F64) {
   }
 
   missing = Set.of(windows).keys().filter(window => not @transitions.has(window))
-  made =
-    parallel.map(missing, window => @needs.map(need => Transition(window, @noise, need, @places)))
+  made = parallel.map(
+    missing,
+    window => @needs.map(need => FineTransition(window, @noise, need, @places)),
+  )
   for at, transitions in take made { @transitions[missing[at]] = transitions }
 }
 
-fn Estimator.transition(self, window: Window, need: Size) -> read Transition {
+fn FineEstimator.transition(self, window: Window, need: Size) -> read FineTransition {
   (@transitions.get(window) else panic("it was prepared for this window"))[need]
 }
 
-pub fn Estimator.odds_at_start(self) -> FineByNeed {
+pub fn FineEstimator.odds_at_start(self) -> FineByNeed {
   @needs.map(need => List.filled(need.needed, nat(0)) + [nat(1).shl(@places)])
 }
 
-pub fn Estimator.risks_at_end(self) -> FineByNeed {
+pub fn FineEstimator.risks_at_end(self) -> FineByNeed {
   @needs.map(need => List.filled(1, nat(0)) + List.filled(need.needed, nat(1).shl(@places)))
 }
 
-pub fn Estimator.odds_after(self, window: Window, before: FineByNeed) -> FineByNeed {
+pub fn FineEstimator.odds_after(self, window: Window, before: FineByNeed) -> FineByNeed {
   List.filled_by(before.size, at => @transition(window, at).odds_after(before[at]))
 }
 
-pub fn Estimator.risks_before(self, window: Window, after: FineByNeed) -> FineByNeed {
+pub fn FineEstimator.risks_before(self, window: Window, after: FineByNeed) -> FineByNeed {
   List.filled_by(after.size, at => @transition(window, at).risks_before(after[at]))
 }
 
 // For each need, weighs the risk from each shortfall by its odds.
-pub fn Estimator.risks(self, odds: FineByNeed, risks: FineByNeed) -> List<Nat> {
+pub fn FineEstimator.risks(self, odds: FineByNeed, risks: FineByNeed) -> List<Nat> {
   List.filled_by(odds.size, at => {
     var sum = nat(0)
     for shortfall, chance in odds[at] { sum = sum.add(chance.mul(risks[at][shortfall])) }
@@ -112,7 +114,7 @@ pub fn Estimator.risks(self, odds: FineByNeed, risks: FineByNeed) -> List<Nat> {
 }
 
 // The most by which a risk can be too low, after going forward through so many rounds.
-pub fn Estimator.margin(self, rounds: Size) -> Nat {
+pub fn FineEstimator.margin(self, rounds: Size) -> Nat {
   margin(@needs.map(need => need.needed).max() else panic("there's at least one size"), rounds)
 }
 
@@ -132,7 +134,7 @@ pub fn risks(
   need: Need,
   places: Size,
 ) -> Map<List<Window>, Nat> {
-  var transitions = Map<Window, Transition>()
+  var transitions = Map<Window, FineTransition>()
   var estimates = Map<List<Window>, Nat>()
 
   // In sorted order, most of a schedule's rounds are those of the one before it.
@@ -144,7 +146,7 @@ pub fn risks(
     odds_by_round.truncate(played.size + 1)
     for window in schedule[played.size..] {
       transition =
-        transitions.get_or_insert_by(window, () => Transition(window, noise, need, places))
+        transitions.get_or_insert_by(window, () => FineTransition(window, noise, need, places))
       odds_by_round.push(transition.odds_after(odds_by_round[played.size]))
       played.push(window)
     }

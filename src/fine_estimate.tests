@@ -29,7 +29,7 @@ test "an estimator is never too high in either direction, and has places to spar
 ) {
   (need, noise) = (Need { needed, spare: spare - 1 }, Fraction(percent, 100))
   schedule: List<Window> = windows.map(window => window)
-  var estimator = Estimator([need], noise)
+  var estimator = FineEstimator([need], noise)
   estimator.prepare(schedule[..2], 0.5)
   estimator.prepare(schedule, 1e-30)
   expect estimator.places > places_for(need.meters()) + 90

@@ -8,9 +8,9 @@ import big { Nat }
 import parallel
 import ./budget { Budget }
 import ./contest { Window }
-import ./estimate { from_odds_of_at_least, odds_of_at_least }
-import ./fine_estimate { Estimator, FineByNeed }
-import ./routes { ByNeed, Routes, lower, lowest_floor }
+import ./estimate { ByNeed, from_odds_of_at_least, lower, odds_of_at_least }
+import ./fine_estimate { FineByNeed, FineEstimator }
+import ./routes { Routes, lowest_floor }
 import ./runoff { essence }
 import ./shortlist { Shortlist }
 
@@ -23,19 +23,19 @@ pub fn keep_best_orders(
   shortlist: Shortlist,
   whole: Budget,
   limit: F64,
-  edit estimator: Estimator,
+  edit fine: FineEstimator,
 ) {
   moves = moves_by_round(routes, shortlist, whole, limit)
   var kept = Set<(Budget, Window)>()
   for mix in Set.of(moves[whole.rounds - 1].map(move => move.to)) {
-    estimator.prepare(mix, limit)
-    for order in best_orders(mix, moves, estimator) {
+    fine.prepare(mix, limit)
+    for order in best_orders(mix, moves, fine) {
       for done, window in order { kept.add((whole.left_by(order[..done]), window)) }
     }
   }
 
   for rest, edit steps in routes {
-    steps.retain(step => kept.has((rest, shortlist.transitions[step.transition].window)))
+    steps.retain(step => kept.has((rest, shortlist.estimator.window(step.transition))))
   }
 }
 
@@ -52,15 +52,16 @@ fn moves_by_round(
   var by_round = List<List<Move>>()
 
   // These odds are at least as safe as those after any order of the mix.
-  var openings = Map.of_pairs([(Mix(), shortlist.odds_at_start())])
+  var openings = Map.of_pairs([(Mix(), shortlist.estimator.odds_at_start())])
   for _ in 0..whole.rounds {
     var moves = List<Move>(), safest = Map<Mix, ByNeed>()
     for mix, odds in openings {
       for step in routes.get(whole.left_by(mix)) else panic("narrowed routes have every stop") {
         if lowest_floor(odds, step.floors, limit) is none { continue }
 
-        window = shortlist.transitions[step.transition].window
-        sums = shortlist.odds_after(step.transition, odds).map(each => odds_of_at_least(each))
+        window = shortlist.estimator.window(step.transition)
+        sums =
+          shortlist.estimator.odds_after(step.transition, odds).map(each => odds_of_at_least(each))
         move = Move { from: mix, window, to: (mix + [window]).sorted() }
         lower(edit safest.get_or_insert(move.to, sums), sums)
         moves.push(move)
@@ -80,13 +81,13 @@ fn moves_by_round(
 // The windows that may come next on the way to a whole mix, and the floor for those ways.
 data Ending { next: List<Window>, floor: FineByNeed }
 
-fn endings_toward(whole: Mix, by_round: [List<Move>], estimator: Estimator) -> Map<Mix, Ending> {
+fn endings_toward(whole: Mix, by_round: [List<Move>], fine: FineEstimator) -> Map<Mix, Ending> {
   var endings = Map<Mix, Ending>()
-  endings[whole] = Ending { next: [], floor: estimator.risks_at_end() }
+  endings[whole] = Ending { next: [], floor: fine.risks_at_end() }
   for round in reverse by_round {
     moves = round.filter(move => endings.has(move.to))
     floors = parallel.map(moves, move => {
-      estimator.risks_before(move.window, (endings.get(move.to) else panic("it has one")).floor)
+      fine.risks_before(move.window, (endings.get(move.to) else panic("it has one")).floor)
     })
 
     for at, move in moves {
@@ -100,25 +101,25 @@ fn endings_toward(whole: Mix, by_round: [List<Move>], estimator: Estimator) -> M
 }
 
 // Lists the orders of these windows that may be the safest, but perhaps not those that lose a tie.
-fn best_orders(whole: Mix, by_round: [List<Move>], estimator: Estimator) -> List<List<Window>> {
+fn best_orders(whole: Mix, by_round: [List<Move>], fine: FineEstimator) -> List<List<Window>> {
   // Any order gives a risk to beat, and widest first gives a good one.
-  var odds = estimator.odds_at_start()
-  for window in reverse whole { odds = estimator.odds_after(window, odds) }
+  var odds = fine.odds_at_start()
+  for window in reverse whole { odds = fine.odds_after(window, odds) }
 
-  widest_first = estimator.risks(odds, estimator.risks_at_end())
+  widest_first = fine.risks(odds, fine.risks_at_end())
   var worst = 0
   for need, risk in widest_first {
     if risk.compare(widest_first[worst]) > 0 { worst = need }
   }
 
-  margin = estimator.margin(whole.size)
-  endings = endings_toward(whole, by_round, estimator)
-  orders = Orders { endings, estimator, risk_to_beat: widest_first[worst].add(margin) }
+  margin = fine.margin(whole.size)
+  endings = endings_toward(whole, by_round, fine)
+  orders = Orders { endings, fine, risk_to_beat: widest_first[worst].add(margin) }
 
   // If the orders that will do for the worst size are all alike to it, then none can beat the first
   // for which that size is surely the worst.
   are_alike =
-    estimator.needs[worst].needed == 1 or orders.within([worst], (found, _) => found > 1).size == 1
+    fine.needs[worst].needed == 1 or orders.within([worst], (found, _) => found > 1).size == 1
   all_needs: List<Size> = List.filled_by(widest_first.size, need => need)
   orders.within(all_needs, (_, risks) => {
     are_alike
@@ -126,7 +127,7 @@ fn best_orders(whole: Mix, by_round: [List<Move>], estimator: Estimator) -> List
   })
 }
 
-data Orders { endings: Map<Mix, Ending>, estimator: read Estimator, risk_to_beat: Nat }
+data Orders { endings: Map<Mix, Ending>, fine: read FineEstimator, risk_to_beat: Nat }
 
 // Lists the orders that may beat the risk for the needs at these positions, as the last tie-break
 // ranks them. Of those that are alike to all these needs, it lists only the first. After each, it
@@ -134,13 +135,13 @@ data Orders { endings: Map<Mix, Ending>, estimator: read Estimator, risk_to_beat
 fn Orders.within(self, needs: [Size], is_done: fn(Size, [Nat]) -> Bool) -> List<List<Window>> {
   var found = List<List<Window>>()
   var seen = Set<(Mix, List<List<Window>>)>()
-  var unfinished = List.filled(1, (List<Window>(), @estimator.odds_at_start()))
+  var unfinished = List.filled(1, (List<Window>(), @fine.odds_at_start()))
   while unfinished.pop() is some((order, odds)) {
     ending = @endings.get(order.sorted()) else panic("each order leads to the whole mix")
-    risks = @estimator.risks(odds, ending.floor)
+    risks = @fine.risks(odds, ending.floor)
     if needs.any(need => risks[need].compare(@risk_to_beat) > 0) { continue }
 
-    essences = needs.map(need => essence(order, @estimator.needs[need], @estimator.noise))
+    essences = needs.map(need => essence(order, @fine.needs[need], @fine.noise))
     if not seen.add((order.sorted(), essences)) { continue }
 
     if ending.next.is_empty() {
@@ -149,7 +150,7 @@ fn Orders.within(self, needs: [Size], is_done: fn(Size, [Nat]) -> Bool) -> List<
     }
 
     for window in reverse ending.next.sorted() {
-      unfinished.push((order + [window], @estimator.odds_after(window, odds)))
+      unfinished.push((order + [window], @fine.odds_after(window, odds)))
     }
   }
 

@@ -13,12 +13,12 @@ fn orders_left(windows: [Window], sizes: List<Window>, percent_heard: Int) -> Li
   while shortlist.next_budget() is not none {}
 
   var routes = Pass { shortlist, limit: 1.0, tolerance: 1.0 }.narrow(Routes(), whole)
-  var estimator = Estimator(shortlist.needs, noise)
+  var fine = FineEstimator(shortlist.estimator.needs, noise)
   moves = moves_by_round(routes, shortlist, whole, 1.0)
-  estimator.prepare(windows, 1.0)
-  orders = best_orders(windows.sorted(), moves, estimator)
+  fine.prepare(windows, 1.0)
+  orders = best_orders(windows.sorted(), moves, fine)
 
-  keep_best_orders(edit routes, shortlist, whole, 1.0, edit estimator)
+  keep_best_orders(edit routes, shortlist, whole, 1.0, edit fine)
   expect routes.values().sum(steps => steps.size) == whole.rounds
   orders
 }

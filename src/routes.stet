@@ -12,11 +12,8 @@
 import parallel
 import ./budget { Budget, nothing_left }
 import ./contest { Window }
-import ./estimate { from_odds_of_at_least, odds_of_at_least, overall_risk }
+import ./estimate { ByNeed, from_odds_of_at_least, lower, odds_of_at_least, overall_risk }
 import ./shortlist { Shortlist }
-
-// For each need, the odds of each shortfall, or the risk from it.
-pub type ByNeed = List<List<F64>>
 
 // A window that may come next, by the position of its transition. Each ending that begins with it
 // is at least as risky as one of the floors, from every shortfall.
@@ -77,7 +74,7 @@ data Stop { rest: Budget, openings: List<ByNeed>, transitions: List<Size> }
 // limit.
 pub fn Pass.narrow(self, routes: Routes, whole: Budget) -> Routes {
   var narrowed = Routes()
-  var endings = Map.of_pairs([(nothing_left, List.filled(1, @shortlist.risks_at_end()))])
+  var endings = Map.of_pairs([(nothing_left, List.filled(1, @shortlist.estimator.risks_at_end()))])
   for stops in reverse @stops_by_round(routes, whole) {
     for (rest, steps, floors) in take parallel.map(stops, stop => @endings_from(stop, endings)) {
       narrowed[rest] = steps
@@ -90,7 +87,7 @@ pub fn Pass.narrow(self, routes: Routes, whole: Budget) -> Routes {
 
 fn Pass.stops_by_round(self, routes: Routes, whole: Budget) -> List<List<Stop>> {
   var by_round = List<List<Stop>>()
-  var arrivals = Map.of_pairs([(whole, List.filled(1, @shortlist.odds_at_start()))])
+  var arrivals = Map.of_pairs([(whole, List.filled(1, @shortlist.estimator.odds_at_start()))])
   for _ in 0..whole.rounds {
     visits = parallel.map(arrivals.keys(), rest => {
       odds = arrivals.get(rest) else panic("that's one of its keys")
@@ -116,7 +113,7 @@ fn Pass.stops_by_round(self, routes: Routes, whole: Budget) -> List<List<Stop>> 
 
 fn Pass.plain_steps(self, rest: Budget) -> List<Step> {
   var steps = List<Step>()
-  for at, transition in @shortlist.transitions {
+  for at, transition in @shortlist.estimator.transitions {
     if @scope.allows(transition.window, rest) {
       steps.push(@shortlist.plain_step(rest, at) else continue)
     }
@@ -138,14 +135,14 @@ fn Pass.visit(
     var after = List<ByNeed>()
     for odds in stop.openings {
       if step.floors.any(floor => worst_risk(odds, floor, @limit) is not none) {
-        after.push(@shortlist.odds_after(step.transition, odds))
+        after.push(@shortlist.estimator.odds_after(step.transition, odds))
       }
     }
 
     if after.is_empty() { continue }
 
     stop.transitions.push(step.transition)
-    departures.push((rest.without(@shortlist.transitions[step.transition].window), after))
+    departures.push((rest.without(@shortlist.estimator.window(step.transition)), after))
   }
 
   (stop, departures)
@@ -160,9 +157,9 @@ fn Pass.endings_from(
 ) -> (Budget, List<Step>, List<ByNeed>) {
   var steps = List<Step>()
   for transition in stop.transitions {
-    rest = stop.rest.without(@shortlist.transitions[transition].window)
+    rest = stop.rest.without(@shortlist.estimator.window(transition))
     later = endings.get(rest) else panic("each stop leads to those of the next round")
-    var floors = later.map(risks => @shortlist.risks_before(transition, risks))
+    var floors = later.map(risks => @shortlist.estimator.risks_before(transition, risks))
     floors.retain(floor => stop.openings.any(odds => worst_risk(odds, floor, @limit) is not none))
     if not floors.is_empty() { steps.push(Step { transition, floors }) }
   }
@@ -228,11 +225,4 @@ simd fn Group.can_take(
   }
 
   true
-}
-
-// Lowers each figure to the other's, where that's lower.
-pub simd fn lower(edit figures: ByNeed, other: ByNeed) {
-  for need, edit row in figures {
-    for at, edit figure in row { figure = min(figure, other[need][at]) }
-  }
 }

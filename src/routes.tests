@@ -23,13 +23,13 @@ fn shortlist_up_to(
 // The highest floor that the routes give this schedule on its way, or none if they've dropped it.
 fn highest_floor(shortlist: Shortlist, routes: Routes, schedule: Schedule) -> F64? {
   var rest = budget_of(schedule)
-  var odds = shortlist.odds_at_start(), highest = 0.0
+  var odds = shortlist.estimator.odds_at_start(), highest = 0.0
   for window in schedule {
     step = try (try routes.get(rest)).first_where(
-      each => shortlist.transitions[each.transition].window == window
+      each => shortlist.estimator.window(each.transition) == window
     )
     highest = max(highest, try lowest_floor(odds, step.floors, F64.infinity()))
-    odds = shortlist.odds_after(step.transition, odds)
+    odds = shortlist.estimator.odds_after(step.transition, odds)
     rest = rest.without(window)
   }
 
@@ -89,7 +89,7 @@ test "each member has a group that's at least as safe for every need, from every
   pass = Pass { shortlist, limit: 0.5, tolerance: 0.1.powi(digits) }
   members: List<ByNeed> = drawn.map(rows => rows.map(row => row.map(part => F64(part) / 1024.0)))
 
-  endings = pass.grouped(members, shortlist.odds_at_start())
+  endings = pass.grouped(members, shortlist.estimator.odds_at_start())
   expect members.all(member => endings.any(group => is_no_higher(group, member)))
 
   openings = pass.grouped_openings(members, whole).map(odds => sums_of(odds))

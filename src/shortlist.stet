@@ -11,16 +11,16 @@ import parallel
 import ./budget { Budget, BudgetQueue, nothing_left }
 import ./contest { Window }
 import ./estimate {
-  Transition, at_most_when_sorted, odds_at_start, overall_risk, risks_at_end, surely_at_least,
+  ByNeed, Estimator, at_most_when_sorted, lower, overall_risk, risks_at_end, surely_at_least,
   surely_at_most,
 }
-import ./fine_estimate { Estimator }
+import ./fine_estimate { FineEstimator }
 import ./forecast { Schedule, Sizes }
 import ./fraction { Fraction }
 import ./goal { Goal, Need }
 import ./orders { keep_best_orders }
 import ./outcomes { ends_in_time }
-import ./routes { ByNeed, Pass, Routes, Scope, Step, lower, lowest_floor }
+import ./routes { Pass, Routes, Scope, Step, lowest_floor }
 import ./timing { Timing }
 
 // How many openings to try for each round of a budget, before narrowing its routes. Once one budget
@@ -40,10 +40,7 @@ pub data Candidate { schedule: Schedule, least_risk: F64, deciding: List<Need> }
 
 pub type Shortlist {
   pub readonly budgets: BudgetQueue,
-  pub readonly noise: Fraction,
-  pub readonly needs: List<Need>,
-  most_needed: Size,
-  pub readonly transitions: List<Transition>,
+  pub readonly estimator: Estimator,
   // For each budget so far, its floors.
   floors: Map<Budget, ByNeed>,
   // The windows up to this size do best after any wider ones. It's none until a budget's routes are
@@ -51,14 +48,10 @@ pub type Shortlist {
   narrow: Size? = none,
 }
 
-pub spec fn Shortlist.knows(self, windows: [Window]) -> Bool {
-  every window in windows { @transitions.any(known => known.window == window) }
-}
-
 pub spec fn Shortlist.permits(self, schedule: [Window]) -> Bool {
   schedule.size <= @budgets.max_rounds
     and ends_in_time(schedule, @budgets.goal)
-    and @knows(schedule)
+    and @estimator.knows(schedule)
 }
 
 spec fn Shortlist.permits_all(self, candidates: [Candidate]) -> Bool {
@@ -67,7 +60,7 @@ spec fn Shortlist.permits_all(self, candidates: [Candidate]) -> Bool {
 
 // Whether the windows are permitted, and add up with what's left to a budget that's allowed.
 spec fn Shortlist.can_finish(self, opening: Opening) -> Bool {
-  @knows(opening.windows)
+  @estimator.knows(opening.windows)
     and @budgets.allows(opening.whole)
     and opening.windows.size + opening.rest.rounds == opening.whole.rounds
     and opening.windows.sum() + opening.rest.slots == opening.whole.slots
@@ -81,33 +74,16 @@ pub fn Shortlist.new(
   max_rounds: Int,
 ) -> Shortlist {
   claim result.budgets.max_rounds == max_rounds and result.budgets.goal == goal
-  claim every transition in result.transitions { windows.has(transition.window) }
+  claim every transition in result.estimator.transitions { windows.has(transition.window) }
 
-  needs = goal.hardest_needs(sizes)
-  largest = sizes.max() else panic("there's at least one size")
   var shortlist = Shortlist {
     budgets: BudgetQueue(windows, goal, max_rounds),
-    noise,
-    needs,
-    most_needed: needs.map(need => need.needed).max() else panic("there's at least one size"),
-    transitions: parallel.map(windows, window => Transition(window, noise, largest)),
+    estimator: Estimator(goal.hardest_needs(sizes), windows, noise),
     floors: Map(),
   }
 
-  shortlist.floors[nothing_left] = shortlist.risks_at_end()
+  shortlist.floors[nothing_left] = shortlist.estimator.risks_at_end()
   shortlist
-}
-
-pub fn Shortlist.odds_at_start(self) -> ByNeed { @needs.map(need => odds_at_start(need)) }
-
-pub fn Shortlist.risks_at_end(self) -> ByNeed { @needs.map(need => risks_at_end(need)) }
-
-pub fn Shortlist.odds_after(self, transition: Size, before: ByNeed) -> ByNeed {
-  List.filled_by(@needs.size, at => @transitions[transition].odds_after(before[at], @needs[at]))
-}
-
-pub fn Shortlist.risks_before(self, transition: Size, after: ByNeed) -> ByNeed {
-  List.filled_by(@needs.size, at => @transitions[transition].risks_before(after[at], @needs[at]))
 }
 
 pub fn Shortlist.plain_floor(self, budget: Budget) -> read ByNeed {
@@ -117,7 +93,7 @@ pub fn Shortlist.plain_floor(self, budget: Budget) -> read ByNeed {
 // Each window that a schedule with this budget can begin with, and its one floor.
 fn Shortlist.plain_steps(self, budget: Budget) -> List<Step> {
   var steps = List<Step>()
-  for step in take parallel.filled_by(@transitions.size, at => @plain_step(budget, at)) {
+  for step in take parallel.filled_by(@estimator.transitions.size, at => @plain_step(budget, at)) {
     steps.push(take step else continue)
   }
 
@@ -125,31 +101,29 @@ fn Shortlist.plain_steps(self, budget: Budget) -> List<Step> {
 }
 
 pub fn Shortlist.plain_step(self, budget: Budget, transition: Size) -> Step? {
-  later = try @floors.get(budget.without(@transitions[transition].window))
-  Step { transition, floors: [@risks_before(transition, later)] }
+  later = try @floors.get(budget.without(@estimator.window(transition)))
+  Step { transition, floors: [@estimator.risks_before(transition, later)] }
 }
 
 // It's false only if no permitted schedule has so low a risk. These floors allow any number of
 // slots, so they take one step for each round, where going through the budgets may take thousands.
 pub fn Shortlist.may_reach(self, max_risk: F64) -> Bool {
-  narrowest = @transitions.map(each => each.window).min() else return false
-  var floors = @risks_at_end()
+  narrowest = @estimator.transitions.map(each => each.window).min() else return false
+  var floors = @estimator.risks_at_end()
   for rounds in 1..=@budgets.max_rounds {
     if not @budgets.goal.is_in_time(i128(narrowest) * rounds, rounds) { break }
 
-    by_window = parallel.filled_by(@transitions.size, at => @risks_before(at, floors))
+    by_window =
+      parallel.filled_by(@estimator.transitions.size, at => @estimator.risks_before(at, floors))
     floors = copy by_window[0]
     for other in by_window { lower(edit floors, other) }
-    if surely_at_least(@risk_at_start(floors), @most_needed, rounds) <= max_risk { return true }
+    if surely_at_least(@estimator.risk_at_start(floors), @estimator.most_needed, rounds)
+        <= max_risk {
+      return true
+    }
   }
 
   false
-}
-
-fn Shortlist.risk_at_start(self, risks: ByNeed) -> F64 {
-  var worst = 0.0
-  for at, need in @needs { worst = max(worst, risks[at][need.needed]) }
-  worst
 }
 
 // Returns each budget that some permitted schedule has, in order of length and then of rounds.
@@ -157,7 +131,7 @@ pub fn Shortlist.next_budget(edit self) -> Budget? {
   claim if result is some(budget) { @budgets.allows(budget) }
 
   budget = try @budgets.next()
-  var floors = @needs.map(need => List.filled(need.needed + 1, F64.infinity()))
+  var floors = @estimator.needs.map(need => List.filled(need.needed + 1, F64.infinity()))
   for step in @plain_steps(budget) { lower(edit floors, step.floors[0]) }
 
   @floors[budget] = floors
@@ -181,14 +155,14 @@ pub fn Shortlist.candidates(
 
   var findings = Findings { risk_to_beat: max_risk }
   var plain = Routes()  // Many openings leave the same budget, so their steps are kept.
-  var estimator = Estimator(@needs, @noise)
+  var fine = FineEstimator(@estimator.needs, @estimator.noise)
   less_patience = min(patience, later_patience)
   for start in reverse most_hopeful_last(budgets.map(budget => @start(budget))) {
     plain_patience = if @narrow is none { patience } else { less_patience }
     if @try_all(start, edit plain, plain_patience, edit findings) { continue }
 
     if @narrow is none { @narrow = @find_narrow() }
-    @try_narrower(start, less_patience, edit estimator, edit findings)
+    @try_narrower(start, less_patience, edit fine, edit findings)
   }
 
   var found = take findings.found
@@ -200,10 +174,10 @@ pub fn Shortlist.candidates(
 // it for the problem at hand. If it's ever false, no window counts as narrow, which only costs
 // time.
 fn Shortlist.find_narrow(self) -> Size {
-  holds = parallel.map(@transitions, wider => @transitions.all(narrow => {
+  holds = parallel.map(@estimator.transitions, wider => @estimator.transitions.all(narrow => {
     narrow.window > widest_narrow_window
       or narrow.window >= wider.window
-      or @needs.all(need => wider.can_go_before(narrow, need))
+      or @estimator.needs.all(need => wider.can_go_before(narrow, need))
   }))
 
   if holds.has(false) { 0 } else { widest_narrow_window }
@@ -214,7 +188,7 @@ fn Shortlist.try_narrower(
   self,
   start: Opening,
   patience: Size,
-  edit estimator: Estimator,
+  edit fine: FineEstimator,
   edit findings: Findings,
 ) {
   proved require @can_finish(start), @permits_all(findings.found)
@@ -223,14 +197,14 @@ fn Shortlist.try_narrower(
   scope = Scope.only(@useful_windows(start, patience, edit findings.risk_to_beat))
   var routes = Routes()
   for tolerance in tolerances {
-    limit = surely_at_most(findings.risk_to_beat, @most_needed, start.whole.rounds)
+    limit = surely_at_most(findings.risk_to_beat, @estimator.most_needed, start.whole.rounds)
     routes =
       Pass { shortlist: self, limit, tolerance, scope: copy scope }.narrow(routes, start.whole)
     if @try_all(start, edit routes, patience, edit findings) { return }
   }
 
-  limit = surely_at_most(findings.risk_to_beat, @most_needed, start.whole.rounds)
-  keep_best_orders(edit routes, self, start.whole, limit, edit estimator)
+  limit = surely_at_most(findings.risk_to_beat, @estimator.most_needed, start.whole.rounds)
+  keep_best_orders(edit routes, self, start.whole, limit, edit fine)
   _ = @try_all(start, edit routes, none, edit findings)
 }
 
@@ -246,7 +220,7 @@ fn Shortlist.useful_windows(
 
   var routes = Routes(), trial = Findings { risk_to_beat }
   for tolerance in tolerances {
-    limit = at_most_when_sorted(trial.risk_to_beat, @most_needed, start.whole.rounds)
+    limit = at_most_when_sorted(trial.risk_to_beat, @estimator.most_needed, start.whole.rounds)
     scope = Scope.last_if_up_to(@narrow else 0)
     routes = Pass { shortlist: self, limit, tolerance, scope }.narrow(routes, start.whole)
     _ = @try_all(start, edit routes, patience, edit trial)
@@ -254,7 +228,7 @@ fn Shortlist.useful_windows(
   }
 
   risk_to_beat = trial.risk_to_beat
-  Set.of(routes.values().flat_map(steps => steps.map(step => @transitions[step.transition].window)))
+  Set.of(routes.values().flat_map(steps => steps.map(step => @estimator.window(step.transition))))
 }
 
 // Adds the candidates that have the start's budget. If that takes more than `patience` openings
@@ -277,7 +251,7 @@ fn Shortlist.try_all(
     invariant @permits_all(found)
     invariant every each in unfinished { @can_finish(each) }
 
-    least_risk = surely_at_least(opening.floor, @most_needed, rounds)
+    least_risk = surely_at_least(opening.floor, @estimator.most_needed, rounds)
     if least_risk > findings.risk_to_beat { continue }
     if findings.held_by_one_meter is some(held) and opening.loses_to(held, @budgets.goal.timing) {
       continue
@@ -288,7 +262,7 @@ fn Shortlist.try_all(
       if deciding.all(need => need.meters() == 1) { findings.held_by_one_meter = opening }
 
       found.push(Candidate { schedule: opening.windows, least_risk, deciding })
-      most_risk = surely_at_most(opening.floor, @most_needed, rounds)
+      most_risk = surely_at_most(opening.floor, @estimator.most_needed, rounds)
       findings.risk_to_beat = min(findings.risk_to_beat, most_risk)
       continue
     }
@@ -297,15 +271,15 @@ fn Shortlist.try_all(
     if patience is some(most) and tried > most * rounds { return false }
 
     var longer = List<Opening>()
-    limit = surely_at_most(findings.risk_to_beat, @most_needed, rounds)
+    limit = surely_at_most(findings.risk_to_beat, @estimator.most_needed, rounds)
     for step in routes.get_or_insert_by(opening.rest, () => @plain_steps(opening.rest)) {
       invariant every each in longer { @can_finish(each) }
 
       floor = lowest_floor(opening.odds, step.floors, limit) else continue
-      window = @transitions[step.transition].window
+      window = @estimator.window(step.transition)
       longer.push(Opening {
         windows: opening.windows + [window],
-        odds: @odds_after(step.transition, opening.odds),
+        odds: @estimator.odds_after(step.transition, opening.odds),
         whole: opening.whole,
         rest: opening.rest.without(window),
         floor,
@@ -320,17 +294,17 @@ fn Shortlist.try_all(
 }
 
 fn Shortlist.start(self, budget: Budget) -> Opening {
-  floor = @risk_at_start(@plain_floor(budget))
-  Opening { windows: [], odds: @odds_at_start(), whole: budget, rest: budget, floor }
+  floor = @estimator.risk_at_start(@plain_floor(budget))
+  Opening { windows: [], odds: @estimator.odds_at_start(), whole: budget, rest: budget, floor }
 }
 
 // The needs whose risk may be the worst, for a finished schedule whose worst is `least_risk` or
 // more.
 fn Shortlist.deciding_needs(self, finished: Opening, least_risk: F64) -> List<Need> {
   var deciding = List<Need>()
-  for at, need in @needs {
+  for at, need in @estimator.needs {
     risk = overall_risk(finished.odds[at], risks_at_end(need))
-    if surely_at_most(risk, @most_needed, finished.whole.rounds) >= least_risk {
+    if surely_at_most(risk, @estimator.most_needed, finished.whole.rounds) >= least_risk {
       deciding.push(need)
     }
   }
