@@ -8,11 +8,11 @@ import big { Nat }
 import parallel
 import ./budget { Budget }
 import ./contest { Window }
-import ./estimate { ByNeed, from_odds_of_at_least, lower, odds_of_at_least }
+import ./estimate { ByNeed, Estimator, from_odds_of_at_least, lower, odds_of_at_least }
 import ./fine_estimate { FineByNeed, FineEstimator }
-import ./routes { Routes, lowest_floor }
+import ./floors { lowest_floor }
+import ./routes { Routes }
 import ./runoff { essence }
-import ./shortlist { Shortlist }
 
 // The windows of some rounds, in ascending order.
 type Mix = List<Window>
@@ -20,12 +20,12 @@ type Mix = List<Window>
 // Keeps just the steps of the orders that may be the best of their windows.
 pub fn keep_best_orders(
   edit routes: Routes,
-  shortlist: Shortlist,
+  estimator: Estimator,
   whole: Budget,
   limit: F64,
   edit fine: FineEstimator,
 ) {
-  moves = moves_by_round(routes, shortlist, whole, limit)
+  moves = moves_by_round(routes, estimator, whole, limit)
   var kept = Set<(Budget, Window)>()
   for mix in Set.of(moves[whole.rounds - 1].map(move => move.to)) {
     fine.prepare(mix, limit)
@@ -35,7 +35,7 @@ pub fn keep_best_orders(
   }
 
   for rest, edit steps in routes {
-    steps.retain(step => kept.has((rest, shortlist.estimator.window(step.transition))))
+    steps.retain(step => kept.has((rest, estimator.window(step.transition))))
   }
 }
 
@@ -45,23 +45,22 @@ data Move { from: Mix, window: Window, to: Mix }
 // The moves that a schedule within the limit may make.
 fn moves_by_round(
   routes: Routes,
-  shortlist: Shortlist,
+  estimator: Estimator,
   whole: Budget,
   limit: F64,
 ) -> List<List<Move>> {
   var by_round = List<List<Move>>()
 
   // These odds are at least as safe as those after any order of the mix.
-  var openings = Map.of_pairs([(Mix(), shortlist.estimator.odds_at_start())])
+  var openings = Map.of_pairs([(Mix(), estimator.odds_at_start())])
   for _ in 0..whole.rounds {
     var moves = List<Move>(), safest = Map<Mix, ByNeed>()
     for mix, odds in openings {
       for step in routes.get(whole.left_by(mix)) else panic("narrowed routes have every stop") {
         if lowest_floor(odds, step.floors, limit) is none { continue }
 
-        window = shortlist.estimator.window(step.transition)
-        sums =
-          shortlist.estimator.odds_after(step.transition, odds).map(each => odds_of_at_least(each))
+        window = estimator.window(step.transition)
+        sums = estimator.odds_after(step.transition, odds).map(each => odds_of_at_least(each))
         move = Move { from: mix, window, to: (mix + [window]).sorted() }
         lower(edit safest.get_or_insert(move.to, sums), sums)
         moves.push(move)

@@ -1,5 +1,6 @@
 import ./budget { budget_of }
 import ./estimate { nearest_float }
+import ./floors { floors_up_to }
 import ./forecast { forecast }
 import ./fraction { Fraction }
 import ./helpers { at_least, everyone }
@@ -9,16 +10,14 @@ import ./routes { Pass }
 fn orders_left(windows: [Window], sizes: List<Window>, percent_heard: Int) -> List<List<Window>> {
   (goal, noise) = (at_least(Fraction(percent_heard, 100)), Fraction(1, 2))
   whole = budget_of(windows)
-  var shortlist = Shortlist(sizes, goal, Set.of(windows).keys(), noise, whole.rounds)
-  while shortlist.next_budget() is not none {}
-
-  var routes = Pass { shortlist, limit: 1.0, tolerance: 1.0 }.narrow(Routes(), whole)
-  var fine = FineEstimator(shortlist.estimator.needs, noise)
-  moves = moves_by_round(routes, shortlist, whole, 1.0)
+  floors = floors_up_to(whole.rounds, sizes, goal, Set.of(windows).keys(), noise)
+  var routes = Pass { floors, limit: 1.0, tolerance: 1.0 }.narrow(Routes(), whole)
+  var fine = FineEstimator(floors.estimator.needs, noise)
+  moves = moves_by_round(routes, floors.estimator, whole, 1.0)
   fine.prepare(windows, 1.0)
   orders = best_orders(windows.sorted(), moves, fine)
 
-  keep_best_orders(edit routes, shortlist, whole, 1.0, edit fine)
+  keep_best_orders(edit routes, floors.estimator, whole, 1.0, edit fine)
   expect routes.values().sum(steps => steps.size) == whole.rounds
   orders
 }
@@ -45,12 +44,10 @@ test "and if a small size can use them, but is better off than the large one" {
 test "the moves of an order that's just within the limit are kept" {
   order: List<Window> = each([7, 6, 5, 4, 3, 2], [6, 5, 5, 4, 4, 3])
   (whole, noise) = (budget_of(order), Fraction(1, 2))
-  var shortlist = Shortlist([6], everyone, [2, 3, 4, 5, 6, 7], noise, whole.rounds)
-  while shortlist.next_budget() is not none {}
-
-  routes = Pass { shortlist, limit: 0.9, tolerance: 10.0 }.narrow(Routes(), whole)
+  floors = floors_up_to(whole.rounds, [6], everyone, [2, 3, 4, 5, 6, 7], noise)
+  routes = Pass { floors, limit: 0.9, tolerance: 10.0 }.narrow(Routes(), whole)
   limit = nearest_float(forecast(6, order, noise, everyone).odds.complement()) * (1.0 + 1e-12)
-  for done, moves in moves_by_round(routes, shortlist, whole, limit) {
+  for done, moves in moves_by_round(routes, floors.estimator, whole, limit) {
     expect moves.any(move => move.from == order[..done].sorted() and move.window == order[done])
   }
 }

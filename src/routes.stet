@@ -11,60 +11,18 @@
 // its members, so a schedule is only dropped if it's surely too risky.
 import parallel
 import ./budget { Budget, nothing_left }
-import ./contest { Window }
 import ./estimate { ByNeed, from_odds_of_at_least, lower, odds_of_at_least, overall_risk }
-import ./shortlist { Shortlist }
-
-// A window that may come next, by the position of its transition. Each ending that begins with it
-// is at least as risky as one of the floors, from every shortfall.
-pub data Step { transition: Size, floors: List<ByNeed> }
+import ./floors { Floors, Step, worst_risk }
+import ./scope { Scope }
 
 // The steps that are worth trying, by what's left of the budget. Where there's no entry, they're
-// the shortlist's plain ones.
+// the plain ones.
 pub type Routes = Map<Budget, List<Step>>
-
-// The lowest worst risk that these odds have with any of the floors, if that's within the limit.
-pub fn lowest_floor(odds: ByNeed, floors: [ByNeed], limit: F64) -> F64? {
-  var lowest: F64? = none
-  for floor in floors {
-    lowest = worst_risk(odds, floor, lowest else limit) else continue
-  }
-
-  lowest
-}
-
-// It's none if it's over the limit. The smallest size is last, and is the quickest to try.
-fn worst_risk(odds: ByNeed, risks: ByNeed, limit: F64) -> F64? {
-  var worst = 0.0
-  for need in reverse 0..odds.size {
-    worst = max(worst, overall_risk(odds[need], risks[need]))
-    if worst > limit { return none }
-  }
-
-  worst
-}
-
-// The schedules that a first pass starts from: those in which no window up to some size comes
-// before a wider one, or those that only have certain windows.
-pub type Scope = last_if_up_to(Size) | only(Set<Window>)
-
-// It's false only if no schedule in scope can begin what's left of its budget with this window.
-fn Scope.allows(self, window: Window, rest: Budget) -> Bool {
-  match self {
-    :last_if_up_to(narrow) => window > narrow or rest.slots <= i128(window) * rest.rounds
-    :only(windows) => windows.has(window)
-  }
-}
 
 // One pass over the routes of a budget, which drops those whose estimated risk is over `limit`.
 // `tolerance` is roughly how much lower a group's risk may be than that of its best member, as a
 // share of the limit, or of its odds if they're lower.
-pub data Pass {
-  shortlist: read Shortlist,
-  limit: F64,
-  tolerance: F64,
-  scope: Scope = :last_if_up_to(0),
-}
+pub data Pass { floors: read Floors, limit: F64, tolerance: F64, scope: Scope = :every_schedule }
 
 // The odds after each group of the openings that leave `rest`, and the transitions that one of
 // them can go on with.
@@ -74,7 +32,7 @@ data Stop { rest: Budget, openings: List<ByNeed>, transitions: List<Size> }
 // limit.
 pub fn Pass.narrow(self, routes: Routes, whole: Budget) -> Routes {
   var narrowed = Routes()
-  var endings = Map.of_pairs([(nothing_left, List.filled(1, @shortlist.estimator.risks_at_end()))])
+  var endings = Map.of_pairs([(nothing_left, List.filled(1, @floors.estimator.risks_at_end()))])
   for stops in reverse @stops_by_round(routes, whole) {
     for (rest, steps, floors) in take parallel.map(stops, stop => @endings_from(stop, endings)) {
       narrowed[rest] = steps
@@ -87,14 +45,14 @@ pub fn Pass.narrow(self, routes: Routes, whole: Budget) -> Routes {
 
 fn Pass.stops_by_round(self, routes: Routes, whole: Budget) -> List<List<Stop>> {
   var by_round = List<List<Stop>>()
-  var arrivals = Map.of_pairs([(whole, List.filled(1, @shortlist.estimator.odds_at_start()))])
+  var arrivals = Map.of_pairs([(whole, List.filled(1, @floors.estimator.odds_at_start()))])
   for _ in 0..whole.rounds {
     visits = parallel.map(arrivals.keys(), rest => {
       odds = arrivals.get(rest) else panic("that's one of its keys")
       if routes.get(rest) is some(steps) {
         @visit(rest, odds, steps)
       } else {
-        @visit(rest, odds, @plain_steps(rest))
+        @visit(rest, odds, @floors.plain_steps(rest, @scope))
       }
     })
 
@@ -111,17 +69,6 @@ fn Pass.stops_by_round(self, routes: Routes, whole: Budget) -> List<List<Stop>> 
   by_round
 }
 
-fn Pass.plain_steps(self, rest: Budget) -> List<Step> {
-  var steps = List<Step>()
-  for at, transition in @shortlist.estimator.transitions {
-    if @scope.allows(transition.window, rest) {
-      steps.push(@shortlist.plain_step(rest, at) else continue)
-    }
-  }
-
-  steps
-}
-
 // Groups the openings that leave `rest`, and lists where each step takes those that can use it.
 fn Pass.visit(
   self,
@@ -135,14 +82,14 @@ fn Pass.visit(
     var after = List<ByNeed>()
     for odds in stop.openings {
       if step.floors.any(floor => worst_risk(odds, floor, @limit) is not none) {
-        after.push(@shortlist.estimator.odds_after(step.transition, odds))
+        after.push(@floors.estimator.odds_after(step.transition, odds))
       }
     }
 
     if after.is_empty() { continue }
 
     stop.transitions.push(step.transition)
-    departures.push((rest.without(@shortlist.estimator.window(step.transition)), after))
+    departures.push((rest.without(@floors.estimator.window(step.transition)), after))
   }
 
   (stop, departures)
@@ -157,9 +104,9 @@ fn Pass.endings_from(
 ) -> (Budget, List<Step>, List<ByNeed>) {
   var steps = List<Step>()
   for transition in stop.transitions {
-    rest = stop.rest.without(@shortlist.estimator.window(transition))
+    rest = stop.rest.without(@floors.estimator.window(transition))
     later = endings.get(rest) else panic("each stop leads to those of the next round")
-    var floors = later.map(risks => @shortlist.estimator.risks_before(transition, risks))
+    var floors = later.map(risks => @floors.estimator.risks_before(transition, risks))
     floors.retain(floor => stop.openings.any(odds => worst_risk(odds, floor, @limit) is not none))
     if not floors.is_empty() { steps.push(Step { transition, floors }) }
   }
@@ -171,7 +118,7 @@ fn Pass.endings_from(
 // A greater shortfall is never less risky, since one more waiting meter can only add collisions. So
 // an opening is at least as safe as another if it has lower odds of each shortfall or more.
 fn Pass.grouped_openings(self, openings: [ByNeed], rest: Budget) -> List<ByNeed> {
-  weights = @shortlist.plain_floor(rest).map(risks => {
+  weights = @floors.plain_floor(rest).map(risks => {
     List.filled_by(risks.size, at => if at == 0 { 0.0 } else { risks[at] - risks[at - 1] })
   })
 

@@ -1,35 +1,22 @@
 import ./budget { budget_of }
 import ./contest { Window }
 import ./estimate { nearest_float }
+import ./floors { floors_up_to, lowest_floor }
 import ./forecast { Schedule, Sizes, assess }
 import ./fraction { Fraction }
-import ./goal { Goal }
 import ./helpers { OneTo, ZeroTo, at_least, everyone }
 import ./models { every_schedule }
 
-fn shortlist_up_to(
-  whole: Budget,
-  sizes: Sizes,
-  goal: Goal,
-  windows: [Window],
-  noise: Fraction,
-) -> Shortlist {
-  var shortlist = Shortlist(sizes, goal, windows, noise, whole.rounds)
-  while shortlist.next_budget() is some(budget) and budget != whole {}
-
-  shortlist
-}
-
 // The highest floor that the routes give this schedule on its way, or none if they've dropped it.
-fn highest_floor(shortlist: Shortlist, routes: Routes, schedule: Schedule) -> F64? {
+fn highest_floor(floors: Floors, routes: Routes, schedule: Schedule) -> F64? {
   var rest = budget_of(schedule)
-  var odds = shortlist.estimator.odds_at_start(), highest = 0.0
+  var odds = floors.estimator.odds_at_start(), highest = 0.0
   for window in schedule {
     step = try (try routes.get(rest)).first_where(
-      each => shortlist.estimator.window(each.transition) == window
+      each => floors.estimator.window(each.transition) == window
     )
     highest = max(highest, try lowest_floor(odds, step.floors, F64.infinity()))
-    odds = shortlist.estimator.odds_after(step.transition, odds)
+    odds = floors.estimator.odds_after(step.transition, odds)
     rest = rest.without(window)
   }
 
@@ -55,15 +42,15 @@ test "however they're grouped, no schedule within the limit is dropped or has a 
   )
 
   max_risk = risks.get(picked) else panic("it has that budget")
-  shortlist = shortlist_up_to(whole, both, goal, windows, noise)
+  floors = floors_up_to(whole.rounds, both, goal, windows, noise)
   var routes = Routes()
   for places in digits {
     tolerance = 0.1.powi(places)
-    routes = Pass { shortlist, limit: max_risk * (1.0 + 1e-12), tolerance }.narrow(routes, whole)
+    routes = Pass { floors, limit: max_risk * (1.0 + 1e-12), tolerance }.narrow(routes, whole)
     for schedule, risk in risks {
       if risk > max_risk { continue }
 
-      expect highest_floor(shortlist, routes, schedule) is some(floor)
+      expect highest_floor(floors, routes, schedule) is some(floor)
         and floor <= risk * (1.0 + 1e-12)
     }
   }
@@ -85,11 +72,11 @@ test "each member has a group that's at least as safe for every need, from every
   digits: ZeroTo<5>,
 ) {
   whole = Budget { slots: 4, rounds: 1 }
-  shortlist = shortlist_up_to(whole, [3, 4], at_least(Fraction(3, 4)), [4], Fraction(1, 2))
-  pass = Pass { shortlist, limit: 0.5, tolerance: 0.1.powi(digits) }
+  floors = floors_up_to(whole.rounds, [3, 4], at_least(Fraction(3, 4)), [4], Fraction(1, 2))
+  pass = Pass { floors, limit: 0.5, tolerance: 0.1.powi(digits) }
   members: List<ByNeed> = drawn.map(rows => rows.map(row => row.map(part => F64(part) / 1024.0)))
 
-  endings = pass.grouped(members, shortlist.estimator.odds_at_start())
+  endings = pass.grouped(members, floors.estimator.odds_at_start())
   expect members.all(member => endings.any(group => is_no_higher(group, member)))
 
   openings = pass.grouped_openings(members, whole).map(odds => sums_of(odds))
@@ -98,35 +85,14 @@ test "each member has a group that's at least as safe for every need, from every
 
 fn sums_of(odds: ByNeed) -> ByNeed { odds.map(each => odds_of_at_least(each)) }
 
-fn is_in_scope(schedule: [Window], scope: Scope) -> Bool {
-  whole = budget_of(schedule)
-  for done, window in schedule {
-    if not scope.allows(window, whole.left_by(schedule[..done])) { return false }
-  }
-
-  true
-}
-
-test "any schedule is in scope once its narrow windows are sorted and put last" (
-  windows: List<OneTo<9>>,
-  narrow: OneTo<9>,
-) {
-  schedule: List<Window> = windows.map(window => window)
-  sorted = schedule.sorted_by(window => if window > narrow { 0 } else { 1 + narrow - window })
-  expect is_in_scope(sorted, :last_if_up_to(narrow))
-}
-
-expect not is_in_scope([2, 8], :last_if_up_to(2))
-expect is_in_scope([3, 8], :last_if_up_to(2))
-
 // A separate program found the safest, by trying every schedule with this budget.
 test "small enough groups drop every schedule that's over the limit" {
   (whole, noise) = (Budget { slots: 23, rounds: 6 }, Fraction(2, 5))
   safest: Schedule = [6, 5, 4, 4, 3, 1]
   risk = nearest_float(assess(safest, [5], noise, everyone).worst().goal_odds.complement())
-  shortlist = shortlist_up_to(whole, [5], everyone, List.filled_by(8, at => at + 1), noise)
-  pass = Pass { shortlist, limit: risk * (1.0 + 1e-12), tolerance: 0.0 }
+  floors = floors_up_to(whole.rounds, [5], everyone, List.filled_by(8, at => at + 1), noise)
+  pass = Pass { floors, limit: risk * (1.0 + 1e-12), tolerance: 0.0 }
   routes = pass.narrow(Routes(), whole)
-  expect highest_floor(shortlist, routes, safest) is not none
+  expect highest_floor(floors, routes, safest) is not none
   expect routes.values().map(steps => steps.size).sum() == safest.size
 }

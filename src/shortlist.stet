@@ -1,26 +1,23 @@
 // Lists the safest schedules of each length, shortest first, without trying them all.
 //
-// Imagine a concentrator that could see how many meters are waiting before it picks each window.
-// No fixed schedule with the same budget of slots and rounds can do better. So that risk is a
-// *floor*, and if the floor for the rest of a schedule is too high, no way to finish it is tried.
-// Each size has its own floor, and the highest is a floor for the worst of them.
-//
-// If those plain floors leave too much to try, routes.stet raises them for one budget at a time,
+// If the plain floors leave too much to try, routes.stet raises them for one budget at a time,
 // and orders.stet then settles any ties that are left.
 import parallel
 import ./budget { Budget, BudgetQueue, nothing_left }
 import ./contest { Window }
 import ./estimate {
-  ByNeed, Estimator, at_most_when_sorted, lower, overall_risk, risks_at_end, surely_at_least,
+  ByNeed, Estimator, at_most_when_sorted, overall_risk, risks_at_end, surely_at_least,
   surely_at_most,
 }
 import ./fine_estimate { FineEstimator }
+import ./floors { Floors, lowest_floor, may_reach }
 import ./forecast { Schedule, Sizes }
 import ./fraction { Fraction }
 import ./goal { Goal, Need }
 import ./orders { keep_best_orders }
 import ./outcomes { ends_in_time }
-import ./routes { Pass, Routes, Scope, Step, lowest_floor }
+import ./routes { Pass, Routes }
+import ./scope { Scope }
 import ./timing { Timing }
 
 // How many openings to try for each round of a budget, before narrowing its routes. Once one budget
@@ -40,18 +37,16 @@ pub data Candidate { schedule: Schedule, least_risk: F64, deciding: List<Need> }
 
 pub type Shortlist {
   pub readonly budgets: BudgetQueue,
-  pub readonly estimator: Estimator,
-  // For each budget so far, its floors.
-  floors: Map<Budget, ByNeed>,
-  // The windows up to this size do best after any wider ones. It's none until a budget's routes are
+  pub readonly floors: Floors,
+  // The schedules among which to look for useful windows. It's none until a budget's routes are
   // first narrowed, since most searches never need it.
-  narrow: Size? = none,
+  narrow: Scope? = none,
 }
 
 pub spec fn Shortlist.permits(self, schedule: [Window]) -> Bool {
   schedule.size <= @budgets.max_rounds
     and ends_in_time(schedule, @budgets.goal)
-    and @estimator.knows(schedule)
+    and @floors.estimator.knows(schedule)
 }
 
 spec fn Shortlist.permits_all(self, candidates: [Candidate]) -> Bool {
@@ -60,7 +55,7 @@ spec fn Shortlist.permits_all(self, candidates: [Candidate]) -> Bool {
 
 // Whether the windows are permitted, and add up with what's left to a budget that's allowed.
 spec fn Shortlist.can_finish(self, opening: Opening) -> Bool {
-  @estimator.knows(opening.windows)
+  @floors.estimator.knows(opening.windows)
     and @budgets.allows(opening.whole)
     and opening.windows.size + opening.rest.rounds == opening.whole.rounds
     and opening.windows.sum() + opening.rest.slots == opening.whole.slots
@@ -74,56 +69,17 @@ pub fn Shortlist.new(
   max_rounds: Int,
 ) -> Shortlist {
   claim result.budgets.max_rounds == max_rounds and result.budgets.goal == goal
-  claim every transition in result.estimator.transitions { windows.has(transition.window) }
+  claim every transition in result.floors.estimator.transitions { windows.has(transition.window) }
 
-  var shortlist = Shortlist {
+  Shortlist {
     budgets: BudgetQueue(windows, goal, max_rounds),
-    estimator: Estimator(goal.hardest_needs(sizes), windows, noise),
-    floors: Map(),
+    floors: Floors(Estimator(goal.hardest_needs(sizes), windows, noise)),
   }
-
-  shortlist.floors[nothing_left] = shortlist.estimator.risks_at_end()
-  shortlist
 }
 
-pub fn Shortlist.plain_floor(self, budget: Budget) -> read ByNeed {
-  @floors.get(budget) else panic("a budget is recorded before it's used")
-}
-
-// Each window that a schedule with this budget can begin with, and its one floor.
-fn Shortlist.plain_steps(self, budget: Budget) -> List<Step> {
-  var steps = List<Step>()
-  for step in take parallel.filled_by(@estimator.transitions.size, at => @plain_step(budget, at)) {
-    steps.push(take step else continue)
-  }
-
-  steps
-}
-
-pub fn Shortlist.plain_step(self, budget: Budget, transition: Size) -> Step? {
-  later = try @floors.get(budget.without(@estimator.window(transition)))
-  Step { transition, floors: [@estimator.risks_before(transition, later)] }
-}
-
-// It's false only if no permitted schedule has so low a risk. These floors allow any number of
-// slots, so they take one step for each round, where going through the budgets may take thousands.
+// It's false only if no permitted schedule has so low a risk.
 pub fn Shortlist.may_reach(self, max_risk: F64) -> Bool {
-  narrowest = @estimator.transitions.map(each => each.window).min() else return false
-  var floors = @estimator.risks_at_end()
-  for rounds in 1..=@budgets.max_rounds {
-    if not @budgets.goal.is_in_time(i128(narrowest) * rounds, rounds) { break }
-
-    by_window =
-      parallel.filled_by(@estimator.transitions.size, at => @estimator.risks_before(at, floors))
-    floors = copy by_window[0]
-    for other in by_window { lower(edit floors, other) }
-    if surely_at_least(@estimator.risk_at_start(floors), @estimator.most_needed, rounds)
-        <= max_risk {
-      return true
-    }
-  }
-
-  false
+  may_reach(@floors.estimator, @budgets.goal, @budgets.max_rounds, max_risk)
 }
 
 // Returns each budget that some permitted schedule has, in order of length and then of rounds.
@@ -131,10 +87,7 @@ pub fn Shortlist.next_budget(edit self) -> Budget? {
   claim if result is some(budget) { @budgets.allows(budget) }
 
   budget = try @budgets.next()
-  var floors = @estimator.needs.map(need => List.filled(need.needed + 1, F64.infinity()))
-  for step in @plain_steps(budget) { lower(edit floors, step.floors[0]) }
-
-  @floors[budget] = floors
+  @floors.add(budget)
   budget
 }
 
@@ -155,7 +108,7 @@ pub fn Shortlist.candidates(
 
   var findings = Findings { risk_to_beat: max_risk }
   var plain = Routes()  // Many openings leave the same budget, so their steps are kept.
-  var fine = FineEstimator(@estimator.needs, @estimator.noise)
+  var fine = FineEstimator(@floors.estimator.needs, @floors.estimator.noise)
   less_patience = min(patience, later_patience)
   for start in reverse most_hopeful_last(budgets.map(budget => @start(budget))) {
     plain_patience = if @narrow is none { patience } else { less_patience }
@@ -173,14 +126,17 @@ pub fn Shortlist.candidates(
 // A narrow window seems always to do best after a wider one, but we know no proof, so this checks
 // it for the problem at hand. If it's ever false, no window counts as narrow, which only costs
 // time.
-fn Shortlist.find_narrow(self) -> Size {
-  holds = parallel.map(@estimator.transitions, wider => @estimator.transitions.all(narrow => {
-    narrow.window > widest_narrow_window
-      or narrow.window >= wider.window
-      or @estimator.needs.all(need => wider.can_go_before(narrow, need))
-  }))
+fn Shortlist.find_narrow(self) -> Scope {
+  holds = parallel.map(
+    @floors.estimator.transitions,
+    wider => @floors.estimator.transitions.all(narrow => {
+      narrow.window > widest_narrow_window
+        or narrow.window >= wider.window
+        or @floors.estimator.needs.all(need => wider.can_go_before(narrow, need))
+    }),
+  )
 
-  if holds.has(false) { 0 } else { widest_narrow_window }
+  if holds.has(false) { :every_schedule } else { :narrow_last(widest_narrow_window) }
 }
 
 // Narrows the routes of one budget, until there are few enough schedules to try them all.
@@ -194,17 +150,17 @@ fn Shortlist.try_narrower(
   proved require @can_finish(start), @permits_all(findings.found)
   claim @permits_all(findings.found)
 
-  scope = Scope.only(@useful_windows(start, patience, edit findings.risk_to_beat))
+  scope = Scope.only_windows(@useful_windows(start, patience, edit findings.risk_to_beat))
   var routes = Routes()
   for tolerance in tolerances {
-    limit = surely_at_most(findings.risk_to_beat, @estimator.most_needed, start.whole.rounds)
+    limit = surely_at_most(findings.risk_to_beat, @floors.estimator.most_needed, start.whole.rounds)
     routes =
-      Pass { shortlist: self, limit, tolerance, scope: copy scope }.narrow(routes, start.whole)
+      Pass { floors: @floors, limit, tolerance, scope: copy scope }.narrow(routes, start.whole)
     if @try_all(start, edit routes, patience, edit findings) { return }
   }
 
-  limit = surely_at_most(findings.risk_to_beat, @estimator.most_needed, start.whole.rounds)
-  keep_best_orders(edit routes, self, start.whole, limit, edit fine)
+  limit = surely_at_most(findings.risk_to_beat, @floors.estimator.most_needed, start.whole.rounds)
+  keep_best_orders(edit routes, @floors.estimator, start.whole, limit, edit fine)
   _ = @try_all(start, edit routes, none, edit findings)
 }
 
@@ -220,15 +176,18 @@ fn Shortlist.useful_windows(
 
   var routes = Routes(), trial = Findings { risk_to_beat }
   for tolerance in tolerances {
-    limit = at_most_when_sorted(trial.risk_to_beat, @estimator.most_needed, start.whole.rounds)
-    scope = Scope.last_if_up_to(@narrow else 0)
-    routes = Pass { shortlist: self, limit, tolerance, scope }.narrow(routes, start.whole)
+    limit =
+      at_most_when_sorted(trial.risk_to_beat, @floors.estimator.most_needed, start.whole.rounds)
+    scope = @narrow else Scope.every_schedule
+    routes = Pass { floors: @floors, limit, tolerance, scope }.narrow(routes, start.whole)
     _ = @try_all(start, edit routes, patience, edit trial)
     if trial.held_by_one_meter is not none { break }  // No floor can rule out its ties.
   }
 
   risk_to_beat = trial.risk_to_beat
-  Set.of(routes.values().flat_map(steps => steps.map(step => @estimator.window(step.transition))))
+  Set.of(
+    routes.values().flat_map(steps => steps.map(step => @floors.estimator.window(step.transition)))
+  )
 }
 
 // Adds the candidates that have the start's budget. If that takes more than `patience` openings
@@ -251,7 +210,7 @@ fn Shortlist.try_all(
     invariant @permits_all(found)
     invariant every each in unfinished { @can_finish(each) }
 
-    least_risk = surely_at_least(opening.floor, @estimator.most_needed, rounds)
+    least_risk = surely_at_least(opening.floor, @floors.estimator.most_needed, rounds)
     if least_risk > findings.risk_to_beat { continue }
     if findings.held_by_one_meter is some(held) and opening.loses_to(held, @budgets.goal.timing) {
       continue
@@ -262,7 +221,7 @@ fn Shortlist.try_all(
       if deciding.all(need => need.meters() == 1) { findings.held_by_one_meter = opening }
 
       found.push(Candidate { schedule: opening.windows, least_risk, deciding })
-      most_risk = surely_at_most(opening.floor, @estimator.most_needed, rounds)
+      most_risk = surely_at_most(opening.floor, @floors.estimator.most_needed, rounds)
       findings.risk_to_beat = min(findings.risk_to_beat, most_risk)
       continue
     }
@@ -271,15 +230,18 @@ fn Shortlist.try_all(
     if patience is some(most) and tried > most * rounds { return false }
 
     var longer = List<Opening>()
-    limit = surely_at_most(findings.risk_to_beat, @estimator.most_needed, rounds)
-    for step in routes.get_or_insert_by(opening.rest, () => @plain_steps(opening.rest)) {
+    limit = surely_at_most(findings.risk_to_beat, @floors.estimator.most_needed, rounds)
+    for step in routes.get_or_insert_by(
+      opening.rest,
+      () => @floors.plain_steps(opening.rest, :every_schedule),
+    ) {
       invariant every each in longer { @can_finish(each) }
 
       floor = lowest_floor(opening.odds, step.floors, limit) else continue
-      window = @estimator.window(step.transition)
+      window = @floors.estimator.window(step.transition)
       longer.push(Opening {
         windows: opening.windows + [window],
-        odds: @estimator.odds_after(step.transition, opening.odds),
+        odds: @floors.estimator.odds_after(step.transition, opening.odds),
         whole: opening.whole,
         rest: opening.rest.without(window),
         floor,
@@ -294,17 +256,23 @@ fn Shortlist.try_all(
 }
 
 fn Shortlist.start(self, budget: Budget) -> Opening {
-  floor = @estimator.risk_at_start(@plain_floor(budget))
-  Opening { windows: [], odds: @estimator.odds_at_start(), whole: budget, rest: budget, floor }
+  floor = @floors.at_start(budget)
+  Opening {
+    windows: [],
+    odds: @floors.estimator.odds_at_start(),
+    whole: budget,
+    rest: budget,
+    floor,
+  }
 }
 
 // The needs whose risk may be the worst, for a finished schedule whose worst is `least_risk` or
 // more.
 fn Shortlist.deciding_needs(self, finished: Opening, least_risk: F64) -> List<Need> {
   var deciding = List<Need>()
-  for at, need in @estimator.needs {
+  for at, need in @floors.estimator.needs {
     risk = overall_risk(finished.odds[at], risks_at_end(need))
-    if surely_at_most(risk, @estimator.most_needed, finished.whole.rounds) >= least_risk {
+    if surely_at_most(risk, @floors.estimator.most_needed, finished.whole.rounds) >= least_risk {
       deciding.push(need)
     }
   }
