@@ -6,13 +6,14 @@
 // makes it cheap to give them floors of their own, to hundreds of binary places.
 import big { Nat }
 import parallel
-import ./budget { Budget }
+import ./budget { Budget, budget_of }
 import ./contest { Window }
 import ./estimate { ByNeed, Estimator, from_odds_of_at_least, lower, odds_of_at_least }
 import ./fine_estimate { FineByNeed, FineEstimator }
 import ./floors { lowest_floor }
 import ./routes { Routes }
-import ./runoff { essence }
+import ./ties { essence, opening_rank }
+import ./timing { Timing }
 
 // The windows of some rounds, in ascending order.
 type Mix = List<Window>
@@ -22,6 +23,7 @@ pub fn keep_best_orders(
   edit routes: Routes,
   estimator: Estimator,
   whole: Budget,
+  timing: Timing,
   limit: F64,
   edit fine: FineEstimator,
 ) {
@@ -29,7 +31,7 @@ pub fn keep_best_orders(
   var kept = Set<(Budget, Window)>()
   for mix in Set.of(moves[whole.rounds - 1].map(move => move.to)) {
     fine.prepare(mix, limit)
-    for order in best_orders(mix, moves, fine) {
+    for order in best_orders(mix, moves, fine, timing) {
       for done, window in order { kept.add((whole.left_by(order[..done]), window)) }
     }
   }
@@ -100,7 +102,12 @@ fn endings_toward(whole: Mix, by_round: [List<Move>], fine: FineEstimator) -> Ma
 }
 
 // Lists the orders of these windows that may be the safest, but perhaps not those that lose a tie.
-fn best_orders(whole: Mix, by_round: [List<Move>], fine: FineEstimator) -> List<List<Window>> {
+fn best_orders(
+  whole: Mix,
+  by_round: [List<Move>],
+  fine: FineEstimator,
+  timing: Timing,
+) -> List<List<Window>> {
   // Any order gives a risk to beat, and widest first gives a good one.
   var odds = fine.odds_at_start()
   for window in reverse whole { odds = fine.odds_after(window, odds) }
@@ -113,7 +120,8 @@ fn best_orders(whole: Mix, by_round: [List<Move>], fine: FineEstimator) -> List<
 
   margin = fine.margin(whole.size)
   endings = endings_toward(whole, by_round, fine)
-  orders = Orders { endings, fine, risk_to_beat: widest_first[worst].add(margin) }
+  risk_to_beat = widest_first[worst].add(margin)
+  orders = Orders { whole: budget_of(whole), timing, endings, fine, risk_to_beat }
 
   // If the orders that will do for the worst size are all alike to it, then none can beat the first
   // for which that size is surely the worst.
@@ -126,10 +134,16 @@ fn best_orders(whole: Mix, by_round: [List<Move>], fine: FineEstimator) -> List<
   })
 }
 
-data Orders { endings: Map<Mix, Ending>, fine: read FineEstimator, risk_to_beat: Nat }
+data Orders {
+  whole: Budget,
+  timing: Timing,
+  endings: Map<Mix, Ending>,
+  fine: read FineEstimator,
+  risk_to_beat: Nat,
+}
 
-// Lists the orders that may beat the risk for the needs at these positions, as the last tie-break
-// ranks them. Of those that are alike to all these needs, it lists only the first. After each, it
+// Lists the orders that may beat the risk for the needs at these positions, by their rank in a tie.
+// Of those that are alike to all these needs, it lists only the first. After each, it
 // asks whether to stop, given how many it has and that one's risks.
 fn Orders.within(self, needs: [Size], is_done: fn(Size, [Nat]) -> Bool) -> List<List<Window>> {
   var found = List<List<Window>>()
@@ -148,9 +162,10 @@ fn Orders.within(self, needs: [Size], is_done: fn(Size, [Nat]) -> Bool) -> List<
       if is_done(found.size, risks) { break }
     }
 
-    for window in reverse ending.next.sorted() {
-      unfinished.push((order + [window], @fine.odds_after(window, odds)))
-    }
+    var longer = ending.next.map(window => (order + [window], @fine.odds_after(window, odds)))
+    longer.sort_by(each => opening_rank(each.0, @whole, @timing))
+    longer.reverse()
+    unfinished.append(longer)
   }
 
   found

@@ -15,9 +15,9 @@ fn orders_left(windows: [Window], sizes: List<Window>, percent_heard: Int) -> Li
   var fine = FineEstimator(floors.estimator.needs, noise)
   moves = moves_by_round(routes, floors.estimator, whole, 1.0)
   fine.prepare(windows, 1.0)
-  orders = best_orders(windows.sorted(), moves, fine)
+  orders = best_orders(windows.sorted(), moves, fine, goal.timing)
 
-  keep_best_orders(edit routes, floors.estimator, whole, 1.0, edit fine)
+  keep_best_orders(edit routes, floors.estimator, whole, goal.timing, 1.0, edit fine)
   expect routes.values().sum(steps => steps.size) == whole.rounds
   orders
 }

@@ -6,10 +6,10 @@
 import big { Nat }
 import ./contest { Window }
 import ./fine_estimate
-import ./forecast { length }
 import ./fraction { Fraction, nat }
 import ./goal { Need }
 import ./shortlist { Candidate }
+import ./ties { essence, rank }
 import ./timing { Timing }
 
 // Leaves out each candidate that's surely riskier than another, or as safe and loses the tie.
@@ -22,7 +22,7 @@ pub fn finalists(
     any each in old candidates { each.schedule == finalist.schedule }
   }
 
-  candidates.sort_by(each => (length(each.schedule, timing), each.schedule.size, each.schedule[..]))
+  candidates.sort_by(each => rank(each.schedule, timing))
   var seen = Set<List<(Need, List<Window>)>>()
   candidates.retain(
     each => seen.add(each.deciding.map(need => (need, essence(each.schedule, need, noise))))
@@ -62,17 +62,4 @@ fn worst_risks(candidates: [Candidate], noise: Fraction) -> (List<Nat>, Nat) {
   }
 
   (worst, fine_estimate.margin(largest, rounds))
-}
-
-// Windows that give this need exactly the odds that the schedule does. They're the same for
-// schedules that only differ in ways that can't matter to it.
-pub fn essence(schedule: [Window], need: Need, noise: Fraction) -> List<Window> {
-  if need.meters() == 1 { return List.filled(schedule.size, 1) }
-
-  // A single slot can only hear the very last meter, and only noise can leave just one waiting.
-  can_use_one_slot = need.spare == 0 and not noise.numerator.is_zero()
-  windows = schedule.filter(window => window > 1 or can_use_one_slot)
-
-  // If any one meter will do, a schedule fails only if each round does, with all of them calling.
-  if need.needed == 1 { windows.sorted() } else { windows }
 }

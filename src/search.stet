@@ -8,6 +8,7 @@ import ./goal { Goal, least_odds }
 import ./outcomes { ends_in_time, micros_taken, reaches_target }
 import ./runoff { finalists }
 import ./shortlist { Shortlist, usual_patience }
+import ./ties { rank }
 
 pub data Problem {
   sizes: Sizes,
@@ -125,8 +126,8 @@ pub fn safest_schedule(problem: Problem) -> Assessment? {
   safest
 }
 
-// Ranks two schedules that both reach the target: by length, then by worst odds, then by the
-// number of rounds, and last by which has the narrower window where they first differ.
+// Ranks two schedules that both reach the target: by length, then by worst odds, and then as a
+// tie.
 fn is_better(a: Assessment, b: Assessment) -> Bool {
   proved require a.goal == b.goal
   claim if result { not ranks_above(b, a) } else { not ranks_above(a, b) }
@@ -135,9 +136,8 @@ fn is_better(a: Assessment, b: Assessment) -> Bool {
 
   by_odds = a.worst().goal_odds.compare(b.worst().goal_odds)
   if by_odds != 0 { return by_odds > 0 }
-  if a.schedule.size != b.schedule.size { return a.schedule.size < b.schedule.size }
 
-  a.schedule < b.schedule
+  rank(a.schedule, a.goal.timing) < rank(b.schedule, b.goal.timing)
 }
 
 // Ranks two schedules by worst odds, and then as `is_better` does.

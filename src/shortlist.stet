@@ -18,6 +18,7 @@ import ./orders { keep_best_orders }
 import ./outcomes { ends_in_time }
 import ./routes { Pass, Routes }
 import ./scope { Scope }
+import ./ties { opening_rank }
 import ./timing { Timing }
 
 // How many openings to try for each round of a budget, before narrowing its routes. Once one budget
@@ -160,7 +161,14 @@ fn Shortlist.try_narrower(
   }
 
   limit = surely_at_most(findings.risk_to_beat, @floors.estimator.most_needed, start.whole.rounds)
-  keep_best_orders(edit routes, @floors.estimator, start.whole, limit, edit fine)
+  keep_best_orders(
+    edit routes,
+    @floors.estimator,
+    start.whole,
+    @budgets.goal.timing,
+    limit,
+    edit fine,
+  )
   _ = @try_all(start, edit routes, none, edit findings)
 }
 
@@ -179,7 +187,8 @@ fn Shortlist.useful_windows(
     limit =
       at_most_when_sorted(trial.risk_to_beat, @floors.estimator.most_needed, start.whole.rounds)
     scope = @narrow else Scope.every_schedule
-    routes = Pass { floors: @floors, limit, tolerance, scope }.narrow(routes, start.whole)
+    routes =
+      Pass { floors: @floors, limit, tolerance, scope: copy scope }.narrow(routes, start.whole)
     _ = @try_all(start, edit routes, patience, edit trial)
     if trial.held_by_one_meter is not none { break }  // No floor can rule out its ties.
   }
@@ -298,6 +307,5 @@ data Opening { windows: List<Window>, odds: ByNeed, whole: Budget, rest: Budget,
 // then be exactly as safe, which no floor can rule out, but only the first of them can win.
 fn Opening.loses_to(self, held: Opening, timing: Timing) -> Bool {
   @whole.rounds <= held.whole.rounds
-    and (@whole.length(timing), @whole.rounds, @windows)
-      > (held.whole.length(timing), held.whole.rounds, held.windows)
+    and opening_rank(@windows, @whole, timing) > opening_rank(held.windows, held.whole, timing)
 }
