@@ -8,7 +8,7 @@ import ./contest { Window }
 import ./fine_estimate
 import ./fraction { Fraction, nat }
 import ./goal { Need }
-import ./shortlist { Candidate }
+import ./openings { Candidate }
 import ./ties { essence, rank }
 import ./timing { Timing }
 

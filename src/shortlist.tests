@@ -1,5 +1,5 @@
 import ./estimate { nearest_float }
-import ./forecast { forecast }
+import ./forecast { Schedule, forecast }
 import ./helpers { everyone }
 import ./models { every_schedule }
 
