@@ -58,7 +58,7 @@ fn moves_by_round(
   for _ in 0..whole.rounds {
     var moves = List<Move>(), safest = Map<Mix, ByNeed>()
     for mix, odds in openings {
-      for step in routes.get(whole.left_by(mix)) else panic("narrowed routes have every stop") {
+      for step in routes.get(whole.left_by(mix)) else panic("sharpened routes have every stop") {
         if lowest_floor(odds, step.floors, limit) is none { continue }
 
         window = estimator.window(step.transition)

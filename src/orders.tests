@@ -11,7 +11,7 @@ fn orders_left(windows: [Window], sizes: List<Window>, percent_heard: Int) -> Li
   (goal, noise) = (at_least(Fraction(percent_heard, 100)), Fraction(1, 2))
   whole = budget_of(windows)
   floors = floors_up_to(whole.rounds, sizes, goal, Set.of(windows).keys(), noise)
-  var routes = Pass { floors, limit: 1.0, tolerance: 1.0 }.narrow(Routes(), whole)
+  var routes = Pass { floors, limit: 1.0, tolerance: 1.0 }.sharpen(Routes(), whole)
   var fine = FineEstimator(floors.estimator.needs, noise)
   moves = moves_by_round(routes, floors.estimator, whole, 1.0)
   fine.prepare(windows, 1.0)
@@ -45,7 +45,7 @@ test "the moves of an order that's just within the limit are kept" {
   order: List<Window> = each([7, 6, 5, 4, 3, 2], [6, 5, 5, 4, 4, 3])
   (whole, noise) = (budget_of(order), Fraction(1, 2))
   floors = floors_up_to(whole.rounds, [6], everyone, [2, 3, 4, 5, 6, 7], noise)
-  routes = Pass { floors, limit: 0.9, tolerance: 10.0 }.narrow(Routes(), whole)
+  routes = Pass { floors, limit: 0.9, tolerance: 10.0 }.sharpen(Routes(), whole)
   limit = nearest_float(forecast(6, order, noise, everyone).odds.complement()) * (1.0 + 1e-12)
   for done, moves in moves_by_round(routes, floors.estimator, whole, limit) {
     expect moves.any(move => move.from == order[..done].sorted() and move.window == order[done])

@@ -30,17 +30,17 @@ data Stop { rest: Budget, openings: List<ByNeed>, transitions: List<Size> }
 
 // Returns routes with higher floors, which still have every schedule in scope that's within the
 // limit.
-pub fn Pass.narrow(self, routes: Routes, whole: Budget) -> Routes {
-  var narrowed = Routes()
+pub fn Pass.sharpen(self, routes: Routes, whole: Budget) -> Routes {
+  var sharper = Routes()
   var endings = Map.of_pairs([(nothing_left, List.filled(1, @floors.estimator.risks_at_end()))])
   for stops in reverse @stops_by_round(routes, whole) {
     for (rest, steps, floors) in take parallel.map(stops, stop => @endings_from(stop, endings)) {
-      narrowed[rest] = steps
+      sharper[rest] = steps
       endings[rest] = floors
     }
   }
 
-  narrowed
+  sharper
 }
 
 fn Pass.stops_by_round(self, routes: Routes, whole: Budget) -> List<List<Stop>> {

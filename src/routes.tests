@@ -46,7 +46,7 @@ test "however they're grouped, no schedule within the limit is dropped or has a 
   var routes = Routes()
   for places in digits {
     tolerance = 0.1.powi(places)
-    routes = Pass { floors, limit: max_risk * (1.0 + 1e-12), tolerance }.narrow(routes, whole)
+    routes = Pass { floors, limit: max_risk * (1.0 + 1e-12), tolerance }.sharpen(routes, whole)
     for schedule, risk in risks {
       if risk > max_risk { continue }
 
@@ -92,7 +92,7 @@ test "small enough groups drop every schedule that's over the limit" {
   risk = nearest_float(assess(safest, [5], noise, everyone).worst().goal_odds.complement())
   floors = floors_up_to(whole.rounds, [5], everyone, List.filled_by(8, at => at + 1), noise)
   pass = Pass { floors, limit: risk * (1.0 + 1e-12), tolerance: 0.0 }
-  routes = pass.narrow(Routes(), whole)
+  routes = pass.sharpen(Routes(), whole)
   expect highest_floor(floors, routes, safest) is not none
   expect routes.values().map(steps => steps.size).sum() == safest.size
 }

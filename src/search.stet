@@ -22,7 +22,9 @@ pub data Problem {
   patience: Size = usual_patience,
 }
 
-fn Problem.shortlist(self) -> Shortlist { Shortlist(@sizes, @goal, @windows, @noise, @retries + 1) }
+fn Problem.shortlist(self) -> Shortlist {
+  Shortlist(@sizes, @goal, @windows, @noise, @retries + 1, @patience)
+}
 
 // Whether this is a permitted schedule, whose true odds are these or better for every size.
 spec fn is_acceptable(assessment: Assessment, problem: Problem, odds: Fraction) -> Bool {
@@ -83,7 +85,7 @@ pub fn best_schedule(problem: Problem) -> Assessment? {
 
     if best is some(found) and budget.length(problem.goal.timing) > found.length() { break }
 
-    candidates = shortlist.candidates([budget], max_risk, problem.patience)
+    candidates = shortlist.candidates([budget], max_risk)
     for candidate in finalists(candidates, problem.noise, problem.goal.timing) {
       assessment = assess(candidate.schedule, problem.sizes, problem.noise, problem.goal)
       if not assessment.reaches(problem.target) { continue }
@@ -112,7 +114,7 @@ pub fn safest_schedule(problem: Problem) -> Assessment? {
 
   var safest: Assessment? = none
   max_risk = nearest_float(least_odds.complement())
-  candidates = shortlist.candidates(budgets, max_risk, problem.patience)
+  candidates = shortlist.candidates(budgets, max_risk)
   for candidate in finalists(candidates, problem.noise, problem.goal.timing) {
     invariant if safest is some(found) { found.goal == problem.goal }
 

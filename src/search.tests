@@ -2,7 +2,7 @@ import ./helpers { OneTo, Percent, ZeroTo, at_least, everyone, within_slots }
 import ./models { end_of, every_schedule }
 import ./timing { Span, Timing }
 
-// The answer has to be the same if the search narrows its routes at once, or after one schedule.
+// The answer has to be the same if the search sharpens its routes at once, or after one schedule.
 fn answer_with_any_patience(problem: Problem, search: fn(Problem) -> Assessment?) -> Schedule? {
   answer = search(problem)?.schedule
   for patience in 0..=1 {
