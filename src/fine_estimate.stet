@@ -9,8 +9,9 @@ import ./contest { Contest, Window, choices }
 import ./fraction { Fraction, nat }
 import ./goal { Need }
 
-// What one window does: `odds[shortfall][heard]` is the chance that it then hears that many meters.
-data FineTransition { odds: List<List<Nat>>, places: Size }
+// What one window does for one need: `odds_of_hearing[shortfall][heard]` is the chance that it then
+// hears that many meters.
+data FineTransition { odds_of_hearing: List<List<Nat>>, places: Size }
 
 fn FineTransition.new(window: Window, noise: Fraction, need: Need, places: Size) -> FineTransition {
   var contest = Contest(window, noise)
@@ -25,14 +26,14 @@ fn FineTransition.new(window: Window, noise: Fraction, need: Need, places: Size)
     }))
   }
 
-  FineTransition { odds, places }
+  FineTransition { odds_of_hearing: odds, places }
 }
 
 fn FineTransition.odds_after(self, before: [Nat]) -> List<Nat> {
   var after = List.filled(before.size, nat(0))
   for shortfall, chance in before {
     if chance.is_zero() { continue }
-    for heard, share in @odds[shortfall] {
+    for heard, share in @odds_of_hearing[shortfall] {
       after[shortfall - heard] = after[shortfall - heard].add(chance.mul(share))
     }
   }
@@ -43,14 +44,17 @@ fn FineTransition.odds_after(self, before: [Nat]) -> List<Nat> {
 fn FineTransition.risks_before(self, after: [Nat]) -> List<Nat> {
   List.filled_by(after.size, shortfall => {
     var risk = nat(0)
-    for heard, share in @odds[shortfall] { risk = risk.add(share.mul(after[shortfall - heard])) }
+    for heard, share in @odds_of_hearing[shortfall] {
+      risk = risk.add(share.mul(after[shortfall - heard]))
+    }
+
     risk.shr(@places)
   })
 }
 
 // Two slots hear one of n meters with a chance of about 1 / 2^n, and the order of two such rounds
 // matters by the square of that. Fewer places would only leave more candidates.
-pub fn places_for(meters: Size) -> Size { 2 * meters + 128 }
+fn places_for(meters: Size) -> Size { 2 * meters + 128 }
 
 // For each need, the odds of each shortfall, or the risk from it.
 pub type FineByNeed = List<List<Nat>>
@@ -76,6 +80,10 @@ pub fn FineEstimator.prepare(edit self, windows: [Window], risk: F64) {
     @transitions.clear()
   }
 
+  @add_transitions(windows)
+}
+
+fn FineEstimator.add_transitions(edit self, windows: [Window]) {
   missing = Set.of(windows).keys().filter(window => not @transitions.has(window))
   made = parallel.map(
     missing,
@@ -113,41 +121,23 @@ pub fn FineEstimator.risks(self, odds: FineByNeed, risks: FineByNeed) -> List<Na
   })
 }
 
-// The most by which a risk can be too low, after going forward through so many rounds.
-pub fn FineEstimator.margin(self, rounds: Size) -> Nat {
-  margin(@needs.map(need => need.needed).max() else panic("there's at least one size"), rounds)
-}
-
-// Lowers each figure to the other's, where that's lower.
-pub fn lower(edit figures: FineByNeed, other: FineByNeed) {
-  for need, edit row in figures {
-    for at, edit figure in row {
-      if other[need][at].compare(figure) < 0 { figure = other[need][at] }
-    }
-  }
-}
-
-// Estimates the risk of each list of windows. None is too high, or too low by more than `margin`.
-pub fn risks(
+// The risk of each whole list of windows, for the need at this position.
+pub fn FineEstimator.risks_of(
+  self,
   schedules: [List<Window>],
-  noise: Fraction,
-  need: Need,
-  places: Size,
+  need: Size,
 ) -> Map<List<Window>, Nat> {
-  var transitions = Map<Window, FineTransition>()
   var estimates = Map<List<Window>, Nat>()
 
   // In sorted order, most of a schedule's rounds are those of the one before it.
   var played = List<Window>()
-  var odds_by_round: List<List<Nat>> = [List.filled(need.needed, nat(0)) + [nat(1).shl(places)]]
+  var odds_by_round: List<List<Nat>> = [@odds_at_start()[need]]
   for schedule in schedules.sorted() {
     while played != schedule.first_items(played.size) { played.truncate(played.size - 1) }
 
     odds_by_round.truncate(played.size + 1)
     for window in schedule[played.size..] {
-      transition =
-        transitions.get_or_insert_by(window, () => FineTransition(window, noise, need, places))
-      odds_by_round.push(transition.odds_after(odds_by_round[played.size]))
+      odds_by_round.push(@transition(window, need).odds_after(odds_by_round[played.size]))
       played.push(window)
     }
 
@@ -159,5 +149,18 @@ pub fn risks(
   estimates
 }
 
-// For each shortfall, a round loses less than a unit in its transition and one in its result.
-pub fn margin(needed: Size, rounds: Size) -> Nat { nat(2 * needed * rounds) }
+// The most by which a risk can be too low, after going forward through so many rounds. For each
+// shortfall, a round loses less than a unit in its transition and one in its result.
+pub fn FineEstimator.margin(self, rounds: Size) -> Nat {
+  most_needed = @needs.map(need => need.needed).max() else panic("there's at least one size")
+  nat(2 * most_needed * rounds)
+}
+
+// Lowers each figure to the other's, where that's lower.
+pub fn lower(edit figures: FineByNeed, other: FineByNeed) {
+  for need, edit row in figures {
+    for at, edit figure in row {
+      if other[need][at].compare(figure) < 0 { figure = other[need][at] }
+    }
+  }
+}

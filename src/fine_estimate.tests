@@ -10,11 +10,13 @@ test "the exact risk is from the estimate up to its margin above, however schedu
   (need, noise) = (Need { needed, spare: spare - 1 }, Fraction(percent, 100))
   [a, b, c, d] = windows
   schedules: List<List<Window>> = [[a, b, c, d], [a, b], [d, a], [a, b, d, c], [a, c, c], [a, b]]
-  estimates = risks(schedules, noise, need, places)
+  var estimator = FineEstimator { ..FineEstimator([need], noise), places }
+  estimator.add_transitions([a, b, c, d])
+  estimates = estimator.risks_of(schedules, 0)
   for schedule in schedules {
     exact = exact_risk(need, schedule, noise)
     least = estimates.get(schedule) else panic("each schedule has an estimate")
-    most = least.add(margin(needed, schedule.size))
+    most = least.add(estimator.margin(schedule.size))
     expect exact.compare(Fraction { numerator: least, denominator: nat(2).pow(places) }) >= 0
     expect exact.compare(Fraction { numerator: most, denominator: nat(2).pow(places) }) <= 0
   }

@@ -5,7 +5,7 @@
 // and working out one exactly takes a second.
 import big { Nat }
 import ./contest { Window }
-import ./fine_estimate
+import ./fine_estimate { FineEstimator }
 import ./fraction { Fraction, nat }
 import ./goal { Need }
 import ./openings { Candidate }
@@ -48,18 +48,20 @@ pub fn finalists(
 fn worst_risks(candidates: [Candidate], noise: Fraction) -> (List<Nat>, Nat) {
   needs = Set.of(candidates.flat_map(each => each.deciding)).keys()
   rounds = candidates.map(each => each.schedule.size).max() else panic("there are candidates")
-  largest = needs.map(need => need.meters()).max() else panic("some need decides")
-  places = fine_estimate.places_for(largest)
+  essences = needs.map(need => candidates.map(each => essence(each.schedule, need, noise)))
+
+  // A low risk gets no extra places here, since exact odds settle whatever is left.
+  var fine = FineEstimator(needs, noise)
+  fine.prepare(essences.flat_map(of_need => of_need.flat_map(windows => windows)), 1.0)
 
   var worst = List.filled(candidates.size, nat(0))
-  for need in needs {
-    essences = candidates.map(each => essence(each.schedule, need, noise))
-    risks = fine_estimate.risks(essences, noise, need, places)
-    for at, windows in essences {
+  for need, of_need in essences {
+    risks = fine.risks_of(of_need, need)
+    for at, windows in of_need {
       risk = risks.get(windows) else panic("each has an estimate")
       if risk.compare(worst[at]) > 0 { worst[at] = risk }
     }
   }
 
-  (worst, fine_estimate.margin(largest, rounds))
+  (worst, fine.margin(rounds))
 }
