@@ -1,10 +1,9 @@
 // Checks what the built program, $PROGRAM, recommends for neighborhoods of a real size, and that it
 // doesn't take long to.
 import error
-import exec { any_argument }
 import random
-import system
-import ./reference { Answer, Problem, Terms, all_in_time, best_of_all, best_of_hopeful }
+import ./problem { Problem, listed, risk_for_target, up_to }
+import ./reference { Answer, all_in_time, best_of_all, best_of_hopeful }
 
 const random_problems = 60
 const problems_with_terms = 100
@@ -13,35 +12,8 @@ const close_problems = 12
 // This is some 30 times what one of those needs, so that a slow or busy machine passes too.
 const close_time_limit = 30s
 
-fn listed(numbers: [Int]) -> Text { numbers.map(number => "{number}").join(",") }
-
-fn report_on(problem: Problem, time_limit: Duration = 5m, terms: Terms? = none) -> Text {
-  setting = Env.get("PROGRAM") else fail error.other("PROGRAM isn't set")
-  program: Path = "{setting}"
-  (sizes, windows) = (listed(problem.sizes), listed(problem.windows))
-  (noise, target) = ("{problem.noise_percent}%", "{problem.target_percent}%")
-  var command: Command = """
-    {program} --slot=40ms --retries={any_argument("{problem.retries}")}
-    --meters={any_argument(sizes)} --windows={any_argument(windows)}
-    --noise={any_argument(noise)} --target={any_argument(target)}
-    """
-  if terms is some(given) {
-    (heard, deadline) = ("{given.heard_percent}%", "{given.deadline.micros()}us")
-    pause = "{given.pause.micros()}us"
-    command = """
-      {program} --slot=40ms --retries={any_argument("{problem.retries}")}
-      --meters={any_argument(sizes)} --windows={any_argument(windows)}
-      --noise={any_argument(noise)} --target={any_argument(target)}
-      --heard={any_argument(heard)} --deadline={any_argument(deadline)}
-      --pause={any_argument(pause)}
-      """
-  }
-
-  exec.run(command, timeout: time_limit).unchecked_output.utf8_lossy()
-}
-
 fn expect_answer(problem: Problem, expected: Answer?) {
-  report = report_on(problem)
+  report = problem.report()
   agrees = match expected {
     some(answer) => {
       odds = ((1.0 - answer.risk) * 1e6).floor() / 1e4
@@ -60,16 +32,16 @@ fn expect_answer(problem: Problem, expected: Answer?) {
 
 // Returns the first word of the report's verdict: Best, Safest or No. The reference can't rank
 // close calls, so any schedule that's as safe as its own to 12 places will do.
-fn expect_answer_on(problem: Problem, terms: Terms) -> Str {
-  answers = all_in_time(problem, terms)
-  reaching = answers.filter(answer => answer.risk <= F64(100 - problem.target_percent) / 100.0)
-  shortest = reaching.map(answer => terms.length(answer.schedule)).min()
+fn expect_verdict(problem: Problem) -> Str {
+  answers = all_in_time(problem)
+  reaching = answers.filter(answer => answer.risk <= problem.max_risk())
+  shortest = reaching.map(answer => problem.length(answer.schedule)).min()
   (title, rivals) = match shortest {
-    some(time) => ("Best", reaching.filter(answer => terms.length(answer.schedule) == time))
+    some(time) => ("Best", reaching.filter(answer => problem.length(answer.schedule) == time))
     none => ("Safest", answers.filter(answer => answer.risk <= 0.999_999))
   }
 
-  report = report_on(problem, terms: terms)
+  report = problem.report()
   if rivals.min_by(answer => answer.risk) is some(safest) {
     close = rivals.filter(answer => answer.risk <= safest.risk + 1e-12)
     if close.any(answer => report.contains("{title} schedule: {listed(answer.schedule)} (")) {
@@ -79,7 +51,7 @@ fn expect_answer_on(problem: Problem, terms: Terms) -> Str {
     return "No"
   }
 
-  Console.print("For {problem} and {terms}, the program says:\n{report.cut_text("\n\n").0}")
+  Console.print("For {problem}, the program says:\n{report.cut_text("\n\n").0}")
   fail error.other("the program and the reference disagree")
 }
 
@@ -96,7 +68,7 @@ fn random_problem(edit rng: random.Rng) -> Problem {
       meters + rng.below(2 * meters),
     ],
     retries: 3 + rng.below(5),
-    target_percent: 50 + rng.below(50),
+    risk_per_million: risk_for_target(50 + rng.below(50)),
   }
 }
 
@@ -108,12 +80,12 @@ fn close_problem(edit rng: random.Rng, meters: Int) -> Problem {
     noise_percent: rng.below(10),
     windows: List.filled_by(meters + rng.below(meters / 2), at => narrowest + at),
     retries: 6 + rng.below(2),
-    target_percent: 90 + rng.below(10),
+    risk_per_million: risk_for_target(90 + rng.below(10)),
   }
 }
 
 // Random problems with a share, a deadline and a pause of up to `max_pause`.
-fn expect_answers_on_terms(edit rng: random.Rng, max_pause: Duration) {
+fn expect_verdicts(edit rng: random.Rng, max_pause: Duration) {
   var verdicts = Set<Text>()
   for _ in 0..problems_with_terms {
     drawn = random_problem(edit rng)
@@ -121,15 +93,12 @@ fn expect_answers_on_terms(edit rng: random.Rng, max_pause: Duration) {
       ..drawn,
       sizes: drawn.sizes + [2 + rng.below(20)],
       retries: 2 + rng.below(4),
-    }
-
-    terms = Terms {
       heard_percent: 1 + rng.below(100),
       deadline: 40ms * (1 + rng.below(4 * drawn.sizes[0])) + max_pause,
       pause: if max_pause == 0s { 0s } else { 1ms * rng.below(max_pause.ms()) },
     }
 
-    verdicts.add(expect_answer_on(problem, terms))
+    verdicts.add(expect_verdict(problem))
   }
 
   if verdicts.size != 3 {
@@ -144,7 +113,7 @@ fn main() {
     noise_percent: 2,
     windows: [8, 16, 32, 64, 128, 256],
     retries: 7,
-    target_percent: 99,
+    risk_per_million: risk_for_target(99),
   }
 
   expect_answer(example, best_of_all(example))
@@ -160,7 +129,7 @@ fn main() {
   expect_answer(large, best_of_all(large))
 
   // Every window size up to 64 and up to 16 rounds, as in run.sh, is too many to try them all.
-  dense = Problem { ..large, sizes: [50], windows: List.filled_by(64, at => at + 1), retries: 15 }
+  dense = Problem { ..large, sizes: [50], windows: up_to(64), retries: 15 }
   expect_answer(dense, best_of_hopeful(dense, 64 * 16))
 
   var rng = random.new(2027), solved = 0
@@ -179,7 +148,7 @@ fn main() {
   for _ in 0..close_problems {
     meters = 100 + rng.below(30)
     problem = close_problem(edit rng, meters)
-    if not report_on(problem, close_time_limit).starts_with("Best schedule: ") {
+    if not problem.report(close_time_limit).starts_with("Best schedule: ") {
       fail error.other("there should be a schedule for {problem}")
     }
   }
@@ -191,6 +160,6 @@ fn main() {
     expect_answer(problem, best_of_hopeful(problem, problem.windows.sum()))
   }
 
-  expect_answers_on_terms(edit rng, 0s)
-  expect_answers_on_terms(edit rng, 2s)
+  expect_verdicts(edit rng, 0s)
+  expect_verdicts(edit rng, 2s)
 }

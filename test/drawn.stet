@@ -1,9 +1,8 @@
 // Draws searches that have far too many schedules for the reference to try. The built program,
 // $PROGRAM, has to answer each in seconds, with a schedule that none of its neighbors beats.
 import error
-import exec { any_argument }
 import random
-import system
+import ./problem { Problem, listed, up_to }
 import ./reference { Judge }
 
 // This is over ten times what any of them needs, so that a slow or busy machine passes too.
@@ -12,31 +11,11 @@ const time_limit = 30s
 // Any schedule that's as safe as the answer to this many places may have lost by its exact odds.
 const closeness = 1e-9
 
-data Search {
-  sizes: List<Int>,
-  noise_percent: Int,
-  windows: List<Int>,
-  retries: Int,
-  // The target is 99%, 99.9% and so on.
-  nines: Int,
-  heard_percent: Int = 100,
-}
+// The risk that a target of 99%, 99.9% and so on allows.
+fn risk_for_nines(nines: Int) -> Int { 10.pow(6 - nines) }
 
-fn listed(numbers: [Int]) -> Text { numbers.map(number => "{number}").join(",") }
-
-fn up_to(widest: Int) -> List<Int> { List.filled_by(widest, at => at + 1) }
-
-fn Search.answer(self) -> List<Int> {
-  setting = Env.get("PROGRAM") else fail error.other("PROGRAM isn't set")
-  program: Path = "{setting}"
-  (sizes, windows) = (listed(@sizes), listed(@windows))
-  (noise, heard, target) = ("{@noise_percent}%", "{@heard_percent}%", "0.{"9".repeat(@nines)}")
-  command: Command = """
-    {program} --slot=40ms --retries={any_argument("{@retries}")}
-    --meters={any_argument(sizes)} --windows={any_argument(windows)}
-    --noise={any_argument(noise)} --target={any_argument(target)} --heard={any_argument(heard)}
-    """
-  report = exec.run(command, timeout: time_limit).unchecked_output.utf8_lossy()
+fn best_schedule(problem: Problem) -> List<Int> {
+  report = problem.report(time_limit)
   headline = report.strip_prefix("Best schedule: ") else fail error.other("no schedule was found")
   headline.cut(' ').0.split(',').filter_map(window => window.to_int())
 }
@@ -65,20 +44,20 @@ fn neighbors(schedule: [Int]) -> List<List<Int>> {
   found.map(windows => windows.filter(window => window > 0))
 }
 
-fn Search.permits(self, schedule: [Int]) -> Bool {
-  schedule.size <= @retries + 1 and schedule.all(window => @windows.has(window))
+fn permits(problem: Problem, schedule: [Int]) -> Bool {
+  schedule.size <= problem.retries + 1 and schedule.all(window => problem.windows.has(window))
 }
 
-fn expect_quick_answer(search: Search) {
-  Console.print("Trying {search}")
-  answer = search.answer()
-  judge = Judge(search.sizes, search.noise_percent, search.heard_percent, search.windows)
-  (risk, max_risk) = (judge.worst_risk(answer), 0.1.powi(search.nines))
-  if not search.permits(answer) or risk > max_risk * (1.0 + closeness) {
+fn expect_quick_answer(problem: Problem) {
+  Console.print("Trying {problem}")
+  answer = best_schedule(problem)
+  judge = Judge(problem)
+  (risk, max_risk) = (judge.worst_risk(answer), problem.max_risk())
+  if not permits(problem, answer) or risk > max_risk * (1.0 + closeness) {
     fail error.other("{listed(answer)} won't do")
   }
 
-  for rival in neighbors(answer).filter(rival => search.permits(rival)) {
+  for rival in neighbors(answer).filter(rival => permits(problem, rival)) {
     to_beat = if rival.sum() < answer.sum() { max_risk } else { risk }
     if judge.worst_risk(rival) < to_beat * (1.0 - closeness) {
       fail error.other("{listed(rival)} beats {listed(answer)}")
@@ -87,38 +66,39 @@ fn expect_quick_answer(search: Search) {
 }
 
 // Every window size in a range, and more retries than the noise calls for.
-fn noisy_line(edit rng: random.Rng) -> Search {
+fn noisy_line(edit rng: random.Rng) -> Problem {
   meters = 10 + rng.below(41)
-  Search {
+  Problem {
     sizes: [meters],
     noise_percent: 20 + rng.below(36),
     windows: up_to(meters + rng.below(meters)),
     retries: 28 + rng.below(13),
-    nines: 2 + rng.below(3),
+    risk_per_million: risk_for_nines(2 + rng.below(3)),
+    heard_percent: 100,
   }
 }
 
 // The small size wants many rounds, and the large one wants wide windows.
-fn small_beside_large(edit rng: random.Rng) -> Search {
+fn small_beside_large(edit rng: random.Rng) -> Problem {
   meters = 60 + rng.below(41)
-  Search {
+  Problem {
     sizes: [2 + rng.below(4), meters],
     noise_percent: 25 + rng.below(11),
     windows: up_to(meters + rng.below(meters / 2)),
     retries: 9,
-    nines: 5 + rng.below(2),
+    risk_per_million: risk_for_nines(5 + rng.below(2)),
     heard_percent: 25 + rng.below(26),
   }
 }
 
 // The same with few windows and many retries, where millions of orders may be as safe, or nearly.
-fn many_orders(edit rng: random.Rng) -> Search {
-  Search {
+fn many_orders(edit rng: random.Rng) -> Problem {
+  Problem {
     sizes: [1 + rng.below(3), 30 + rng.below(200)],
     noise_percent: 45 + rng.below(16),
     windows: List.filled_by(9, power => 1 << power),
     retries: 31,
-    nines: 6,
+    risk_per_million: risk_for_nines(6),
     heard_percent: 10 + rng.below(41),
   }
 }

@@ -1,16 +1,9 @@
-// Finds the best schedule in the slow and obvious way, for best.stet to compare the program with.
+// Finds the best schedule in the slow and obvious way, for the scripts to compare the program with.
 //
 // It shares no code with the program, and gets its odds another way: it drops the meters into the
 // slots one at a time, and then lets noise spoil each slot. It works in floating point, so it can't
 // rank two schedules whose odds agree to about 12 digits.
-
-pub data Problem {
-  sizes: List<Int>,
-  noise_percent: Int,
-  windows: List<Int>,
-  retries: Int,
-  target_percent: Int,
-}
+import ./problem { Problem }
 
 // `risk` is the worst chance, across the sizes, that too few meters are ever heard.
 pub data Answer { schedule: List<Int>, risk: F64 }
@@ -127,7 +120,7 @@ fn Search.new(problem: Problem) -> Search {
     windows: problem.windows.map(slots => Window(slots, meters, noise)),
     start: Head { windows: [], slots: 0, odds },
     end: Tail { windows: [], slots: 0, risks },
-    max_risk: F64(100 - problem.target_percent) / 100.0,
+    max_risk: problem.max_risk(),
   }
 }
 
@@ -143,8 +136,15 @@ fn keep_better(edit best: Answer?, head: Head, tail: Tail, max_risk: F64) {
   best = Answer { schedule: head.windows + tail.windows, risk }
 }
 
+// Whether all the meters are needed, and only the slots count toward a schedule's length.
+fn is_plain(problem: Problem) -> Bool {
+  problem.heard_percent is none and problem.deadline is none and problem.pause is none
+}
+
 // Tries every permitted schedule. It works out each half just once, so millions take seconds.
 pub fn best_of_all(problem: Problem) -> Answer? {
+  require is_plain(problem)
+
   var search = Search(problem)
   rounds = problem.retries + 1
   var tails: List<Tail> = [search.end]
@@ -164,53 +164,54 @@ pub fn best_of_all(problem: Problem) -> Answer? {
   search.best
 }
 
-// The share of the meters that's enough, the deadline, and the pause between rounds.
-pub data Terms { heard_percent: Int, deadline: Duration, pause: Duration = 0s }
-
-// How long these windows take, with slots of 40ms.
-pub fn Terms.length(self, windows: [Int]) -> Duration {
-  40ms * windows.sum() + @pause * (windows.size - 1)
-}
-
-// Lists every permitted schedule that ends by the deadline, with its risk on these terms.
-pub fn all_in_time(problem: Problem, terms: Terms) -> List<Answer> {
+// Lists every permitted schedule that ends by the deadline, with its risk.
+pub fn all_in_time(problem: Problem) -> List<Answer> {
+  deadline = problem.deadline else panic("there has to be a deadline")
   search = Search(problem)
   var answers = List<Answer>()
   var heads: List<Head> = [search.start]
   for _ in 0..=problem.retries {
     heads = heads.flat_map(head => {
       search.windows
-        .filter(window => terms.length(copy head.windows + [window.slots]) <= terms.deadline)
+        .filter(window => problem.length(copy head.windows + [window.slots]) <= deadline)
         .map(window => head.then(window))
     })
 
     for head in heads {
-      var risk = 0.0
-      for odds in head.odds { risk = max(risk, odds_of_too_few(odds, terms.heard_percent)) }
-      answers.push(Answer { schedule: head.windows, risk })
+      answers.push(Answer {
+        schedule: head.windows,
+        risk: final_risk(head.odds, problem.heard_percent),
+      })
     }
   }
 
   answers
 }
 
-// Works out the risk of any one schedule of the windows that it's given.
-pub type Judge { search: Search, heard_percent: Int }
+// Works out the risk of any one schedule of a problem's windows.
+pub type Judge { search: Search, heard_percent: Int? }
 
-pub fn Judge.new(sizes: [Int], noise_percent: Int, heard_percent: Int, windows: [Int]) -> Judge {
-  problem = Problem { sizes, noise_percent, windows, retries: 0, target_percent: 0 }
-  Judge { search: Search(problem), heard_percent }
+pub fn Judge.new(problem: Problem) -> Judge {
+  Judge { search: Search(problem), heard_percent: problem.heard_percent }
 }
 
 pub fn Judge.worst_risk(self, schedule: [Int]) -> F64 {
   var by_size = copy @search.start.odds
   for slots in schedule {
-    window = @search.windows.first_where(each => each.slots == slots) else panic("it was given")
+    window = @search.windows.first_where(each => each.slots == slots) else panic("it's permitted")
     for edit odds in by_size { odds = window.odds_after(odds) }
   }
 
+  final_risk(by_size, @heard_percent)
+}
+
+// The worst risk of a schedule that ends with these odds of each number waiting.
+fn final_risk(by_size: [List<F64>], heard_percent: Int?) -> F64 {
   var risk = 0.0
-  for odds in by_size { risk = max(risk, odds_of_too_few(odds, @heard_percent)) }
+  for odds in by_size {
+    risk = max(risk, odds_of_too_few(odds, heard_percent else 100))
+  }
+
   risk
 }
 
@@ -246,6 +247,8 @@ fn Hope.new(search: Search, hopes: [List<Hope>], slots: Int, rounds: Int) -> Hop
 // For a problem with too many schedules to try. It allows one more slot at a time, and skips the
 // schedules that have no hope of reaching the target. The program's search has the same idea.
 pub fn best_of_hopeful(problem: Problem, max_slots: Int) -> Answer? {
+  require is_plain(problem)
+
   var search = Search(problem)
   start = copy search.start
   var hopes = List<List<Hope>>()
