@@ -107,7 +107,7 @@ fn expect_verdicts(edit rng: random.Rng, max_pause: Duration) {
 }
 
 fn main() {
-  // The example in README.md.
+  // The example of a real size in README.md.
   example = Problem {
     sizes: [20, 100],
     noise_percent: 2,
@@ -118,7 +118,7 @@ fn main() {
 
   expect_answer(example, best_of_all(example))
 
-  // The large neighborhood in run.sh, which has 19 million schedules.
+  // The large neighborhood in large_inputs.sh, which has 19 million schedules.
   large = Problem {
     ..example,
     sizes: [100, 500],
@@ -128,7 +128,7 @@ fn main() {
 
   expect_answer(large, best_of_all(large))
 
-  // Every window size up to 64 and up to 16 rounds, as in run.sh, is too many to try them all.
+  // Its problem with every window size up to 64 and up to 16 rounds has too many to try them all.
   dense = Problem { ..large, sizes: [50], windows: up_to(64), retries: 15 }
   expect_answer(dense, best_of_hopeful(dense, 64 * 16))
 
