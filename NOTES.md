@@ -12,7 +12,8 @@
    search reports has a later round.
 7. A round's "Ends at", a schedule's length and the average time count each pause just once, and
    never one after the round that they count to.
-8. The recommended schedule uses only permitted windows, keeps to the retries and reaches the target.
+8. The recommended schedule uses only permitted windows, keeps to the retries and reaches the
+   target.
 9. No permitted schedule beats the one that's called best or safest, and none is missed.
 10. A warning never changes the report or the exit code, even if it can't be written, and a refused
     command line gets none.
@@ -33,9 +34,8 @@
 - Sizes are reported in ascending order, each once. If several tie for worst, the largest is named.
 - The meters that a size needs are printed like the size, as in "1,200 meters, 1,140 needed".
 - A share is printed as it was typed, and `--heard 100%` gets the same wording as any other share.
-- A deadline is printed with three decimals, or six if it isn't whole milliseconds. The other times
-  have three if the slot and the pause are both whole milliseconds, and otherwise six, even with
-  just one round.
+- A deadline is printed with three decimals, or six if it isn't whole milliseconds. A pause that
+  isn't gives the other times six even with just one round.
 - A target without a percent sign is a fraction of 1, as noise is, but gets no line that says so.
   The line on noise gives the value as it was typed, and then its exact percentage without needless
   zeros.

@@ -1,32 +1,54 @@
 # reconnect
 
-When power returns, every smart meter picks a random slot in a window to announce itself. Those that
-collide, or that noise drowns out, try again in the next window. This command counts exactly how
-that goes, round by round, and finds the best schedule of windows: the shortest one that hears every
-meter with the target odds, in each neighborhood size that you list. It can also plan for terms such
-as "95% of the meters within 30 seconds".
+When power returns to a neighborhood, every smart meter tries at once to announce itself to the
+concentrator, which is the station that collects their readings. This command works out exactly how
+long that takes, and finds the quickest way to arrange the retries.
 
-Build it with `stet build`, which writes tmp/main.
+A *slot* is the time that one meter needs to announce itself, such as 40 ms. A *window* is a number
+of slots in a row. In a *round*, the concentrator opens one window, and each meter that's still
+waiting picks one of its slots at random. A meter is heard if it has its slot to itself and noise
+doesn't spoil it. Otherwise it tries again in the next round. A *schedule* gives the window for each
+round, so 8,4 means a round of 8 slots and then one retry of 4. A meter that's still waiting after
+the last round has failed.
 
-    $ tmp/main --meters 20,100 --slot 40ms --noise 2% --windows 8,16,32,64,128,256
-    Best schedule: 128,64,64,32,16,16,16,8 (8 rounds, 13.760 s)
-    Worst odds that all are heard: 99.0674%, with 100 meters
+A wide window has fewer collisions, but takes longer. The *best* schedule is the shortest one that
+hears every meter with the odds that you ask for, which are the *target*. If you aren't sure how
+many meters there are, list several *sizes* of neighborhood, and it has to reach the target for
+each. The command can also plan for terms such as "95% of the meters within 30 seconds".
+
+## Finding the best schedule
+Build the program with `stet build`, which writes tmp/main. This asks for the best schedule for six
+meters, with windows of 4, 8 or 16 slots and up to four retries.
+
+    $ tmp/main --meters 6 --slot 40ms --noise 2% --windows 4,8,16 --retries 4
+    Best schedule: 8,8,8,4,4 (5 rounds, 1.280 s)
+    Worst odds that all are heard: 99.3111%, with 6 meters
     Target: 99%, reached
-    ...
-    100 meters
-    Round  Slots   Ends at    Lone  Collided  Noise   Heard  Waiting  All heard
-        1    128   5.120 s  46.002    53.998  0.920  45.082   54.918   <0.0001%
-        2     64   7.680 s  23.384    31.534  0.468  67.999   32.001   <0.0001%
-    ...
-        8      8  13.760 s   0.065     0.024  0.001  99.975    0.025   99.0674%
-    Average time until all are heard or retries run out: 12.448 s
-    Average failures (meters that run out of retries): 0.025
+
+    6 meters
+    Round  Slots  Ends at   Lone  Collided  Noise  Heard  Waiting  All heard
+        1      8  0.320 s  3.077     2.923  0.062  3.015    2.985    6.8125%
+        2      8  0.640 s  2.128     0.856  0.043  5.101    0.899   60.0264%
+        3      8  0.960 s  0.739     0.160  0.015  5.826    0.174   91.1309%
+        4      4  1.120 s  0.127     0.047  0.003  5.951    0.049   97.5405%
+        5      4  1.280 s  0.035     0.013  0.001  5.986    0.014   99.3111%
+    Average time until all are heard or retries run out: 0.764 s
+    Average failures (meters that run out of retries): 0.014
 
 Lone and Collided are the average numbers of meters that had a slot to themselves in that round, and
 that shared one. Noise is how many of the lone ones were lost to it. Heard and Waiting are the
-totals when the round ends, and All heard is the odds that nobody is waiting by then.
+totals when the round ends, and All heard is the odds that nobody is waiting by then. The average
+time counts to the end of the round that hears the last meter, or else of the last round.
 
-| Option | |
+With several sizes, the report has a table for each, and its first lines name the worst.
+
+    $ tmp/main --meters 20,100 --slot 40ms --noise 2% --windows 8,16,32,64,128,256 | head -n 3
+    Best schedule: 128,64,64,32,16,16,16,8 (8 rounds, 13.760 s)
+    Worst odds that all are heard: 99.0674%, with 100 meters
+    Target: 99%, reached
+
+## Options, warnings and exit codes
+| Option | What it gives |
 |-|-|
 | `--meters 20,100` | the possible numbers of meters |
 | `--slot 40ms` | the length of one slot |
@@ -55,16 +77,15 @@ report can't be written. If no permitted schedule reaches the target, it reports
 with a deadline on the safest.
 
 ## A share of the meters, by a deadline
-The two options work alone or together, in a search or with `--schedule`.
+`--heard` and `--deadline` work alone or together, in a search or with `--schedule`.
 
     $ tmp/main --meters 19,100 --slot 40ms --noise 10% --windows 8,16,32,64,128,256 --retries 3 \
-        --heard 95% --deadline 30s
+        --heard 95% --deadline 30s | head -n 5
     Best schedule: 256,128,64,64 (4 rounds, 20.480 s)
     Worst odds that at least 95% are heard within 30.000 s: 99.5941%, with 19 meters
     Target: 99%, reached
 
     19 meters, 19 needed
-    ...
 
 With `--heard`, each size needs the smallest whole number of meters that's at least that share, so
 a small size may be the worst. Each table gains Enough heard, the odds of that after each round.
@@ -83,13 +104,16 @@ a whole number of slots.
 
     $ tmp/main --meters 20 --slot 40ms --noise 2% --schedule 64,32,16 --pause 200ms
     Schedule: 64,32,16 (3 rounds, 4.880 s)
-    ...
+    Worst odds that all are heard: 93.3417%, with 20 meters
+    Target: 99%, missed
+
+    20 meters
     Round  Slots  Ends at    Lone  Collided  Noise   Heard  Waiting  All heard
         1     64  2.560 s  14.827     5.173  0.297  14.531    5.469    2.3973%
         2     32  4.040 s   4.589     0.880  0.092  19.028    0.972   59.4950%
         3     16  4.880 s   0.860     0.111  0.017  19.872    0.128   93.3417%
     Average time until all are heard or retries run out: 4.345 s
-    ...
+    Average failures (meters that run out of retries): 0.128
 
 There's one pause between each two rounds, and none before the first or after the last. Ends at and
 the schedule's length include them. The average time includes a pause only for the outages that go
@@ -97,8 +121,8 @@ on to the next round. These times have six decimals unless the slot and the paus
 milliseconds.
 
 A search goes by that length, so a pause can make a schedule with fewer and wider windows the best.
-With `--pause 1s`, the first example's becomes 128,64,64,32,32,32,16. The pauses before a round also
-count toward a deadline.
+With `--pause 1s`, the best for the 20 or 100 meters above becomes 128,64,64,32,32,32,16. The pauses
+before a round also count toward a deadline.
 
 ## How long it takes
 There's no limit on the size of a problem, and a large one takes long. If memory runs out, it exits
@@ -137,24 +161,18 @@ These times are for four idle cores, and a busy machine can take three times as 
 | 2 and 300 | 50% | powers of two up to 512 | 15 | the same | 2 s |
 | 2 and 300 | 70% | powers of two up to 512 | 31 | the same | 8 s |
 
-## How it works
-Every printed figure comes from whole-number counts of any size (src/contest.stet,
-src/neighborhood.stet and src/forecast.stet). The search goes through schedules by length. It uses
-floating point, with a margin for rounding, only to rule out those that can't be best
-(src/estimate.stet and src/shortlist.stet). If too many are left, it sharpens those estimates, by
-grouping the schedules that begin or end much alike (src/routes.stet). Where that leaves close
-calls, it drops those that are bound to lose a tie, and compares the others to hundreds of binary
-places (src/orders.stet, src/runoff.stet and src/fine_estimate.stet). Exact odds decide among the
-rest (src/search.stet).
+## What's proved, and what's only tested
+It's proved that the odds and times behind a report are exact, and that a schedule that's called
+best is permitted and reaches the target. **That no other schedule is better is only partly
+proved.** The search rules out most schedules by estimates, and it's only tested that those never
+rule out the best. The same goes for the safest. Reading the options and printing the figures are
+only tested too.
 
-## What's proved
+### What's proved
 The proofs measure the program against src/outcomes.stet, a short definition that lists every slot
 and every draw of noise for each waiting meter. *True* below means what that list gives. They hold
-for any number of meters, windows and noise.
-
-They're about the exact figures that a report is made from. Reading the options, and rounding and
-printing those figures, are only tested. That includes the words "reached" and "missed", though the
-exit code is proved.
+for any number of meters, windows and noise. They're about the exact figures that a report is made
+from, before those are rounded.
 
 **The figures**
 - Each way that a round can go is counted, just once.
@@ -178,56 +196,58 @@ exit code is proved.
 - If it's called safest, there's a deadline, and its true odds are at least 0.0001% for every size.
 - If it's called longest, there's no deadline, and it has the widest permitted window in every round
   that the retries allow.
-- No permitted schedule should beat the best or the safest, but that's proved only among the
-  schedules that the search works out exactly, which is usually just one. The best goes by length,
-  then worst odds, then fewer rounds, and the safest puts worst odds first. Lengths include the
-  pauses. That the estimates are right to rule out all the others is only tested.
+- Of the schedules that the search works out exactly, which is usually just one, none beats the best
+  or the safest. The best goes by length, then worst odds, then fewer rounds, and the safest puts
+  worst odds first. Lengths include the pauses.
 - The search is given all the permitted windows and retries. The report says "No permitted schedule"
-  only if the search finds none. That there really is none is only tested.
+  only if the search finds none.
 
-**The exit code**
+**The exit code and the warnings**
 - A command line that's accepted gets a report. The exit code is 3 if that can't be written.
   Otherwise it's 0 if the true odds reach the target for every size, and 1 if they don't or if
   there's no schedule.
-
-**The warnings**
 - With a size above 1,000, it tries to write that warning before any work begins. A command line
-  that's refused gets neither warning. Their wording, their order, and that they aren't written
-  needlessly are only tested, as is the rest of the one on noise.
+  that's refused gets neither warning.
 
 The proofs are about runs that finish, so they don't rule out a panic or running out of time or
-memory. They take the claims of Stet's libraries as given, such as those on big numbers.
+memory. They take the claims of Stet's libraries as given, such as those on big numbers. That no
+count goes negative, and that the divisions in counting are exact, is checked on every call.
 
-## What's only tested
-- That the estimates, and the shortcuts for ties, never rule out the best or the safest schedule. So
-  it's only tested that no permitted schedule beats the one that's reported, and that none is found
-  only when none has the odds. So is the last tie-break, by the narrower window.
-  - Up to 12 meters, both searches are compared with working out every schedule exactly, with and
-    without a pause. So is the one for the safest with 90 meters and no pause, where a float can't
-    tell the candidates apart, and the one for the best with 100 meters beside up to 3. Each is also
-    run with the sharper estimates that otherwise only a long search uses.
-  - test/best.stet compares the built program with a floating-point reference that shares no code
-    with it. The reference tries every schedule for the example above, for 500 meters with 19 million
-    schedules, and for 260 random problems of up to 120 meters. Of those, 200 have a share and a
-    deadline, and half of these have a pause too. For 13 problems of up to 50 meters with every
-    window size in a range, it skips hopeless schedules by the same idea as the program.
-  - test/drawn.stet draws 36 searches that are too large for that, with much noise and up to 40
-    retries, or with a small size beside a large one. It only checks that each answer reaches the
-    target, and that dropping a slot, moving one or swapping two windows doesn't beat it.
+### What's only tested
+- It's only tested that the estimates, and the shortcuts for ties, never rule out the best or the
+  safest schedule, and that a search finds none only when there is none. So is the last tie-break,
+  by the narrower window.
+  - Small searches are compared with working out every schedule exactly.
+  - Searches of a real size are compared with a floating-point reference that shares no code with
+    the program (test/best.stet). Where it can't try every schedule, it skips the hopeless ones by
+    the same idea as the program.
+  - For searches that are too large even for that, the tests check only that the answer reaches the
+    target and that no small change to it does better (test/drawn.stet).
   - The estimates rely on one more waiting meter never improving the odds, if no more can be spared.
-    That's tried with up to 61 meters.
+    That's tested, and not proved.
   - A long search also relies on a narrow window doing best after a wider one. It checks that first,
     for its own windows, noise and sizes, and does without if it's false.
-  - Targets too close to a schedule's odds for a float to tell are tried with up to 500 meters.
-- That src/outcomes.stet describes real outages. The counts are compared with the textbook formula,
-  with simulated outages and with a second list of every outcome.
-- That a search of about 100 meters, with every window size in a range and up to 7 retries, takes
-  seconds. So does one of three sizes up to 300 with a share or a deadline, even with thousands of
-  close calls (test/deadline.sh). So do those of test/drawn.stet and test/quick.sh, which has a
-  limit of 30 s for most. The times in the table were measured by hand.
-- The Lone, Collided and Noise columns, and that the length that's printed for a schedule is its
-  last round's Ends at.
-- Reading the options, and turning the figures into text, including which way each is rounded. Whole
-  reports are compared with figures that were worked out separately.
+- It's only tested that src/outcomes.stet describes real outages. The counts are compared with the
+  textbook formula, with simulated outages and with a second list of every outcome.
+- The Lone, Collided and Noise columns are only tested, and so is that the length that's printed for
+  a schedule is its last round's Ends at.
+- Reading the options and turning the figures into text are only tested, by comparing whole reports
+  with figures that were worked out separately. That includes which way each figure is rounded, and
+  the words "reached" and "missed".
+- The warnings' wording and order are only tested, as is that the one on noise is written, and that
+  neither is written needlessly.
+- Speed is only tested. Searches of about 100 meters with every window size in a range, and of three
+  sizes up to 300 with a share or a deadline, have time limits in test/speed.sh and the other
+  scripts. The times in the table were measured by hand.
 
-That no count goes negative, and that the divisions in counting are exact, is checked on every call.
+`stet prove` checks the proofs, and `stet test --scripts` runs the tests.
+
+## How it works
+Every printed figure comes from whole-number counts of any size (src/contest.stet,
+src/neighborhood.stet and src/forecast.stet).
+
+The search is in src/search.stet, and goes through schedules by length. It uses floating point, with
+a margin for rounding, only to rule out those that can't be best. src/shortlist.stet does that, and
+begins with a guide to its steps. Close calls are then compared to hundreds of binary places
+(src/runoff.stet), and exact odds decide among the rest. src/ties.stet says which schedule wins a
+tie.

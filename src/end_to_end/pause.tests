@@ -139,6 +139,7 @@ test "a search reports its schedule with the pauses" with scenarios {
   })
 }
 
+// Without the option, this is the first example in README.md.
 test "a pause of 0s changes nothing" with scenarios {
   with_tool(() => {
     result = run_command(
