@@ -143,8 +143,8 @@ data Orders {
 }
 
 // Lists the orders that may beat the risk for the needs at these positions, by their rank in a tie.
-// Of those that are alike to all these needs, it lists only the first. After each, it
-// asks whether to stop, given how many it has and that one's risks.
+// Of those that are alike to all these needs, it lists only the first. After each, it asks whether
+// to stop, given how many it has and that one's risks.
 fn Orders.within(self, needs: [Size], is_done: fn(Size, [Nat]) -> Bool) -> List<List<Window>> {
   var found = List<List<Window>>()
   var seen = Set<(Mix, List<List<Window>>)>()
